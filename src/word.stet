@@ -1,0 +1,69 @@
+// Arithmetic on the processor's words, which are kept in the low bits of a u64.
+
+pub type Bits = Int where 1 <= it <= 64
+
+// Returns the largest number of that many bits, which is also their mask.
+pub fn largest(bits: Bits) -> u64 { u64.max_value() >> (64 - bits) }
+
+// A test gives 1 or 0. `both` and `either` count any number but 0 as true.
+pub table Operator | is_test: Bool {
+  add              | false
+  subtract         | false
+  multiply         | false
+  divide           | false
+  remainder        | false
+  bit_and          | false
+  bit_or           | false
+  bit_xor          | false
+  shift_left       | false
+  shift_right      | false
+  equal            | true
+  unequal          | true
+  below            | true
+  at_most          | true
+  both             | true
+  either           | true
+}
+
+// `mask` is the largest word. Results wrap around, as they do in hardware.
+pub inline fn Operator.apply(self, x: u64, y: u64, mask: u64) -> u64 {
+  match self {
+    :add => (x +% y) & mask
+    :subtract => (x -% y) & mask
+    :multiply => (x *% y) & mask
+    :divide => if y == 0 { mask } else { x / y }
+    :remainder => if y == 0 { x } else { x % y }
+    :bit_and => x & y
+    :bit_or => x | y
+    :bit_xor => x ^ y
+    :shift_left => if y < 64 { (x <<% Int(y)) & mask } else { 0 }
+    :shift_right => if y < 64 { x >> Int(y) } else { 0 }
+    :equal => u64(x == y)
+    :unequal => u64(x != y)
+    :below => u64(x < y)
+    :at_most => u64(x <= y)
+    :both => u64((x != 0) & (y != 0))
+    :either => u64((x | y) != 0)
+  }
+}
+
+test largest {
+  1  => 1
+  12 => 4095
+  64 => u64.max_value()
+}
+
+test "results wrap, and no operands are an error" {
+  expect Operator.add.apply(200, 100, 255) == 44
+  expect Operator.subtract.apply(0, 1, 255) == 255
+  expect Operator.shift_left.apply(129, 1, 255) == 2
+  expect Operator.shift_left.apply(1, 200, 255) == 0
+  expect Operator.shift_right.apply(255, 64, 255) == 0
+  expect Operator.divide.apply(7, 0, 255) == 255
+  expect Operator.remainder.apply(7, 0, 255) == 7
+}
+
+test "a result is always a word" (operator: Operator, bits: Bits, x: u64, y: u64) {
+  mask = largest(bits)
+  expect operator.apply(x & mask, y & mask, mask) <= mask
+}
