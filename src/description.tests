@@ -1,3 +1,5 @@
+import ./processor { Op }
+
 const heading = "processor P\nword 8\n"
 
 // Returns what's wrong with a table, as "LINE: MESSAGE".
@@ -7,7 +9,9 @@ fn mistake_in(text: Str) -> Text {
 }
 
 test "registers have a width and a role" {
-  parsed = parse("# Hello\n\n{heading}register a, carry:1\r\ncontrol timer, level:3 = 5 # Bye")
+  parsed = parse(
+    "# Hello\n\n{heading}register a, carry:1\r\ncontrol timer, level:3 = 5 # Bye\nNOP | never |"
+  )
   expect parsed.name == "P" and parsed.word == 8
   expect parsed.registers[3..] == [
     Register { name: "a", bits: 8, role: :ordinary },
@@ -18,7 +22,7 @@ test "registers have a width and a role" {
 }
 
 test mistake_in {
-  ""                             => "1: a table begins with `processor NAME` and `word BITS`"
+  ""                             => "1: a table needs `processor NAME`, `word BITS` and at least one instruction"
   "word 8"                       => "1: expected `processor`, but found `word`"
   "processor P\nword 65"         => "2: a width has to be from 1 to 64 bits"
   "{heading}register a:9"        => "3: a width has to be from 1 to 8 bits"
@@ -27,4 +31,44 @@ test mistake_in {
   "{heading}control user"        => "3: the name `user` is already taken"
   "{heading}register a = 1"      => "3: expected the end of the line, but found `=`"
   "{heading}control level:2 = 4" => "3: 4 doesn't fit in 2 bits"
+}
+
+test "a row is compiled to its trap rule and then its effect" {
+  [row] =
+    parse("{heading}register a\nLOAD n:4 | user | a = mem[n]").instructions else panic("one row")
+  expected: List<Op> = [
+    :number(1),
+    :operand(0),
+    :read(0),
+    :number(0),
+    :binary(:equal, 2, 3),
+    :trap(4),
+    :load(:mapped, 1, 0),
+    :write(3, 6, 0),
+  ]
+  expect row
+    == Instruction { name: "LOAD", operands: [Operand { name: "n", bits: 4 }], code: expected }
+}
+
+fn mistake_in_row(row: Str) -> Text { mistake_in("{heading}register a\n{row}") }
+
+test mistake_in_row {
+  "X | (a | 1) == 1 | a = a | 1;"          => "nothing"
+  "X | never |\nX | never |"               => "5: `X` has two rows"
+  "X a | never |"                          => "4: the name `a` is already taken"
+  "X n, n | never |"                       => "4: the name `n` is already taken"
+  "X n m | never |"                        => "4: expected `,` or `|`, but found `m`"
+  "X | | a = 1"                            => "4: expected a value, but found `|`"
+  "X | user"                               => "4: expected `|`, but found the end of the line"
+  "X | never | a = b"                      => "4: nothing is named `b`"
+  "X | never | a = 256"                    => "4: 256 doesn't fit in 8 bits"
+  "X | never | a = 1 a = 2"                => "4: expected the end of the line, but found `a`"
+  "X | never | a = 1 < a < 3"              => "4: comparisons don't chain, so join them with `and`"
+  "X | never | user = 1"                   => "4: `user` isn't a register, so it can't be set"
+  "X n | never | n = 1"                    => "4: `n` isn't a register, so it can't be set"
+  "X n | never | let n = 1"                => "4: the name `n` is already taken"
+  "X | never | if a \{ let t = 1 }; a = t" => "4: nothing is named `t`"
+  "X | never | if a \{ a = 1"              => "4: expected `}`, but found the end of the line"
+  "X | never | a = {"(".repeat(5000)}"     => "4: the row is nested too deeply"
+  "X | never | {"if a \{".repeat(5000)}"   => "4: the row is nested too deeply"
 }

@@ -1,16 +1,39 @@
 // What a table says about a processor.
-import ./word { Bits, largest }
+import ./word { Bits, Operator, largest }
 
 pub data Processor {
   name: Text,
   word: Bits,
   registers: List<Register>,  // The three built-in ones come first.
+  instructions: List<Instruction> = [],
 }
 
 pub data Register { name: Text, bits: Bits, role: Role }
 
 // A control register holds the monitor's own value while a guest is running.
 pub type Role = ordinary | mode | mapping | control(monitors_value: u64)
+
+// A row of the table. Its trap rule and then its effect are compiled to one list of operations.
+pub data Instruction { name: Text, operands: List<Operand>, code: List<Op> }
+
+pub data Operand { name: Text, bits: Bits }
+
+// The result of an earlier operation, by its position in the code.
+pub type Value = Size
+
+// Code has no jumps. An operation inside an `if` only acts if its `when` isn't 0.
+pub type Op =
+  | number(u64)
+  | operand(Size)
+  | binary(Operator, Value, Value)
+  | read(register: Size)
+  | write(register: Size, value: Value, when: Value)
+  | load(Space, address: Value, when: Value)
+  | store(Space, address: Value, value: Value, when: Value)
+  | trap(when: Value)
+
+// `mem[…]` goes through base and bound, and `phys[…]` doesn't.
+pub type Space = mapped | physical
 
 // The positions of the built-in registers.
 pub const supervisor = 0
@@ -30,6 +53,6 @@ pub fn Register.is_privileged(self) -> Bool { @role is not :ordinary }
 // The largest word, which is also the last physical address.
 pub fn Processor.mask(self) -> u64 { largest(@word) }
 
-pub fn Processor.find_register(self, name: Str) -> Int? {
+pub fn Processor.find_register(self, name: Str) -> Size? {
   @registers.find_where(register => register.name == name)
 }
