@@ -48,6 +48,8 @@ pub fn built_in_registers(word: Bits) -> List<Register> {
   ]
 }
 
+pub fn Register.mask(self) -> u64 { largest(@bits) }
+
 pub fn Register.is_privileged(self) -> Bool { @role is not :ordinary }
 
 // The largest word, which is also the last physical address.

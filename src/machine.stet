@@ -1,0 +1,90 @@
+// Executes one instruction in one state. This is the definition of what a table means.
+import ./processor { Processor, Space, base, bound }
+
+// Memory is sparse, and a cell that was never written holds 0. Cells are numbered from the guest's
+// first word, so a native machine and a guest keep the same data in the same cells.
+pub type Memory = Map<u64, u64>
+
+pub data State { registers: List<u64>, memory: Memory }
+
+// How physical addresses reach cells. Address `origin` is cell 0, and those below it wrap around to
+// the highest cells. There's no memory after address `last`.
+pub data Bus { origin: u64, last: u64 }
+
+pub data Call { instruction: Size, operands: List<u64> }
+
+// What an instruction did, if it didn't trap.
+pub data Effect { registers: List<u64>, stores: Memory, highest_cell_used: u64 = 0 }
+
+// Somewhere that holds a number.
+pub type Place = register(Size) | cell(u64)
+
+pub fn State.get(self, place: Place) -> u64 {
+  match place {
+    :register(register) => @registers[register]
+    :cell(cell) => @memory.get(cell) else 0
+  }
+}
+
+pub fn State.set(edit self, place: Place, value: u64) {
+  match place {
+    :register(register) => @registers[register] = value
+    :cell(cell) => @memory[cell] = value
+  }
+}
+
+pub fn State.apply(edit self, effect: Effect) {
+  @registers = effect.registers
+  for cell, value in effect.stores { @memory[cell] = value }
+}
+
+// Returns none if the instruction traps, by its rule or for a bad address. A trap changes nothing.
+pub fn execute(
+  processor: Processor,
+  call: Call,
+  registers: [u64],
+  memory: Memory,
+  bus: Bus,
+) -> Effect? {
+  mask = processor.mask()
+  var effect = Effect { registers: copy registers, stores: Map() }, values = List<u64>()
+  for op in processor.instructions[call.instruction].code {
+    var value: u64 = 0
+    match op {
+      :number(number) => value = number
+      :operand(position) => value = call.operands[position]
+      :binary(operator, x, y) => value = operator.apply(values[x], values[y], mask)
+      :read(register) => value = effect.registers[register]
+      :write(register, source, when) => if values[when] != 0 {
+        effect.registers[register] = values[source] & processor.registers[register].mask()
+      }
+      :load(space, address, when) => if values[when] != 0 {
+        cell = try find_cell(space, values[address], registers, bus, mask)
+        effect.highest_cell_used = max(effect.highest_cell_used, cell)
+        value = effect.stores.get(cell) else memory.get(cell) else 0
+      }
+      :store(space, address, source, when) => if values[when] != 0 {
+        cell = try find_cell(space, values[address], registers, bus, mask)
+        effect.highest_cell_used = max(effect.highest_cell_used, cell)
+        effect.stores[cell] = values[source]
+      }
+      :trap(when) => if values[when] != 0 { return none }
+    }
+
+    values.push(value)
+  }
+
+  effect
+}
+
+// `registers` are those that the instruction began with, so a new mapping applies from the next
+// one.
+fn find_cell(space: Space, address: u64, registers: [u64], bus: Bus, mask: u64) -> u64? {
+  physical = match space {
+    :physical => address
+    :mapped if address < registers[bound] => try registers[base].checked_add(address)
+    :mapped => return none
+  }
+
+  if physical <= bus.last { (physical -% bus.origin) & mask } else { none }
+}
