@@ -1,0 +1,83 @@
+// A trap-and-emulate monitor, and the native machine that its guest should be unable to tell it
+// from.
+//
+// The monitor keeps the host's memory below `origin`, and the guest has the rest. The native
+// machine has just as much memory as the guest. A guest's State is what the monitor shows it: the
+// real ordinary registers and memory, and the monitor's imitation of each privileged register.
+import ./machine { Bus, Call, Effect, State, execute }
+import ./processor { Processor, base, bound, supervisor }
+
+// `mask` is the host's last address.
+pub data Layout { origin: u64, mask: u64 } where 1 <= origin <= mask
+
+// The monitor takes a quarter of memory, unless a program says otherwise.
+pub fn Layout.usual(processor: Processor) -> Layout {
+  Layout { origin: processor.mask() / 4 + 1, mask: processor.mask() }
+}
+
+// The guest's last cell.
+pub fn Layout.last(self) -> u64 { @mask - @origin }
+
+pub fn Layout.native_bus(self) -> Bus { Bus { origin: 0, last: @last() } }
+
+pub fn Layout.host_bus(self) -> Bus { Bus { origin: @origin, last: @mask } }
+
+pub data Mapping { base: u64, bound: u64 }
+
+// Returns the mapping that the monitor loads when the guest believes that it has `wanted`.
+pub fn Layout.relocate(self, wanted: Mapping) -> Mapping {
+  Mapping {
+    base: (wanted.base +% @origin) & @mask,
+    bound: if wanted.base <= @last() { min(wanted.bound, @last() - wanted.base + 1) } else { 0 },
+  }
+}
+
+// A machine starts in supervisor mode, with all of its memory mapped and 0 everywhere else.
+pub fn boot(processor: Processor, layout: Layout) -> State {
+  var registers = List.filled(processor.registers.size, u64(0))
+  registers[supervisor] = 1
+  registers[bound] = layout.last() + 1
+  State { registers, memory: Map() }
+}
+
+// Returns what the processor really holds while a guest believes that it holds `believed`.
+pub fn real_registers(processor: Processor, layout: Layout, believed: [u64]) -> List<u64> {
+  var real = copy believed
+  for position, register in processor.registers {
+    if register.role is :control(monitors_value) { real[position] = monitors_value }
+  }
+
+  mapping = layout.relocate(Mapping { base: believed[base], bound: believed[bound] })
+  real[base] = mapping.base
+  real[bound] = mapping.bound
+  real[supervisor] = 0
+  real
+}
+
+// Returns none if the instruction traps.
+pub fn native_step(processor: Processor, layout: Layout, state: State, call: Call) -> Effect? {
+  execute(processor, call, state.registers, state.memory, layout.native_bus())
+}
+
+// How a guest's instruction was carried out. One that escaped ran directly, and changed a real
+// privileged register or used the monitor's memory.
+pub type Route = imitated | direct | escaped
+
+// `effect` is none if the guest sees a trap.
+pub data GuestStep { effect: Effect?, route: Route }
+
+pub fn guest_step(processor: Processor, layout: Layout, state: State, call: Call) -> GuestStep {
+  real = real_registers(processor, layout, state.registers)
+  var effect = execute(processor, call, real, state.memory, layout.host_bus())
+    else return GuestStep { effect: native_step(processor, layout, state, call), route: :imitated }
+
+  // The monitor never heard of this instruction, so its imitation registers stay as they were.
+  var has_escaped = effect.highest_cell_used > layout.last()
+  for position, register in processor.registers {
+    if not register.is_privileged() { continue }
+    if effect.registers[position] != real[position] { has_escaped = true }
+    effect.registers[position] = state.registers[position]
+  }
+
+  GuestStep { effect, route: if has_escaped { :escaped } else { :direct } }
+}
