@@ -1,0 +1,57 @@
+// Runs a program twice, natively and as a guest, and records what each run shows.
+import ./machine { Effect, State }
+import ./monitor { Layout, Route }
+import ./processor { Processor }
+import ./program { Program, Step }
+
+// The visible result of a step. After a trap, the program goes on with its next step.
+pub type Seen = nothing | value(u64) | trap
+
+// The outcome of one step. `route` is none for the console's steps.
+pub data Row { native: Seen, guest: Seen, route: Route? = none }
+
+pub fn Row.differs(self) -> Bool { @native != @guest }
+
+// Returns a row for each of the program's steps.
+pub fn run_both(processor: Processor, program: Program) -> List<Row> {
+  var native = monitor.boot(processor, program.layout)
+  var guest = monitor.boot(processor, program.layout)
+  var rows = List<Row>()
+  for step in program.steps {
+    rows.push(step_both(processor, program.layout, step, edit native, edit guest))
+  }
+
+  rows
+}
+
+fn step_both(
+  processor: Processor,
+  layout: Layout,
+  step: Step,
+  edit native: State,
+  edit guest: State,
+) -> Row {
+  match step {
+    :set(place, value) => {
+      native.set(place, value)
+      guest.set(place, value)
+      Row { native: :nothing, guest: :nothing }
+    }
+    :show(place) => Row { native: :value(native.get(place)), guest: :value(guest.get(place)) }
+    :call(call) => {
+      natively = monitor.native_step(processor, layout, native, call)
+      hosted = monitor.guest_step(processor, layout, guest, call)
+      Row {
+        native: finish(edit native, natively),
+        guest: finish(edit guest, hosted.effect),
+        route: hosted.route,
+      }
+    }
+  }
+}
+
+fn finish(edit state: State, outcome: Effect?) -> Seen {
+  effect = outcome else return :trap
+  state.apply(effect)
+  :nothing
+}
