@@ -1,5 +1,6 @@
 // Searches a circuit's inputs for a case in which its last gate isn't 0.
 import parallel
+import random
 import ./circuit { Circuit, Wire }
 import ./lanes { Lanes, lane_count }
 import ./word { Bits, largest }
@@ -10,8 +11,31 @@ pub type CountedBits = Int where 0 <= it <= 62
 // A value for each input, by its id.
 pub type Case = List<u64>
 
+pub type SampleCount = Int where it >= 1
+
+// Every case is tried if the inputs have at most `complete_bits` in all.
+pub data Effort { complete_bits: CountedBits, samples: SampleCount, seed: Int }
+
+// How much of the 2^bits cases a search covered.
+pub type Coverage = complete(bits: Int) | sampled(samples: Int, bits: Int)
+
+pub type Search = hit(Case) | clean(Coverage)
+
 const batch_size = 64 * lane_count  // The cases that a core takes at a time.
 const batches_in_round = 256
+
+pub fn search(circuit: Circuit, effort: Effort) -> Search {
+  bits = input_bits(circuit)
+  if bits <= effort.complete_bits {
+    if try_all(circuit) is some(case) { :hit(case) } else { :clean(:complete(bits)) }
+  } else {
+    if try_samples(circuit, effort) is some(case) {
+      :hit(case)
+    } else {
+      :clean(:sampled(effort.samples, bits))
+    }
+  }
+}
 
 // An input's bits within the number of a case.
 data Field { wire: Wire, shift: Int, bits: Bits }
@@ -28,10 +52,10 @@ fn fields_of(circuit: Circuit) -> List<Field> {
   fields
 }
 
-pub fn input_bits(circuit: Circuit) -> Int { fields_of(circuit).sum(field => field.bits) }
+fn input_bits(circuit: Circuit) -> Int { fields_of(circuit).sum(field => field.bits) }
 
 // Tries every case, and returns the first that hits.
-pub fn try_all(circuit: Circuit) -> Case? {
+fn try_all(circuit: Circuit) -> Case? {
   fields = fields_of(circuit)
   moved_by = dependencies(circuit, fields)
   first_hit(1 << CountedBits(input_bits(circuit)), (start, end) => {
@@ -67,8 +91,55 @@ fn dependencies(circuit: Circuit, fields: [Field]) -> List<u64> {
   moved_by
 }
 
+fn try_samples(circuit: Circuit, effort: Effort) -> Case? {
+  fields = fields_of(circuit)
+  landmarks = landmarks_of(circuit)
+  first_hit(effort.samples, (start, end) => {
+    var wires = lanes.blank(circuit), rng = random.stream(effort.seed, start)
+    for first in start..end by lane_count {
+      var previous = [u64(0); lane_count]
+      for field in fields {
+        mask = largest(field.bits)
+        for edit value in previous { value = draw(edit rng, field.bits, landmarks, value) & mask }
+        wires[field.wire] = previous
+      }
+
+      for wire, gate in circuit.gates {
+        lanes.compute(gate, circuit.mask, wires[..wire], edit wires[wire])
+      }
+
+      if hit_among(circuit, wires, end - first) is some(case) { return case }
+    }
+
+    none
+  })
+}
+
+// Returns the values at which behavior is likeliest to change: the circuit's own constants, the
+// ends and the middle of a word, and their neighbors.
+fn landmarks_of(circuit: Circuit) -> List<u64> {
+  var centers: List<u64> = [0, circuit.mask / 2], landmarks = Set<u64>()
+  for gate in circuit.gates {
+    if gate is :constant(value) { centers.push(value) }
+  }
+
+  for center in centers {
+    landmarks.extend([(center -% 1) & circuit.mask, center, (center +% 1) & circuit.mask])
+  }
+
+  landmarks.keys()
+}
+
+// Evenly drawn words would almost never be small, equal to each other or equal to a constant.
+inline fn draw(edit rng: random.Rng, bits: Bits, landmarks: [u64], other_input: u64) -> u64 {
+  (choice, number) = (rng.next(), rng.next())
+  small = (number & largest(bits)) >> Int(choice.mul_high(u64(bits)))
+  landmark = landmarks[Int(choice.mul_high(u64(landmarks.size)))]
+  [number, number, number, landmark, landmark, landmark, small, other_input][Int(choice & 7)]
+}
+
 // Searches `count` cases in batches, on all cores. The answer doesn't depend on how many there are.
-fn first_hit(count: Int, search: pure fn(Int, Int) -> Case?) -> Case? {
+fn first_hit(count: Int, try_batch: pure fn(Int, Int) -> Case?) -> Case? {
   var done = 0
   while done < count {
     // The first round is short, since most faults show in the first few cases.
@@ -76,7 +147,7 @@ fn first_hit(count: Int, search: pure fn(Int, Int) -> Case?) -> Case? {
     done += min(count - done, if done == 0 { batch_size } else { batch_size * batches_in_round })
     hits = parallel.filled_by((done - round_start).ceil_div(batch_size), batch => {
       start = round_start + batch * batch_size
-      search(start, start + min(batch_size, done - start))
+      try_batch(start, start + min(batch_size, done - start))
     })
 
     for hit in hits {

@@ -29,3 +29,21 @@ test "there's no hit outside an input's width, and no input is needed for one" {
   expect try_all(needle(8, [(2, 4)])) is none
   expect try_all(needle(8, [])) == []
 }
+
+const effort = Effort { complete_bits: 10, samples: 20_000, seed: 1 }
+
+test "a search is only complete if its inputs are within the limit" {
+  expect search(needle(8, [(5, 32), (5, 0)]), effort) == :clean(:complete(10))
+  expect search(needle(8, [(5, 32), (6, 0)]), effort) == :clean(:sampled(20_000, 11))
+}
+
+test "samples find values that the circuit names, however wide they are" (seed: Int) {
+  expect search(needle(64, [(64, 0xdead_beef), (64, u64.max_value())]), Effort { ..effort, seed })
+    == :hit([0xdead_beef, u64.max_value()])
+}
+
+test "no more samples count than were asked for" {
+  circuit = needle(8, [(8, 77), (8, 78)])
+  hits = List.filled_by(100, seed => search(circuit, Effort { ..effort, samples: 1, seed }))
+  expect hits.count(outcome => outcome is :hit(_)) < 10
+}
