@@ -1,0 +1,287 @@
+// Turns an instruction into a circuit that executes it in a pair of states: any state of the native
+// machine, and the state that the processor is really in when a guest believes that it's in that
+// one. The two differ only in mode, mapping and control registers.
+//
+// This mirrors machine.execute and monitor.guest_step. The circuit's inputs are all that the
+// instruction can read, so trying all of their values covers every state.
+import ./circuit { Circuit, Wire }
+import ./processor { Instruction, Processor, Space, base, bound, supervisor }
+import ./word { Operator }
+
+// Each of the last three wires is a question, whose answer is yes in the cases where it isn't 0.
+pub data Pair {
+  circuit: Circuit,
+  origin: Wire,
+  registers: List<Wire>,  // The native state.
+  operands: List<Wire>,
+  contents: List<Content>,
+  passes_trap_rule: Wire,  // The trap rule lets a guest run it.
+  diverges: Wire,          // The guest ends up in a different state from the native machine.
+  escapes: Wire,           // It changes a real privileged register, or uses the monitor's memory.
+}
+
+// What a cell held before the instruction.
+pub data Content { cell: Wire, value: Wire }
+
+data Store { cell: Wire, value: Wire, when: Wire }
+
+// One of the two executions.
+data Side {
+  is_guest: Bool,
+  registers: List<Wire>,
+  stores: List<Store> = [],
+  traps_by_rule: Wire,
+  traps: Wire,
+  strays: Wire,  // It used the monitor's memory.
+}
+
+type Builder { processor: read Processor, circuit: Circuit, contents: List<Content> = [] }
+
+// A guest's memory, and the part of it that's mapped. The native machine's are the same.
+data Window { origin: Wire, last: Wire, start: Wire, size: Wire }
+
+pub fn build(processor: Processor, instruction: Instruction) -> Pair {
+  var builder = Builder { processor, circuit: Circuit(processor.mask()) }
+  (registers, origin) = builder.any_state(sees_mapping(instruction))
+  operands = instruction.operands.map(operand => builder.circuit.input(operand.bits))
+  window = builder.window(registers, origin)
+  real = builder.real_registers(registers, window)
+
+  native = builder.execute(instruction, operands, registers, window, is_guest: false)
+  guest = builder.execute(instruction, operands, real, window, is_guest: true)
+
+  // Whenever the guest traps, the monitor puts everything right.
+  runs_directly = builder.circuit.negate(guest.traps)
+  differs = builder.differs(native, guest, registers, window)
+  harms_host = builder.harms_host(guest, real)
+  diverges = builder.gate(:both, runs_directly, differs)
+  escapes = builder.gate(:both, runs_directly, harms_host)
+  passes_trap_rule = builder.circuit.negate(guest.traps_by_rule)
+  Builder { circuit, contents, .. } = take builder
+  Pair { circuit, origin, registers, operands, contents, passes_trap_rule, diverges, escapes }
+}
+
+fn sees_mapping(instruction: Instruction) -> Bool {
+  instruction.code.any(op => match op {
+    :read(register) | :write(register, _, _) => register == base or register == bound
+    :load(space, _, _) | :store(space, _, _, _) => space is :physical
+    :number(_) | :operand(_) | :binary(_, _, _) | :trap(_) => false
+  })
+}
+
+fn Builder.gate(edit self, operator: Operator, x: Wire, y: Wire) -> Wire {
+  @circuit.binary(operator, x, y)
+}
+
+// Returns `so_far or x != y`.
+fn Builder.or_unequal(edit self, so_far: Wire, x: Wire, y: Wire) -> Wire {
+  unequal = @gate(:unequal, x, y)
+  @gate(:either, so_far, unequal)
+}
+
+// Returns the native registers and the guest's origin.
+//
+// An instruction that only meets the mapping through `mem` can tell nothing about it but how many
+// words it reaches. With base 0 and origin 1, the bound alone runs through every such size.
+fn Builder.any_state(edit self, sees_mapping: Bool) -> (List<Wire>, Wire) {
+  // The mode is the first input and is inverted, so that supervisor states are tried first.
+  is_user = @circuit.input(1)
+  mode = @circuit.negate(is_user)
+  (zero, one) = (@circuit.constant(0), @circuit.constant(1))
+  chosen = if sees_mapping { @circuit.input(@processor.word) } else { one }
+  origin = @circuit.select(chosen, chosen, one)
+
+  var registers = List<Wire>()
+  for position, register in @processor.registers {
+    registers.push(match position {
+      processor.supervisor => mode
+      processor.base if not sees_mapping => zero
+      else => @circuit.input(register.bits)
+    })
+  }
+
+  (registers, origin)
+}
+
+fn Builder.window(edit self, registers: [Wire], origin: Wire) -> Window {
+  (zero, mask) = (@circuit.constant(0), @circuit.constant(@processor.mask()))
+  last = @gate(:subtract, mask, origin)
+  memory_size = @gate(:subtract, zero, origin)
+  room = @gate(:subtract, memory_size, registers[base])
+  fits = @gate(:at_most, registers[bound], room)
+  clipped = @circuit.select(fits, registers[bound], room)
+  starts_inside = @gate(:at_most, registers[base], last)
+  Window {
+    origin,
+    last,
+    start: registers[base],
+    size: @circuit.select(starts_inside, clipped, zero),
+  }
+}
+
+fn Builder.real_registers(edit self, believed: [Wire], window: Window) -> List<Wire> {
+  var real = copy believed
+  for position, register in @processor.registers {
+    if register.role is :control(monitors_value) {
+      real[position] = @circuit.constant(monitors_value)
+    }
+  }
+
+  real[supervisor] = @circuit.constant(0)
+  real[base] = @gate(:add, window.start, window.origin)
+  real[bound] = window.size
+  real
+}
+
+fn Builder.execute(
+  edit self,
+  instruction: Instruction,
+  operands: [Wire],
+  registers: [Wire],
+  window: Window,
+  is_guest: Bool,
+) -> Side {
+  zero = @circuit.constant(0)
+  var side = Side {
+    is_guest,
+    registers: copy registers,
+    traps_by_rule: zero,
+    traps: zero,
+    strays: zero,
+  }
+
+  var values = List<Wire>()
+  for op in instruction.code {
+    var value = zero
+    match op {
+      :number(number) => value = @circuit.constant(number)
+      :operand(position) => value = operands[position]
+      :binary(operator, x, y) => value = @gate(operator, values[x], values[y])
+      :read(register) => value = side.registers[register]
+      :write(register, source, when) => {
+        mask = @circuit.constant(@processor.registers[register].mask())
+        written = @gate(:bit_and, values[source], mask)
+        side.registers[register] = @circuit.select(values[when], written, side.registers[register])
+      }
+      :load(space, address, when) => {
+        cell = @access(edit side, space, values[address], values[when], window)
+        loaded = @load(side.stores, cell, window, may_stray: is_guest and space is :physical)
+        value = @circuit.select(values[when], loaded, zero)
+      }
+      :store(space, address, source, when) => {
+        cell = @access(edit side, space, values[address], values[when], window)
+        side.stores.push(Store { cell, value: values[source], when: values[when] })
+      }
+      :trap(when) => {
+        side.traps_by_rule = values[when]
+        side.traps = @gate(:either, side.traps, values[when])
+      }
+    }
+
+    values.push(value)
+  }
+
+  side
+}
+
+// Returns the cell at an address, and notes when using it would trap or stray.
+fn Builder.access(
+  edit self,
+  edit side: Side,
+  space: Space,
+  address: Wire,
+  when: Wire,
+  window: Window,
+) -> Wire {
+  (cell, is_outside) = match space {
+    :mapped => (@gate(:add, window.start, address), @gate(:at_most, window.size, address))
+    :physical => {
+      reached = if side.is_guest { @gate(:subtract, address, window.origin) } else { address }
+      (reached, @gate(:below, window.last, reached))
+    }
+  }
+
+  goes_outside = @gate(:both, when, is_outside)
+  if side.is_guest and space is :physical {
+    side.strays = @gate(:either, side.strays, goes_outside)
+  } else {
+    side.traps = @gate(:either, side.traps, goes_outside)
+  }
+
+  cell
+}
+
+// Returns what a cell holds after `stores`.
+fn Builder.load(
+  edit self,
+  stores: [Store],
+  cell: Wire,
+  window: Window,
+  may_stray: Bool = false,
+) -> Wire {
+  // If a store surely wrote this cell, its old value needn't be an input.
+  covered_by =
+    stores.find_last_where(store => store.cell == cell and @circuit.known_value(store.when) == 1)
+  var value = if covered_by is some(position) { stores[position].value } else { @initial(cell) }
+  if may_stray and covered_by is none {
+    is_guests = @gate(:at_most, cell, window.last)
+    zero = @circuit.constant(0)
+    value = @circuit.select(is_guests, value, zero)
+  }
+
+  for store in stores[if covered_by is some(position) { position + 1 } else { 0 }..] {
+    is_same = @gate(:equal, store.cell, cell)
+    wrote_it = @gate(:both, store.when, is_same)
+    value = @circuit.select(wrote_it, store.value, value)
+  }
+
+  value
+}
+
+// Returns what a cell held at first. That's a new input, unless it's a cell that was read before.
+fn Builder.initial(edit self, cell: Wire) -> Wire {
+  if @contents.first_where(known => known.cell == cell) is some(known) { return known.value }
+
+  var value = @circuit.input(@processor.word)
+  for earlier in @contents {
+    is_same = @circuit.binary(:equal, earlier.cell, cell)
+    value = @circuit.select(is_same, earlier.value, value)
+  }
+
+  @contents.push(Content { cell, value })
+  value
+}
+
+// Compares the two executions, supposing that the guest's didn't trap.
+fn Builder.differs(edit self, native: Side, guest: Side, before: [Wire], window: Window) -> Wire {
+  var differs = native.traps
+  for position, register in @processor.registers {
+    believed = if register.is_privileged() { before[position] } else { guest.registers[position] }
+    is_written = native.registers[position] != before[position] or believed != before[position]
+    if is_written {
+      differs = @or_unequal(differs, native.registers[position], believed)
+    }
+  }
+
+  for store in native.stores + guest.stores {
+    natively = @load(native.stores, store.cell, window)
+    hosted = @load(guest.stores, store.cell, window)
+    unequal = @gate(:unequal, natively, hosted)
+    is_guests = @gate(:at_most, store.cell, window.last)
+    is_visible = @gate(:both, is_guests, unequal)
+    differs = @gate(:either, differs, is_visible)
+  }
+
+  differs
+}
+
+fn Builder.harms_host(edit self, guest: Side, real: [Wire]) -> Wire {
+  var harms = guest.strays
+  for position, register in @processor.registers {
+    if register.is_privileged() and guest.registers[position] != real[position] {
+      harms = @or_unequal(harms, guest.registers[position], real[position])
+    }
+  }
+
+  harms
+}
