@@ -1,0 +1,46 @@
+// Reaches a verdict on an instruction.
+import ./accusation { Accusation }
+import ./pairs
+import ./processor { Processor }
+import ./sweep { Coverage, Effort }
+import ./witness
+
+pub type Verdict =
+  | always_traps  // No guest can run it, which was tested completely.
+  | passed(Coverage)
+  // It can reach the host's own state, but no program was found that shows a difference.
+  | suspected
+  | accused(Accusation)
+
+pub fn judge(processor: Processor, instruction: Size, effort: Effort) -> Verdict {
+  pair = pairs.build(processor, processor.instructions[instruction])
+
+  // A trap rule usually reads far less than its effect does, so this is quick and settles much.
+  if sweep.search(pair.circuit.cut_to(pair.passes_trap_rule), effort) is :clean(:complete(_)) {
+    return :always_traps
+  }
+
+  match sweep.search(pair.circuit.cut_to(pair.diverges), effort) {
+    :hit(case) => {
+      scene = witness.simplify(processor, witness.scene_of(processor, instruction, pair, case))
+      symptom = scene.symptom(processor) else panic("the circuit agrees with the machine")
+      :accused(
+        accusation.confirm(processor, scene.program(symptom)) else panic("a symptom is visible")
+      )
+    }
+    :clean(coverage) => match sweep.search(pair.circuit.cut_to(pair.escapes), effort) {
+      :hit(_) => :suspected
+      :clean(escape_coverage) => :passed(weaker(coverage, escape_coverage))
+    }
+  }
+}
+
+// Returns the coverage to report for two searches: a sampled one if there is one, or else the
+// wider.
+fn weaker(first: Coverage, second: Coverage) -> Coverage {
+  match (first, second) {
+    (:complete(bits), :complete(other_bits)) => :complete(max(bits, other_bits))
+    (:sampled(_, _), _) => first
+    (:complete(_), :sampled(_, _)) => second
+  }
+}

@@ -1,0 +1,119 @@
+// Turns a case in which an instruction misbehaves into a tiny program that shows it.
+import ./machine { Call, Place, State }
+import ./monitor { Layout }
+import ./pairs { Pair }
+import ./processor { Processor, bound }
+import ./program { Program, Step }
+import ./sweep { Case }
+
+// One call, and how the state that it's made in differs from a machine that has just booted.
+pub data Scene { layout: Layout, settings: List<Setting>, call: Call }
+
+pub data Setting { place: Place, value: u64 }
+
+// How a guest can tell that it isn't native.
+pub type Symptom = missed_trap | wrong_value(Place)
+
+pub fn scene_of(processor: Processor, instruction: Size, pair: Pair, case: Case) -> Scene {
+  values = pair.circuit.evaluate(case)
+  layout = Layout { origin: values[pair.origin], mask: processor.mask() }
+  var settings = List<Setting>()
+  for register, wire in pair.registers {
+    settings.push(Setting { place: :register(register), value: values[wire] })
+  }
+
+  for content in pair.contents {
+    cell = values[content.cell]
+    if cell <= layout.last() {
+      settings.push_unique(Setting { place: :cell(cell), value: values[content.value] })
+    }
+  }
+
+  Scene {
+    layout,
+    settings,
+    call: Call { instruction, operands: pair.operands.map(wire => values[wire]) },
+  }
+}
+
+pub fn Scene.state(self, processor: Processor) -> State {
+  var state = monitor.boot(processor, @layout)
+  for setting in @settings { state.set(setting.place, setting.value) }
+  state
+}
+
+// Returns none if the native machine and the guest agree.
+pub fn Scene.symptom(self, processor: Processor) -> Symptom? {
+  var native = @state(processor), guest = @state(processor)
+  hosted = try monitor.guest_step(processor, @layout, guest, @call).effect
+  natively = monitor.native_step(processor, @layout, native, @call) else return :missed_trap
+  native.apply(natively)
+  guest.apply(hosted)
+
+  var places = List.filled_by(processor.registers.size, register => Place.register(register))
+  for cell in natively.stores.keys() + hosted.stores.keys() {
+    if cell <= @layout.last() { places.push(:cell(cell)) }
+  }
+
+  :wrong_value(try places.first_where(place => native.get(place) != guest.get(place)))
+}
+
+// Returns the plainest scene that it can find that still has a symptom.
+pub fn simplify(processor: Processor, take scene: Scene) -> Scene {
+  booted = monitor.boot(processor, scene.layout)
+  scene.settings.retain(setting => booted.get(setting.place) != setting.value)
+  loop {
+    scene = plainer_scenes(processor, scene)
+        .first_where(other => other.symptom(processor) is not none)
+      else return scene
+  }
+}
+
+// Each of these has the usual layout in place of another, fewer settings, or a smaller number.
+fn plainer_scenes(processor: Processor, scene: Scene) -> List<Scene> {
+  var scenes = List<Scene>()
+  for position in 0..scene.settings.size {
+    scenes.push(Scene {
+      ..scene,
+      settings: scene.settings[..position] + scene.settings[position + 1..],
+    })
+  }
+
+  usual = Layout.usual(processor)
+  fits = scene.settings.all(setting => not (setting.place is :cell(cell) and cell > usual.last()))
+  if scene.layout != usual and fits {
+    scenes.push(Scene { ..scene, layout: usual })
+
+    // The layout may only matter because the bound runs past the end of a small guest's memory.
+    widest = Setting { place: :register(bound), value: processor.mask() }
+    others = scene.settings.filter(setting => setting.place != widest.place)
+    scenes.push(Scene { ..scene, layout: usual, settings: others + [widest] })
+  }
+
+  for position, setting in scene.settings {
+    for value in smaller_than(setting.value) {
+      var other = scene
+      other.settings[position].value = value
+      scenes.push(other)
+    }
+  }
+
+  for position, operand in scene.call.operands {
+    for value in smaller_than(operand) {
+      var other = scene
+      other.call.operands[position] = value
+      scenes.push(other)
+    }
+  }
+
+  scenes
+}
+
+fn smaller_than(number: u64) -> List<u64> { [0, 1, number / 2].filter(other => other < number) }
+
+pub fn Scene.program(self, symptom: Symptom) -> Program {
+  var steps = @settings.map(setting => Step.set(setting.place, setting.value))
+  steps.push(:call(@call))
+  if symptom is :wrong_value(place) { steps.push(:show(place)) }
+  Program { layout: @layout, steps }
+}
