@@ -1,5 +1,6 @@
 // Reaches a verdict on an instruction.
 import ./accusation { Accusation }
+import ./diagnosis { Diagnosis }
 import ./pairs
 import ./processor { Processor }
 import ./sweep { Coverage, Effort }
@@ -10,7 +11,7 @@ pub type Verdict =
   | passed(Coverage)
   // It can reach the host's own state, but no program was found that shows a difference.
   | suspected
-  | accused(Accusation)
+  | accused(Accusation, Diagnosis)
 
 pub fn judge(processor: Processor, instruction: Size, effort: Effort) -> Verdict {
   pair = pairs.build(processor, processor.instructions[instruction])
@@ -24,9 +25,9 @@ pub fn judge(processor: Processor, instruction: Size, effort: Effort) -> Verdict
     :hit(case) => {
       scene = witness.simplify(processor, witness.scene_of(processor, instruction, pair, case))
       symptom = scene.symptom(processor) else panic("the circuit agrees with the machine")
-      :accused(
+      confirmed =
         accusation.confirm(processor, scene.program(symptom)) else panic("a symptom is visible")
-      )
+      :accused(confirmed, diagnosis.diagnose(processor, scene, symptom))
     }
     :clean(coverage) => match sweep.search(pair.circuit.cut_to(pair.escapes), effort) {
       :hit(_) => :suspected

@@ -8,7 +8,7 @@ fn verdict_on(row: Str) -> Text {
     :passed(:complete(bits)) => "all of {bits} bits"
     :passed(:sampled(samples, bits)) => "{samples} of {bits} bits"
     :suspected => "suspected"
-    :accused(accusation) => {
+    :accused(accusation, _) => {
       program = accusation.program
       lines = program.steps.map(step => step.source(processor)).join("; ")
       if program.heading(processor) is some(heading) { "{heading}; {lines}" } else { lines }
