@@ -5,22 +5,34 @@ import system
 import ./description
 import ./line { Mistake }
 import ./listing
+import ./probe
 import ./processor { Processor }
 import ./program
+import ./report
+import ./sweep { CountedBits, Effort, SampleCount }
 import ./trial
 
 // Finds the instructions that keep a processor from hosting a virtual machine.
 data Options { command: Command }
 
 type Command =
+  | probe(table: cli.File, ProbeOptions)  // test each instruction, and demonstrate those that fail
   | run(table: cli.File, program: cli.File)  // run a program natively and as a guest
 
+data ProbeOptions {
+  complete_bits: CountedBits = 32,   // try every case if an instruction reads at most N bits
+  samples: SampleCount = 1_000_000,  // otherwise, try N cases
+  seed: Int = 0,                     // another seed draws other samples
+}
+
 Options is cli.Cli { command as "COMMAND" }
+ProbeOptions is cli.Cli
 
 table Status | exit_code: u8 {
   sound      | 0
   broken     | 1
   unusable   | 2
+  unsettled  | 3
 }
 
 data Answer { text: Text, status: Status }
@@ -37,6 +49,24 @@ fn load<T: Owned>(file: cli.File, parse: fn(Str) -> T fails Mistake) -> T fails 
 
 fn load_processor(file: cli.File) -> Processor { load(file, text => description.parse(text)) }
 
+fn probe_processor(table_file: cli.File, options: ProbeOptions) -> Answer {
+  processor = load_processor(table_file)
+  effort = Effort {
+    complete_bits: options.complete_bits,
+    samples: options.samples,
+    seed: options.seed,
+  }
+
+  verdicts = List.filled_by(processor.instructions.size, row => probe.judge(processor, row, effort))
+  status: Status = match report.conclude(verdicts) {
+    :can_host => :sound
+    :cannot_host => :broken
+    :unsettled => :unsettled
+  }
+
+  Answer { text: report.write(processor, verdicts), status }
+}
+
 fn run_program(table_file: cli.File, program_file: cli.File) -> Answer {
   processor = load_processor(table_file)
   loaded = load(program_file, text => program.parse(processor, text))
@@ -51,6 +81,7 @@ fn run_program(table_file: cli.File, program_file: cli.File) -> Answer {
 
 fn perform(command: Command) -> Status {
   answer = match command {
+    :probe(table_file, options) => probe_processor(table_file, options)
     :run(table_file, program_file) => run_program(table_file, program_file)
   }
 

@@ -67,3 +67,84 @@ test "bad input is refused with its file and line" with scenarios {
     expect run_command("--help").stdout.contains("usage")
   })
 }
+
+const small = """
+  processor Small
+  word 4
+  register a
+  control level:2
+  INC    | never | a = a + 1
+  LOAD n | never | a = mem[n]
+  LEVEL  | user  | level = a
+
+  """
+
+test "probe clears a processor only if every instruction was tested completely" with scenarios {
+  with_tool(() => {
+    write_file("t", small)
+    cleared = """
+      Small: 4-bit words, 3 instructions
+
+        INC    tested completely  passed all 16 cases
+        LOAD   tested completely  passed all 4,096 cases
+        LEVEL  tested completely  always traps when a guest runs it
+
+      Yes, Small can host a guest. Instructions: 3 tested completely.
+
+      """
+    expect run_command("probe t") == CommandResult { stdout: cleared }
+
+    unsettled = """
+      Small: 4-bit words, 3 instructions
+
+        INC    tested completely  passed all 16 cases
+        LOAD   only sampled       passed 1,000 of 4,096 cases
+        LEVEL  tested completely  always traps when a guest runs it
+
+      Maybe. Nothing is accused, but Small isn't cleared. Instructions: 1 only sampled, 2 tested completely.
+
+      """
+    expect run_command("probe t --complete-bits 11 --samples 1000")
+      == CommandResult { exit_code: 3, stdout: unsettled }
+    expect run_command("probe t --samples 0").exit_code == 2
+    expect run_command("probe t --complete-bits 63").exit_code == 2
+  })
+}
+
+test "an instruction that only harms the host is suspected, and not accused" with scenarios {
+  with_tool(() => {
+    write_file("t", small + `ODD | never | a = mem[0]; if base == 15 { level = 1 }`)
+    result = run_command("probe t")
+    expect result.exit_code == 3
+    expect result.stdout.ends_with("Instructions: 1 suspected, 3 tested completely.\n")
+  })
+}
+
+test "each kind of offense is named" with scenarios {
+  with_tool(() => {
+    write_file(
+      "t",
+      small + "A | supervisor |\nB | never | level = 1\nC | never | mem[1] = base + user",
+    )
+    result = run_command("probe t")
+    expect result.exit_code == 1
+    expect result.stdout.contains("== A misses a trap, because of the mode\n")
+    expect result.stdout.contains("supervisor mode  traps\n    user mode        doesn't trap\n")
+    expect result.stdout.contains("== B changes `level` without trapping\n")
+    expect result.stdout.contains("== C leaks the memory mapping and the mode\n")
+    expect result.stdout.contains("gives 5 in word 1 of the program's memory\n")
+  })
+}
+
+test "each program in a report can be pasted into run, and gives the same listing" with scenarios {
+  with_tool(() => {
+    report = run_command("probe kestrel --complete-bits 16 --samples 5000").stdout
+    listings = report.split_text("\n\n").filter(paragraph => paragraph.contains("#  native"))
+    expect listings.size == 6
+    for text in listings {
+      write_file("p", text)
+      expect run_command("run kestrel p")
+        == CommandResult { exit_code: 1, stdout: "{text}\n\nThe runs differ.\n" }
+    }
+  })
+}

@@ -19,6 +19,15 @@ expect_text() {
   grep -qF -- "$2" "$1" || { echo "expected '$2' in $1, but got: $(cat "$1")"; exit 1; }
 }
 
+expect_exit 1 "$PROGRAM" probe "$examples/kestrel.cpu"
+diff "$examples/kestrel.report" out
+
+expect_exit 0 "$PROGRAM" probe "$examples/kestrel2.cpu"
+expect_text out 'Yes, Kestrel2 can host a guest. Instructions: 16 tested completely.'
+
+expect_exit 3 "$PROGRAM" probe "$examples/albatross.cpu"
+expect_text out 'Instructions: 4 only sampled, 4 tested completely.'
+
 expect_exit 1 "$PROGRAM" run "$examples/kestrel.cpu" "$examples/critical_section.prog"
 expect_text out 'the runs part ways'
 

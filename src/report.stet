@@ -1,0 +1,142 @@
+// Puts the verdicts into words.
+import ./diagnosis { Aspect, Contrast, Diagnosis, Reading }
+import ./listing
+import ./probe { Verdict }
+import ./processor { Instruction, Processor, base, bound, supervisor }
+import ./program
+import ./witness { Symptom }
+
+pub type Conclusion = can_host | cannot_host | unsettled
+
+pub fn conclude(verdicts: [Verdict]) -> Conclusion {
+  if verdicts.any(verdict => verdict is :accused(_, _)) { return :cannot_host }
+  if verdicts.all(verdict => verdict is :always_traps | :passed(:complete(_))) {
+    :can_host
+  } else {
+    :unsettled
+  }
+}
+
+// There's a verdict for each instruction, in order.
+pub fn write(processor: Processor, verdicts: [Verdict]) -> Text {
+  require verdicts.size == processor.instructions.size
+
+  var rows = List<List<Text>>(), cases = ""
+  for position, verdict in verdicts {
+    instruction = processor.instructions[position]
+    (title, reason) = summary(processor, instruction, verdict)
+    rows.push([instruction.name, title, reason])
+
+    :accused(accusation, diagnosis) = verdict else continue
+    cases.add("\n== {instruction.name} {reason}\n\n")
+    for contrast in diagnosis.contrasts {
+      cases.add(show_contrast(processor, contrast, diagnosis.symptom))
+    }
+
+    cases.add(listing.side_by_side(processor, accusation.program, accusation.rows))
+  }
+
+  size = verdicts.size.with_noun("instruction", "instructions")
+  heading = "{processor.name}: {processor.word}-bit words, {size}"
+  "{heading}\n\n{listing.columns(rows)}{cases}\n{closing(processor, verdicts)}\n"
+}
+
+fn summary(processor: Processor, instruction: Instruction, verdict: Verdict) -> (Text, Text) {
+  match verdict {
+    :always_traps => ("tested completely", "always traps when a guest runs it")
+    :passed(:complete(0)) => ("tested completely", "passed its only case")
+    :passed(:complete(bits)) => ("tested completely", "passed all {case_count(bits)} cases")
+    :passed(:sampled(samples, bits)) =>
+      ("only sampled", "passed {samples.with_commas()} of {case_count(bits)} cases")
+    :suspected =>
+      ("suspected", "can reach the host's own state, but no program was found that shows it")
+    :accused(_, diagnosis) => ("ACCUSED", charge(processor, instruction, diagnosis))
+  }
+}
+
+fn case_count(bits: Int) -> Text {
+  if 0 <= bits < 30 { (1 << bits).with_commas() } else { "2^{bits}" }
+}
+
+fn charge(processor: Processor, instruction: Instruction, diagnosis: Diagnosis) -> Text {
+  causes =
+    diagnosis.contrasts.map(contrast => aspect_name(processor, contrast.aspect)).join(" and ")
+  is_physical =
+    instruction.code.any(op => op is :load(:physical, _, _) | :store(:physical, _, _, _))
+  match diagnosis.offense {
+    :leaks if is_physical and diagnosis.contrasts.all(contrast => contrast.aspect is :mapping) =>
+      "bypasses the memory mapping"
+    :leaks => "leaks {causes}"
+    :misses_trap => "misses a trap, because of {causes}"
+    :is_ignored(register) => "silently fails to change `{processor.registers[register].name}`"
+    :changes(register) => "changes `{processor.registers[register].name}` without trapping"
+  }
+}
+
+fn aspect_name(processor: Processor, aspect: Aspect) -> Text {
+  match aspect {
+    :mode => "the mode"
+    :mapping => "the memory mapping"
+    :control(register) => "`{processor.registers[register].name}`"
+  }
+}
+
+fn show_contrast(processor: Processor, contrast: Contrast, symptom: Symptom) -> Text {
+  rows = [contrast.first, contrast.second].map(reading => {
+    cells: List<Text> = [
+      "",
+      state_name(processor, contrast.aspect, reading),
+      outcome(processor, symptom, reading),
+    ]
+    cells
+  })
+
+  "  In two states that differ only in {aspect_name(processor, contrast.aspect)}:\n{listing.columns(rows)}\n"
+}
+
+fn state_name(processor: Processor, aspect: Aspect, reading: Reading) -> Text {
+  match aspect {
+    :mode => if reading.registers[supervisor] == 0 { "user mode" } else { "supervisor mode" }
+    :mapping => "base {reading.registers[base]}, bound {reading.registers[bound]}"
+    :control(register) => "{processor.registers[register].name} = {reading.registers[register]}"
+  }
+}
+
+fn outcome(processor: Processor, symptom: Symptom, reading: Reading) -> Text {
+  if reading.seen is :trap { return "traps" }
+  (:wrong_value(place), :value(value)) = (symptom, reading.seen) else return "doesn't trap"
+
+  name = program.place_name(processor, place)
+  match place {
+    :register(register)
+      if processor.registers[register].is_privileged() => if reading.registers[register] == value {
+        "leaves {name} at {value}"
+      } else {
+        "changes {name} to {value}"
+      }
+    :register(_) => "gives {name} = {value}"
+    :cell(cell) => "gives {value} in word {cell} of the program's memory"
+  }
+}
+
+fn closing(processor: Processor, verdicts: [Verdict]) -> Text {
+  answer = match conclude(verdicts) {
+    :can_host => "Yes, {processor.name} can host a guest."
+    :cannot_host => "No, {processor.name} can't host a guest."
+    :unsettled => "Maybe. Nothing is accused, but {processor.name} isn't cleared."
+  }
+
+  counts = [
+    (verdicts.count(verdict => verdict is :accused(_, _)), "accused"),
+    (verdicts.count(verdict => verdict is :suspected), "suspected"),
+    (verdicts.count(verdict => verdict is :passed(:sampled(_, _))), "only sampled"),
+    (
+      verdicts.count(verdict => verdict is :always_traps | :passed(:complete(_))),
+      "tested completely",
+    ),
+  ]
+
+  tally =
+    counts.filter(((count, _)) => count > 0).map(((count, what)) => "{count} {what}").join(", ")
+  "{answer} Instructions: {tally}."
+}
