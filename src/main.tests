@@ -52,6 +52,23 @@ test "a guest's own user program is relocated twice, and its traps are passed on
   })
 }
 
+test "a program can choose where its guest is loaded" with scenarios {
+  with_tool(() => {
+    write_file("p", ".origin 7\nREALADDR 1\n.show a\n.show a")
+    stdout = """
+                    #  native  guest
+        .origin 7   #
+        REALADDR 1  #                 ran without the monitor
+        .show a     #  1       8      <-- the runs part ways
+        .show a     #  1       8      <--
+
+      The runs differ.
+
+      """
+    expect run_command("run kestrel p") == CommandResult { exit_code: 1, stdout }
+  })
+}
+
 test "bad input is refused with its file and line" with scenarios {
   with_tool(() => {
     write_file("p", "SWAP\nFLY")

@@ -1,4 +1,11 @@
+import random
+import ./description
 import ./helpers { with_rows }
+import ./machine { Call }
+import ./model { Truth }
+import ./monitor { Layout }
+import ./program { Program, Step }
+import ./trial
 
 // Returns the verdict on a row, or the program that accuses it.
 fn verdict_on(row: Str) -> Text {
@@ -24,6 +31,8 @@ test verdict_on {
   "X | never | a = a + b + flag"                    => "5000 of 17 bits"
   "X n | never | a = mem[n]"                        => "5000 of 24 bits"
   `X | never | a = mem[0]; if base == 255 { level = 0 }` => "suspected"
+  "X | never | a = a + base - base; level = level"  => "5000 of 26 bits"
+  "X | never | base = base + a - a"                 => "5000 of 24 bits"
   "X | never | a = supervisor"                      => "X; .show a"
   "X | never | a = base"                            => "X; .show a"
   "X | never | a = bound"                           => ".set bound 255; X; .show a"
@@ -35,4 +44,62 @@ test verdict_on {
   `X | never | if supervisor { level = a }`         => ".set level 1; X; .show level"
   `X | never | if user { supervisor = 1 }`          => ".set supervisor 0; X; .show supervisor"
   `X | never | if mem[3] == 200 { a = user }`       => ".set phys[3] 200; X; .show a"
+}
+
+test "a pass is only complete if both of its searches were" {
+  expect weaker(:complete(3), :complete(5)) == :complete(5)
+  expect weaker(:complete(3), :sampled(9, 50)) == :sampled(9, 50)
+  expect weaker(:sampled(9, 50), :complete(3)) == :sampled(9, 50)
+}
+
+// Only a rare row, which uses memory many times, reads more bits than this.
+const tiny_effort = Effort { complete_bits: 22, samples: 1000, seed: 0 }
+
+fn tiny_verdict(rows: Str) -> Verdict {
+  judge(description.parse("{model.heading}{rows}"), 0, tiny_effort)
+}
+
+test "the verdict on a random row is what trying every state of the model gives" (seed: Int) {
+  set_time_limit(120s)
+  var rng = random.new(seed)
+  for _ in 0..3 {
+    row = model.random_row(edit rng)
+    source = row.source("X")
+    found: Truth = match tiny_verdict(source) {
+      :always_traps | :passed(:complete(_)) => :harmless
+      :suspected => :only_harms_host
+      :accused(_, _) => :visibly_breaks
+      :passed(:sampled(_, _)) => continue  // This verdict promises nothing.
+    }
+
+    expect (source, found) == (source, row.truth())
+  }
+}
+
+// This is Popek and Goldberg's theorem.
+test "no program can tell that it's a guest on a processor that was cleared" (seed: Int) {
+  var rng = random.new(seed), rows = ""
+  for number in 0..12 {
+    source = model.random_row(edit rng).source("X{number}")
+    if tiny_verdict(source) is :always_traps | :passed(:complete(_)) { rows.add(source) }
+  }
+
+  processor = description.parse("{model.heading}{rows}NOP n:1 | never |")
+  layout = Layout { origin: u64(rng.between(1, 3)), mask: 3 }
+  var steps = List<Step>()
+  for _ in 0..100 {
+    register = Size(rng.below(5))
+    steps.push(:set(:register(register), rng.next() & processor.registers[register].mask()))
+    steps.push(:set(:cell(rng.next() % (layout.last() + 1)), rng.next() % 4))
+    steps.push(:call(Call {
+      instruction: rng.below(processor.instructions.size),
+      operands: [rng.next() % 2],
+    }))
+
+    for shown in 0..5 { steps.push(:show(:register(shown))) }
+    for cell in 0..=layout.last() { steps.push(:show(:cell(cell))) }
+  }
+
+  outcome = trial.run_both(processor, Program { layout, steps })
+  expect outcome.all(row => row.native == row.guest and row.route != :escaped)
 }
