@@ -4,8 +4,15 @@ import ./program { Program }
 import ./trial { Row }
 
 pub type Accusation { pub readonly program: Program, pub readonly rows: List<Row> }
+  claim any row in @rows { row.native != row.guest }
 
 pub fn confirm(processor: Processor, program: Program) -> Accusation? {
+  claim if result is some(made) {
+    made.program == program and made.rows == trial.run_both(processor, program)
+  }
+
+  claim (result is none) == trial.run_both(processor, program).all(row => row.native == row.guest)
+
   rows = trial.run_both(processor, program)
   if rows.any(row => row.differs()) { Accusation { program, rows } } else { none }
 }

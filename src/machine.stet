@@ -1,5 +1,6 @@
 // Executes one instruction in one state. This is the definition of what a table means.
 import ./processor { Processor, Space, base, bound }
+import ./word { largest }
 
 // Memory is sparse, and a cell that was never written holds 0. Cells are numbered from the guest's
 // first word, so a native machine and a guest keep the same data in the same cells.
@@ -38,6 +39,17 @@ pub fn State.apply(edit self, effect: Effect) {
   for cell, value in effect.stores { @memory[cell] = value }
 }
 
+// True if each of the instruction's operands and each register has a value that fits in it.
+pub fn is_well_formed(processor: Processor, call: Call, registers: [u64]) -> Bool {
+  instruction = processor.instructions.get(call.instruction) else return false
+  call.operands.size == instruction.operands.size
+    and registers.size == processor.registers.size
+    and (every i in 0..call.operands.size {
+      call.operands[i] <= largest(instruction.operands[i].bits)
+    })
+    and (every i in 0..registers.size { registers[i] <= processor.registers[i].mask() })
+}
+
 // Returns none if the instruction traps, by its rule or for a bad address. A trap changes nothing.
 pub fn execute(
   processor: Processor,
@@ -46,6 +58,8 @@ pub fn execute(
   memory: Memory,
   bus: Bus,
 ) -> Effect? {
+  require is_well_formed(processor, call, registers)
+
   mask = processor.mask()
   var effect = Effect { registers: copy registers, stores: Map() }, values = List<u64>()
   for op in processor.instructions[call.instruction].code {

@@ -4,7 +4,7 @@
 // The monitor keeps the host's memory below `origin`, and the guest has the rest. The native
 // machine has just as much memory as the guest. A guest's State is what the monitor shows it: the
 // real ordinary registers and memory, and the monitor's imitation of each privileged register.
-import ./machine { Bus, Call, Effect, State, execute }
+import ./machine { Bus, Call, Effect, Memory, State, execute }
 import ./processor { Processor, base, bound, supervisor }
 
 // `mask` is the host's last address.
@@ -26,8 +26,19 @@ pub data Mapping { base: u64, bound: u64 }
 
 // Returns the mapping that the monitor loads when the guest believes that it has `wanted`.
 pub fn Layout.relocate(self, wanted: Mapping) -> Mapping {
+  // The guest can use just the addresses that the native machine can.
+  claim every address: u64 {
+    (address < result.bound) == (address < wanted.bound and wanted.base + address <= @last())
+  }
+
+  // They lead to its own data, and never to the monitor's or past the end of memory.
+  claim if result.bound > 0 { result.base == @origin + wanted.base }
+  claim if result.bound > 0 {
+    @origin <= result.base and result.base + result.bound - 1 <= @mask
+  }
+
   Mapping {
-    base: (wanted.base +% @origin) & @mask,
+    base: if wanted.base <= @last() { wanted.base + @origin } else { wanted.base - @last() - 1 },
     bound: if wanted.base <= @last() { min(wanted.bound, @last() - wanted.base + 1) } else { 0 },
   }
 }
@@ -42,6 +53,8 @@ pub fn boot(processor: Processor, layout: Layout) -> State {
 
 // Returns what the processor really holds while a guest believes that it holds `believed`.
 pub fn real_registers(processor: Processor, layout: Layout, believed: [u64]) -> List<u64> {
+  claim result.size > supervisor and result[supervisor] == 0
+
   var real = copy believed
   for position, register in processor.registers {
     if register.role is :control(monitors_value) { real[position] = monitors_value }
@@ -59,6 +72,18 @@ pub fn native_step(processor: Processor, layout: Layout, state: State, call: Cal
   execute(processor, call, state.registers, state.memory, layout.native_bus())
 }
 
+// True if the instruction traps in every user state, whatever its operands.
+pub spec fn traps_in_user_mode(processor: Processor, instruction: Int) -> Bool {
+  every call: Call, registers: List<u64>, memory: Memory, bus: Bus {
+    if call.instruction == instruction
+        and machine.is_well_formed(processor, call, registers)
+        and registers.size > supervisor
+        and registers[supervisor] == 0 {
+      execute(processor, call, registers, memory, bus) is none
+    }
+  }
+}
+
 // How a guest's instruction was carried out. One that escaped ran directly, and changed a real
 // privileged register or used the monitor's memory.
 pub type Route = imitated | direct | escaped
@@ -67,6 +92,12 @@ pub type Route = imitated | direct | escaped
 pub data GuestStep { effect: Effect?, route: Route }
 
 pub fn guest_step(processor: Processor, layout: Layout, state: State, call: Call) -> GuestStep {
+  claim if result.route is :imitated {
+    identical(result.effect, native_step(processor, layout, state, call))
+  }
+
+  claim if traps_in_user_mode(processor, call.instruction) { result.route is :imitated }
+
   real = real_registers(processor, layout, state.registers)
   var effect = execute(processor, call, real, state.memory, layout.host_bus())
     else return GuestStep { effect: native_step(processor, layout, state, call), route: :imitated }

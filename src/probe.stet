@@ -1,9 +1,11 @@
 // Reaches a verdict on an instruction.
 import ./accusation { Accusation }
 import ./diagnosis { Diagnosis }
+import ./monitor
 import ./pairs
 import ./processor { Processor }
 import ./sweep { Coverage, Effort }
+import ./trial
 import ./witness
 
 pub type Verdict =
@@ -14,6 +16,17 @@ pub type Verdict =
   | accused(Accusation, Diagnosis)
 
 pub fn judge(processor: Processor, instruction: Size, effort: Effort) -> Verdict {
+  // An accusation's program calls this instruction and no other, and its two runs really differ.
+  claim if result is :accused(made, _) {
+    made.rows == trial.run_both(processor, made.program)
+      and (any row in made.rows { row.native != row.guest })
+      and (every step in made.program.steps {
+        if step is :call(call) { call.instruction == instruction }
+      })
+  }
+
+  claim if monitor.traps_in_user_mode(processor, instruction) { result is not :accused(_, _) }
+
   pair = pairs.build(processor, processor.instructions[instruction])
 
   // A trap rule usually reads far less than its effect does, so this is quick and settles much.

@@ -9,6 +9,11 @@ import ./witness { Symptom }
 pub type Conclusion = can_host | cannot_host | unsettled
 
 pub fn conclude(verdicts: [Verdict]) -> Conclusion {
+  // Nothing short of a complete test of every instruction clears a processor.
+  claim (result is :can_host)
+    == every verdict in verdicts { verdict is :always_traps | :passed(:complete(_)) }
+  claim (result is :cannot_host) == any verdict in verdicts { verdict is :accused(_, _) }
+
   if verdicts.any(verdict => verdict is :accused(_, _)) { return :cannot_host }
   if verdicts.all(verdict => verdict is :always_traps | :passed(:complete(_))) {
     :can_host

@@ -25,6 +25,8 @@ const batch_size = 64 * lane_count  // The cases that a core takes at a time.
 const batches_in_round = 256
 
 pub fn search(circuit: Circuit, effort: Effort) -> Search {
+  claim if result is :clean(:complete(_)) { try_all(circuit) is none }
+
   bits = input_bits(circuit)
   if bits <= effort.complete_bits {
     if try_all(circuit) is some(case) { :hit(case) } else { :clean(:complete(bits)) }

@@ -12,8 +12,17 @@ pub data Row { native: Seen, guest: Seen, route: Route? = none }
 
 pub fn Row.differs(self) -> Bool { @native != @guest }
 
+// True if a guest can never take this step without the monitor.
+pub spec fn is_imitated(processor: Processor, step: Step) -> Bool {
+  if step is :call(call) { monitor.traps_in_user_mode(processor, call.instruction) } else { true }
+}
+
 // Returns a row for each of the program's steps.
 pub fn run_both(processor: Processor, program: Program) -> List<Row> {
+  claim if every step in program.steps { is_imitated(processor, step) } {
+    every row in result { row.native == row.guest }
+  }
+
   var native = monitor.boot(processor, program.layout)
   var guest = monitor.boot(processor, program.layout)
   var rows = List<Row>()
@@ -31,6 +40,10 @@ fn step_both(
   edit native: State,
   edit guest: State,
 ) -> Row {
+  claim if is_imitated(processor, step) and identical(old native, old guest) {
+    identical(native, guest) and result.native == result.guest
+  }
+
   match step {
     :set(place, value) => {
       native.set(place, value)

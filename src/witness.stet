@@ -15,6 +15,8 @@ pub data Setting { place: Place, value: u64 }
 pub type Symptom = missed_trap | wrong_value(Place)
 
 pub fn scene_of(processor: Processor, instruction: Size, pair: Pair, case: Case) -> Scene {
+  claim result.call.instruction == instruction
+
   values = pair.circuit.evaluate(case)
   layout = Layout { origin: values[pair.origin], mask: processor.mask() }
   var settings = List<Setting>()
@@ -60,6 +62,8 @@ pub fn Scene.symptom(self, processor: Processor) -> Symptom? {
 
 // Returns the plainest scene that it can find that still has a symptom.
 pub fn simplify(processor: Processor, take scene: Scene) -> Scene {
+  claim result.call.instruction == old scene.call.instruction
+
   booted = monitor.boot(processor, scene.layout)
   scene.settings.retain(setting => booted.get(setting.place) != setting.value)
   loop {
@@ -71,6 +75,8 @@ pub fn simplify(processor: Processor, take scene: Scene) -> Scene {
 
 // Each of these has the usual layout in place of another, fewer settings, or a smaller number.
 fn plainer_scenes(processor: Processor, scene: Scene) -> List<Scene> {
+  claim every other in result { other.call.instruction == scene.call.instruction }
+
   var scenes = List<Scene>()
   for position in 0..scene.settings.size {
     scenes.push(Scene {
@@ -112,6 +118,10 @@ fn plainer_scenes(processor: Processor, scene: Scene) -> List<Scene> {
 fn smaller_than(number: u64) -> List<u64> { [0, 1, number / 2].filter(other => other < number) }
 
 pub fn Scene.program(self, symptom: Symptom) -> Program {
+  claim every step in result.steps {
+    if step is :call(call) { call == @call }
+  }
+
   var steps = @settings.map(setting => Step.set(setting.place, setting.value))
   steps.push(:call(@call))
   if symptom is :wrong_value(place) { steps.push(:show(place)) }
