@@ -1,0 +1,43 @@
+#!/bin/sh
+# Runs large inputs through the built program, $PROGRAM.
+set -eu
+
+# A thousand instructions on 64-bit words, half of which leak.
+awk 'BEGIN {
+  print "processor Wide\nword 64\nregister a, b"
+  for (i = 0; i < 500; i++) {
+    print "ADD" i " n | never | a = a + mem[n] + " i
+    print "LEAK" i " | never | if b == " i " { a = base }"
+  }
+}' > wide.cpu
+code=0
+"$PROGRAM" probe wide.cpu --samples 100000 > out || code=$?
+[ "$code" = 1 ]
+grep -q 'Instructions: 500 accused, 500 only sampled.$' out
+
+# 2^32 cases each. Only the largest value of `a` misbehaves.
+cat > needle.cpu <<'TABLE'
+processor Needle
+word 31
+register a
+X | never                     | if a + 9 == 8 { a = supervisor }
+Y | supervisor and a + 9 == 8 |
+TABLE
+code=0
+"$PROGRAM" probe needle.cpu > out || code=$?
+[ "$code" = 1 ]
+[ "$(grep -c '.set a 2147483647' out)" = 2 ]
+
+# One instruction that moves a block of 32 words.
+awk 'BEGIN {
+  printf "processor Block\nword 16\nregister a, b\nMOVE | never | "
+  for (i = 0; i < 32; i++) printf "mem[a + %d] = mem[b + %d]; ", i, i
+}' > block.cpu
+code=0
+"$PROGRAM" probe block.cpu --samples 100000 > out || code=$?
+[ "$code" = 3 ]
+
+# A program of 200,000 steps.
+awk 'BEGIN { for (i = 0; i < 100000; i++) print ".set phys[" i "] " i "\nADD7 " i; print ".show a" }' > long.prog
+"$PROGRAM" run wide.cpu long.prog > out
+grep -q '5000650000  *5000650000' out
