@@ -19,3 +19,24 @@
 4. The monitor is fair: it's never to blame for a difference. It runs the guest in user mode, maps
    exactly the memory that the native machine would, and imitates every trapped instruction exactly.
 5. A mistake in a table or a program is refused with its line, and is never guessed at.
+
+## Other rules
+- A verdict holds wherever the guest is loaded, but only for the values that the table gives the
+  monitor's control registers. So a trap that a control register switches on counts as a trap.
+- The native machine has as much memory as the guest. The monitor cuts a guest's bound off at the end
+  of that memory, which is how reading `bound` gives it away.
+- The monitor's own memory holds zeros. It repairs any real register that a guest has changed before
+  the next step.
+- A run starts in supervisor mode, with base 0, all of memory mapped, and 0 everywhere else.
+- A program's lines run once each, in order. A table's `pc` is an ordinary register, so a jump shows
+  as a change to it.
+- A trap undoes the whole instruction, and the program goes on with its next line.
+- An effect's statements run in order, but a change to `base` or `bound` only moves `mem` from the
+  next instruction.
+- `and` and `or` evaluate both sides, so a bad address on either side traps.
+- `x / 0` is the largest word, `x % 0` is `x`, and a shift by the word size or more gives 0.
+- A value that's stored in a narrow register loses its high bits. A written number has to fit.
+- A row may nest 256 levels deep, and a deeper one is refused.
+- An instruction that has several faults is accused of the first that's found.
+- Samples favor small numbers, equal numbers and the instruction's own constants, and may repeat. The
+  same table and options always give the same report.
