@@ -25,7 +25,7 @@
   monitor's control registers. So a trap that a control register switches on counts as a trap.
 - The native machine has as much memory as the guest. The monitor cuts a guest's bound off at the end
   of that memory, which is how reading `bound` gives it away.
-- The monitor's own memory holds zeros. It repairs any real register that a guest has changed before
+- The monitor's own memory starts as zeros. It repairs any real register that a guest has changed before
   the next step.
 - A run starts in supervisor mode, with base 0, all of memory mapped, and 0 everywhere else.
 - A program's lines run once each, in order. A table's `pc` is an ordinary register, so a jump shows
@@ -36,7 +36,7 @@
 - `and` and `or` evaluate both sides, so a bad address on either side traps.
 - `x / 0` is the largest word, `x % 0` is `x`, and a shift by the word size or more gives 0.
 - A value that's stored in a narrow register loses its high bits. A written number has to fit.
-- A row may nest 256 levels deep, and a deeper one is refused.
+- A row may nest about 250 levels deep, and a deeper one is refused.
 - An instruction that has several faults is accused of the first that's found.
 - Samples favor small numbers, equal numbers and the instruction's own constants, and may repeat. The
   same table and options always give the same report.

@@ -91,8 +91,7 @@ pub fn execute(
   effect
 }
 
-// `registers` are those that the instruction began with, so a new mapping applies from the next
-// one.
+// `registers` are those that the instruction began with, so it can't move its own mapping.
 fn find_cell(space: Space, address: u64, registers: [u64], bus: Bus, mask: u64) -> u64? {
   physical = match space {
     :physical => address

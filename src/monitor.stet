@@ -1,5 +1,4 @@
-// A trap-and-emulate monitor, and the native machine that its guest should be unable to tell it
-// from.
+// A trap-and-emulate monitor, and the native machine that it imitates.
 //
 // The monitor keeps the host's memory below `origin`, and the guest has the rest. The native
 // machine has just as much memory as the guest. A guest's State is what the monitor shows it: the
@@ -53,7 +52,9 @@ pub fn boot(processor: Processor, layout: Layout) -> State {
 
 // Returns what the processor really holds while a guest believes that it holds `believed`.
 pub fn real_registers(processor: Processor, layout: Layout, believed: [u64]) -> List<u64> {
-  claim result.size > supervisor and result[supervisor] == 0
+  claim result.size > bound and result[supervisor] == 0
+  claim Mapping { base: result[base], bound: result[bound] }
+    == layout.relocate(Mapping { base: believed[base], bound: believed[bound] })
 
   var real = copy believed
   for position, register in processor.registers {
@@ -92,6 +93,14 @@ pub type Route = imitated | direct | escaped
 pub data GuestStep { effect: Effect?, route: Route }
 
 pub fn guest_step(processor: Processor, layout: Layout, state: State, call: Call) -> GuestStep {
+  claim (result.route is :imitated)
+    == (execute(
+      processor,
+      call,
+      real_registers(processor, layout, state.registers),
+      state.memory,
+      layout.host_bus(),
+    ) is none)
   claim if result.route is :imitated {
     identical(result.effect, native_step(processor, layout, state, call))
   }

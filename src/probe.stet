@@ -49,8 +49,7 @@ pub fn judge(processor: Processor, instruction: Size, effort: Effort) -> Verdict
   }
 }
 
-// Returns the coverage to report for two searches: a sampled one if there is one, or else the
-// wider.
+// Of two searches' coverage, returns a sampled one if there is one, or else the wider.
 fn weaker(first: Coverage, second: Coverage) -> Coverage {
   match (first, second) {
     (:complete(bits), :complete(other_bits)) => :complete(max(bits, other_bits))
