@@ -6,6 +6,7 @@ import ./model { Truth }
 import ./monitor { Layout }
 import ./program { Program, Step }
 import ./trial
+import ./word { Bits, largest }
 
 // Returns the verdict on a row, or the program that accuses it.
 fn verdict_on(row: Str) -> Text {
@@ -50,6 +51,39 @@ test "a pass is only complete if both of its searches were" {
   expect weaker(:complete(3), :complete(5)) == :complete(5)
   expect weaker(:complete(3), :sampled(9, 50)) == :sampled(9, 50)
   expect weaker(:sampled(9, 50), :complete(3)) == :sampled(9, 50)
+}
+
+const quick_effort = Effort { complete_bits: 16, samples: 20_000, seed: 0 }
+
+// `declarations` are a table's lines after its word size.
+fn first_verdict(word: Bits, declarations: Str) -> Verdict {
+  judge(description.parse("processor P\nword {word}\n{declarations}"), 0, quick_effort)
+}
+
+test "a trap rule that trapped every sample may still let a guest through" {
+  row = "X | user and a * 0o7654321 != 0o123456701234 | b = supervisor"
+  expect first_verdict(36, "register a, b\n{row}") is :passed(:sampled(20_000, _))
+}
+
+test "a word of memory is tried with more than 8 bits" {
+  row = `X | never | if mem[0] == 256 { f = supervisor }`
+  expect first_verdict(12, "register f:1\n{row}") is :accused(_, _)
+}
+
+test "a fault is found that needs the highest bit of anything that an instruction reads" {
+  word = Bits(each(2, 7, 9, 12, 17, 31, 33, 63, 64))
+  source = each("a", "n", "level", "base", "bound", "mem[0]", "mem[1] ^ mem[0]", "phys[1]")
+  value = largest(word) - 1
+  row = "X n | never | if ({source}) == {value} \{ f = supervisor }"
+  expect first_verdict(word, "register a, f:1\ncontrol level\n{row}") is :accused(_, _)
+}
+
+test "the count of cases has every bit that an instruction reads" (word: Bits) {
+  // It reads the bound, `a`, `n`, `f` and a word of memory.
+  row = "X n | never | a = a + mem[n] + f"
+  :passed(:complete(bits) | :sampled(_, bits)) =
+    first_verdict(word, "register a, f:1\n{row}") else panic("it's harmless")
+  expect bits == 4 * word + 1
 }
 
 // Only a rare row, which uses memory many times, reads more bits than this.
