@@ -25,8 +25,9 @@
   monitor's control registers. So a trap that a control register switches on counts as a trap.
 - The native machine has as much memory as the guest. The monitor cuts a guest's bound off at the end
   of that memory, which is how reading `bound` gives it away.
-- The monitor's own memory starts as zeros. It repairs any real register that a guest has changed before
-  the next step.
+- The monitor's own memory starts as zeros in a run, but a verdict doesn't count on that. So an
+  instruction that only traps because of what it reads there is suspected.
+- The monitor repairs any real register that a guest has changed before the next step.
 - A run starts in supervisor mode, with base 0, all of memory mapped, and 0 everywhere else.
 - A program's lines run once each, in order. A table's `pc` is an ordinary register, so a jump shows
   as a change to it.

@@ -182,10 +182,13 @@ pub type Truth = harmless | only_harms_host | visibly_breaks
 pub fn Row.truth(self) -> Truth {
   var truth: Truth = :harmless
   for installed in 1..4 {
-    for contents in 0..1 << (2 * installed) {
+    // The words after the guest's are the monitor's, which only `phys` can reach.
+    words = if @source("X").contains("phys") { 4 } else { installed }
+    for contents in 0..1 << (2 * words) {
+      is_monitor_blank = contents >> (2 * installed) == 0
       for n in 0..512 {
         registers = [n & 1, (n >> 1) & 3, (n >> 3) & 3, (n >> 5) & 3, (n >> 7) & 1]
-        memory = [contents & 3, (contents >> 2) & 3, contents >> 4, 0]
+        memory = [contents & 3, (contents >> 2) & 3, (contents >> 4) & 3, contents >> 6]
         native = Computer {
           registers,
           base: registers[1],
@@ -196,8 +199,9 @@ pub fn Row.truth(self) -> Truth {
         }
 
         match compare(self, native) {
-          :visibly_breaks => return :visibly_breaks
-          :only_harms_host => truth = :only_harms_host
+          // A program starts with zeros in the monitor's memory, so it can't show any other fault.
+          :visibly_breaks if is_monitor_blank => return :visibly_breaks
+          :visibly_breaks | :only_harms_host => truth = :only_harms_host
           :harmless => {}
         }
       }
@@ -220,7 +224,7 @@ fn compare(row: Row, native: Computer) -> Truth {
   }
 
   for address in 0..4 {
-    host.memory[address] = if address < origin { 0 } else { native.memory[address - origin] }
+    host.memory[address] = native.memory[(address + 4 - origin) % 4]
   }
 
   hosted = host.after(row)

@@ -9,6 +9,8 @@ import ./processor { Instruction, Processor, Space, base, bound, supervisor }
 import ./word { Operator }
 
 // Each of the last three wires is a question, whose answer is yes in the cases where it isn't 0.
+// `diverges` takes the monitor's memory to be zeros, as it is when a program starts. The other two
+// let it hold anything.
 pub data Pair {
   circuit: Circuit,
   origin: Wire,
@@ -25,9 +27,12 @@ pub data Content { cell: Wire, value: Wire }
 
 data Store { cell: Wire, value: Wire, when: Wire }
 
-// One of the two executions.
+// Where an instruction is executed. On a blank host, the monitor's memory holds only zeros.
+type Host = native | blank_host | any_host
+
+// One execution.
 data Side {
-  is_guest: Bool,
+  host: Host,
   registers: List<Wire>,
   stores: List<Store> = [],
   traps_by_rule: Wire,
@@ -47,15 +52,17 @@ pub fn build(processor: Processor, instruction: Instruction) -> Pair {
   window = builder.window(registers, origin)
   real = builder.real_registers(registers, window)
 
-  native = builder.execute(instruction, operands, registers, window, is_guest: false)
-  guest = builder.execute(instruction, operands, real, window, is_guest: true)
-
-  // Whenever the guest traps, the monitor puts everything right.
-  runs_directly = builder.circuit.negate(guest.traps)
+  native = builder.execute(instruction, operands, registers, window, :native)
+  var guest = builder.execute(instruction, operands, real, window, :blank_host)
   differs = builder.differs(native, guest, registers, window)
+  diverges = builder.unless_it_traps(guest, differs)
+
+  if loads_physical(instruction) {
+    guest = builder.execute(instruction, operands, real, window, :any_host)
+  }
+
   harms_host = builder.harms_host(guest, real)
-  diverges = builder.gate(:both, runs_directly, differs)
-  escapes = builder.gate(:both, runs_directly, harms_host)
+  escapes = builder.unless_it_traps(guest, harms_host)
   passes_trap_rule = builder.circuit.negate(guest.traps_by_rule)
   Builder { circuit, contents, .. } = take builder
   Pair { circuit, origin, registers, operands, contents, passes_trap_rule, diverges, escapes }
@@ -67,6 +74,17 @@ fn sees_mapping(instruction: Instruction) -> Bool {
     :load(space, _, _) | :store(space, _, _, _) => space is :physical
     :number(_) | :operand(_) | :binary(_, _, _) | :trap(_) => false
   })
+}
+
+// Only such an instruction can tell what the monitor's memory holds.
+fn loads_physical(instruction: Instruction) -> Bool {
+  instruction.code.any(op => op is :load(:physical, _, _))
+}
+
+// Whenever the guest traps, the monitor puts everything right.
+fn Builder.unless_it_traps(edit self, guest: Side, fault: Wire) -> Wire {
+  runs_directly = @circuit.negate(guest.traps)
+  @gate(:both, runs_directly, fault)
 }
 
 fn Builder.gate(edit self, operator: Operator, x: Wire, y: Wire) -> Wire {
@@ -139,11 +157,11 @@ fn Builder.execute(
   operands: [Wire],
   registers: [Wire],
   window: Window,
-  is_guest: Bool,
+  host: Host,
 ) -> Side {
   zero = @circuit.constant(0)
   var side = Side {
-    is_guest,
+    host,
     registers: copy registers,
     traps_by_rule: zero,
     traps: zero,
@@ -165,7 +183,8 @@ fn Builder.execute(
       }
       :load(space, address, when) => {
         cell = @access(edit side, space, values[address], values[when], window)
-        loaded = @load(side.stores, cell, window, may_stray: is_guest and space is :physical)
+        loaded =
+          @load(side.stores, cell, window, may_be_blank: host is :blank_host and space is :physical)
         value = @circuit.select(values[when], loaded, zero)
       }
       :store(space, address, source, when) => {
@@ -196,13 +215,18 @@ fn Builder.access(
   (cell, is_outside) = match space {
     :mapped => (@gate(:add, window.start, address), @gate(:at_most, window.size, address))
     :physical => {
-      reached = if side.is_guest { @gate(:subtract, address, window.origin) } else { address }
+      reached = if side.host is :native {
+        address
+      } else {
+        @gate(:subtract, address, window.origin)
+      }
+
       (reached, @gate(:below, window.last, reached))
     }
   }
 
   goes_outside = @gate(:both, when, is_outside)
-  if side.is_guest and space is :physical {
+  if side.host is not :native and space is :physical {
     side.strays = @gate(:either, side.strays, goes_outside)
   } else {
     side.traps = @gate(:either, side.traps, goes_outside)
@@ -217,13 +241,13 @@ fn Builder.load(
   stores: [Store],
   cell: Wire,
   window: Window,
-  may_stray: Bool = false,
+  may_be_blank: Bool = false,
 ) -> Wire {
   // If a store surely wrote this cell, its old value needn't be an input.
   covered_by =
     stores.find_last_where(store => store.cell == cell and @circuit.known_value(store.when) == 1)
   var value = if covered_by is some(position) { stores[position].value } else { @initial(cell) }
-  if may_stray and covered_by is none {
+  if may_be_blank and covered_by is none {
     is_guests = @gate(:at_most, cell, window.last)
     zero = @circuit.constant(0)
     value = @circuit.select(is_guests, value, zero)

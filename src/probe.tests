@@ -40,6 +40,8 @@ test verdict_on {
   "X | never | a = base & 1"                        => ".origin 1; X; .show a"
   "X | never | mem[7] = level"                      => "X; .show phys[7]"
   "X | never | phys[7] = 1"                         => "X; .show phys[7]"
+  "X | phys[0] == 0 | a = supervisor"               => "suspected"
+  "X | user or phys[0] == 0 | a = supervisor"       => "always traps"
   "X | supervisor |"                                => "X"
   "X n | user and n != 77 | a = base"               => "X 77; .show a"
   `X | never | if supervisor { level = a }`         => ".set level 1; X; .show level"

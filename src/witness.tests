@@ -18,7 +18,14 @@ test "the circuit and the machine agree on any case, at any word size" (seed: In
 
     values = pair.circuit.evaluate(case)
     scene = scene_of(processor, 0, pair, case)
-    step = monitor.guest_step(processor, scene.layout, scene.state(processor), scene.call)
+
+    // A scene leaves the monitor's memory blank, but the other two questions don't.
+    var state = scene.state(processor)
+    for content in pair.contents {
+      state.set(:cell(values[content.cell]), values[content.value])
+    }
+
+    step = monitor.guest_step(processor, scene.layout, state, scene.call)
     expect (values[pair.diverges] != 0) == (scene.symptom(processor) is not none)
     expect (values[pair.escapes] != 0) == (step.route is :escaped)
     if values[pair.passes_trap_rule] == 0 { expect step.route is :imitated }
