@@ -76,8 +76,7 @@ visible results are what it shows, and which of its instructions trap.
 ## What's proved and what's tested
 Proved, for every run that finishes:
 - An instruction that traps in every user state is never accused. A program made only of such
-  instructions shows the same results both ways. (This leaves out a trap rule that's only always
-  true because of how wide a word of memory is, such as `mem[0] <= 255`.)
+  instructions shows the same results both ways.
 - An instruction that traps to the monitor has exactly its native effect.
 - A guest really runs in user mode. Its mapping allows just the addresses that it would natively,
   and they lead to its own memory.

@@ -51,6 +51,9 @@ pub fn is_well_formed(processor: Processor, call: Call, registers: [u64]) -> Boo
 }
 
 // Returns none if the instruction traps, by its rule or for a bad address. A trap changes nothing.
+//
+// It sees only a word of each cell, and no address that's wider than a word. So every Memory and
+// Bus behaves as one that could really exist, and a claim about all of them assumes no more.
 pub fn execute(
   processor: Processor,
   call: Call,
@@ -75,7 +78,7 @@ pub fn execute(
       :load(space, address, when) => if values[when] != 0 {
         cell = try find_cell(space, values[address], registers, bus, mask)
         effect.highest_cell_used = max(effect.highest_cell_used, cell)
-        value = effect.stores.get(cell) else memory.get(cell) else 0
+        value = (effect.stores.get(cell) else memory.get(cell) else 0) & mask
       }
       :store(space, address, source, when) => if values[when] != 0 {
         cell = try find_cell(space, values[address], registers, bus, mask)
@@ -99,5 +102,5 @@ fn find_cell(space: Space, address: u64, registers: [u64], bus: Bus, mask: u64) 
     :mapped => return none
   }
 
-  if physical <= bus.last { (physical -% bus.origin) & mask } else { none }
+  if physical <= min(bus.last, mask) { (physical -% bus.origin) & mask } else { none }
 }

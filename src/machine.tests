@@ -45,3 +45,15 @@ test "the trap rule and the bound each stop an instruction" {
   expect run("never", "a = mem[n]", bound_value: 3) is none
   expect run("never", "a = mem[n]", bound_value: 4) is not none
 }
+
+test "a rule that's only always true at this word size traps with any memory and any bus" (
+  contents: u64,
+  base_value: u8,
+  bus: Bus,
+) {
+  rule = each("user and mem[0] <= 255", "user and base + 1 != mem[1] * 0")
+  registers: List<u64> = [0, base_value, 255, 0, 0, 0, 0]
+  memory = Map.of(List.filled_by(256, cell => u64(cell)), cell => (cell, contents))
+  call = Call { instruction: 0, operands: [] }
+  expect execute(with_rows("X | {rule} |"), call, registers, memory, bus) is none
+}

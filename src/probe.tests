@@ -27,6 +27,7 @@ fn verdict_on(row: Str) -> Text {
 test verdict_on {
   "X | user | a = base; b = phys[bound]; level = 0" => "always traps"
   "X | a < 9 or a > 8 or supervisor | a = base"     => "always traps"
+  "X | user and mem[0] <= 255 | a = base"           => "always traps"
   "X | never |"                                     => "all of 0 bits"
   "X | never | a = a + b"                           => "all of 16 bits"
   "X | never | a = a + b + flag"                    => "5000 of 17 bits"
