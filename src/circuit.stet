@@ -1,5 +1,7 @@
 // A calculation on words with no branches, so that it can be run on many states side by side.
-import ./word { Bits, Operator }
+part proofs/circuit
+
+import ./word { Bits, Operator, is_mask, largest }
 
 // A gate's result, by the gate's position. A gate only reads earlier gates.
 pub type Wire = Size
@@ -16,11 +18,61 @@ pub type Circuit {
   pub readonly input_count: Size = 0,
   wires: Map<Gate, Wire> = Map(),  // Asking for the same gate twice gives the same wire.
 }
+  claim is_mask(@mask)
+  claim every wire, gate in @gates { gate.fits(wire, @mask) }
+  claim every gate, wire in @wires { @gates.get(wire) == gate }
 
-pub fn Circuit.new(mask: u64) -> Circuit { Circuit { mask } }
+// True if the gate only reads wires before `wire`, and brings in no more than a word.
+pub fn Gate.fits(self, wire: Wire, mask: u64) -> Bool {
+  match self {
+    :constant(value) => value <= mask
+    :input(_, bits) => largest(bits) <= mask
+    :binary(_, x, y) => x < wire and y < wire
+    :select(when, yes, no) => when < wire and yes < wire and no < wire
+  }
+}
+
+// A value for each wire.
+pub spec data Signals { values: List<u64> }
+
+pub spec fn Signals.on(self, wire: Int) -> u64 { @values.get(wire) else 0 }
+
+// True if the gate can give `value`. An input can give any number of its width.
+pub spec fn Gate.gives(self, value: u64, signals: Signals, mask: u64) -> Bool {
+  match self {
+    :constant(known) => value == known
+    :input(_, bits) => value <= largest(bits)
+    :binary(operator, x, y) => value == operator.apply(signals.on(x), signals.on(y), mask)
+    :select(when, yes, no) => value == signals.on(if signals.on(when) != 0 { yes } else { no })
+  }
+}
+
+// True if these are the circuit's signals in some case.
+pub spec fn Circuit.allows(self, signals: Signals) -> Bool {
+  (every value in signals.values { value <= @mask })
+    and (every wire, gate in @gates { gate.gives(signals.on(wire), signals, @mask) })
+}
+
+// True if no values of the inputs make the wire anything but 0.
+pub spec fn Circuit.is_always_zero(self, wire: Int) -> Bool {
+  every signals: Signals {
+    if @allows(signals) { signals.on(wire) == 0 }
+  }
+}
+
+pub fn Circuit.new(mask: u64) -> Circuit {
+  require is_mask(mask)
+
+  Circuit { mask }
+}
 
 fn Circuit.add(edit self, gate: Gate) -> Wire {
-  if @wires.get(gate) is some(wire) { return wire }
+  if @wires.get(gate) is some(wire) { wire } else { @append(gate) }
+}
+
+fn Circuit.append(edit self, gate: Gate) -> Wire {
+  require gate.fits(@gates.size, @mask)
+
   wire = @gates.size
   @gates.push(gate)
   @wires[gate] = wire
@@ -79,23 +131,34 @@ pub fn Circuit.negate(edit self, x: Wire) -> Wire {
 // Returns the part of the circuit that `goal` depends on. Its last gate is the goal, and its inputs
 // keep their ids.
 pub fn Circuit.cut_to(self, goal: Wire) -> Circuit {
+  claim if result.is_always_zero(result.gates.size - 1) { @is_always_zero(goal) }
+
   var is_needed = List.filled(goal + 1, false)
   is_needed[goal] = true
   for wire in reverse 0..=goal {
+    invariant is_needed.get(goal) == true
+
     if not is_needed[wire] { continue }
     for source in @gates[wire].sources() { is_needed[source] = true }
   }
 
   var cut = Circuit { mask: @mask, input_count: @input_count }, moved = Map<Wire, Wire>()
-  for wire in 0..=goal {
+  spec var kept = List<Wire>()
+  for wire in 0..goal + 1 {
+    invariant is_cut_of(cut, self, kept)
+    invariant every from, to in moved { kept.get(to) == from }
+    invariant wire <= goal or kept.last() == goal
+
     if not is_needed[wire] { continue }
-    moved[wire] = cut.add(match @gates[wire] {
+    spec kept = kept + [wire]
+    moved[wire] = cut.append(match @gates[wire] {
       :binary(operator, x, y) => :binary(operator, moved[x], moved[y])
       :select(when, yes, no) => :select(moved[when], moved[yes], moved[no])
       :constant(_) | :input(_, _) => @gates[wire]
     })
   }
 
+  proof cut_keeps_every_case(cut, self, kept)
   cut
 }
 
@@ -107,10 +170,26 @@ pub fn Gate.sources(self) -> List<Wire> {
   }
 }
 
+// True if there's a value for each input's id, and it fits.
+pub spec fn Circuit.is_case(self, inputs: [u64]) -> Bool {
+  every gate in @gates {
+    if gate is :input(id, bits) { id < inputs.size and inputs[id] <= largest(bits) }
+  }
+}
+
 // Returns the value on each wire, given a value for each input's id.
 pub fn Circuit.evaluate(self, inputs: [u64]) -> List<u64> {
+  claim if @is_case(inputs) { @allows(Signals { values: result }) }
+
   var values = List<u64>()
-  for gate in @gates {
+  for wire, gate in @gates {
+    invariant values.size == wire
+    invariant if @is_case(inputs) {
+      every i in 0..wire {
+        values[i] <= @mask and @gates[i].gives(values[i], Signals { values }, @mask)
+      }
+    }
+
     values.push(match gate {
       :constant(value) => value
       :input(id, _) => inputs[id]

@@ -3,7 +3,15 @@
 pub type Bits = Int where 1 <= it <= 64
 
 // Returns the largest number of that many bits, which is also their mask.
-pub fn largest(bits: Bits) -> u64 { u64.max_value() >> (64 - bits) }
+pub fn largest(bits: Bits) -> u64 {
+  claim result == (1 << bits) - 1
+  claim is_mask(result)
+
+  u64.max_value() >> (64 - bits)
+}
+
+// True for 1, 3, 7, 15 and so on.
+pub fn is_mask(number: u64) -> Bool { number != 0 and number & (number +% 1) == 0 }
 
 // A test gives 1 or 0. `both` and `either` count any number but 0 as true.
 pub table Operator | is_test: Bool {
@@ -27,6 +35,8 @@ pub table Operator | is_test: Bool {
 
 // `mask` is the largest word. Results wrap around, as they do in hardware.
 pub inline fn Operator.apply(self, x: u64, y: u64, mask: u64) -> u64 {
+  claim if is_mask(mask) and x <= mask and y <= mask { result <= mask }
+
   match self {
     :add => (x +% y) & mask
     :subtract => (x -% y) & mask
