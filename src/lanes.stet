@@ -15,6 +15,17 @@ pub fn blank(circuit: Circuit) -> List<Lanes> {
 
 // Computes one gate from the `earlier` wires. An input's lanes are left as they are.
 pub simd fn compute(gate: Gate, mask: u64, earlier: [Lanes], edit out: Lanes) {
+  claim every lane in 0..lane_count {
+    match gate {
+      :input(_, _) => out[lane] == (old out)[lane]
+      :constant(value) => out[lane] == value
+      :binary(operator, x, y) =>
+        out[lane] == operator.apply(earlier[x][lane], earlier[y][lane], mask)
+      :select(when, yes, no) =>
+        out[lane] == earlier[if earlier[when][lane] != 0 { yes } else { no }][lane]
+    }
+  }
+
   match gate {
     :input(_, _) => {}
     :constant(value) => out.fill(value)
@@ -47,6 +58,8 @@ pub simd fn compute(gate: Gate, mask: u64, earlier: [Lanes], edit out: Lanes) {
 }
 
 inline fn combine(operator: Operator, x: Lanes, y: Lanes, mask: u64, edit out: Lanes) {
+  claim every lane in 0..lane_count { out[lane] == operator.apply(x[lane], y[lane], mask) }
+
   for lane in 0..lane_count { out[lane] = operator.apply(x[lane], y[lane], mask) }
 }
 
@@ -59,13 +72,23 @@ inline fn choose(when: Lanes, yes: Lanes, no: Lanes, edit out: Lanes) {
 // Gives each lane a field of its case's number. The block's cases are numbered from `first`.
 pub simd fn count_from(first: u64, shift: Int, mask: u64, edit out: Lanes) {
   require 0 <= shift < 64
+  claim every lane in 0..lane_count { out[lane] == ((first +% u64(lane)) >> shift) & mask }
 
   for lane in 0..lane_count { out[lane] = ((first +% u64(lane)) >> shift) & mask }
 }
 
 pub simd fn first_nonzero(values: Lanes) -> Int? {
+  claim result == values.find_where(value => value != 0)
+
   var merged: u64 = 0
-  for lane in 0..lane_count { merged |= values[lane] }
+  for lane in 0..lane_count {
+    invariant if merged == 0 {
+      every earlier in 0..lane { values[earlier] == 0 }
+    }
+
+    merged |= values[lane]
+  }
+
   if merged == 0 { none } else { values.find_where(value => value != 0) }
 }
 

@@ -1,7 +1,9 @@
 // Searches a circuit's inputs for a case in which its last gate isn't 0.
+part proofs/sweep
+
 import parallel
 import random
-import ./circuit { Circuit, Wire }
+import ./circuit { Circuit, Signals }
 import ./lanes { Lanes, lane_count }
 import ./word { Bits, largest }
 
@@ -25,7 +27,7 @@ const batch_size = 64 * lane_count  // The cases that a core takes at a time.
 const batches_in_round = 256
 
 pub fn search(circuit: Circuit, effort: Effort) -> Search {
-  claim if result is :clean(:complete(_)) { try_all(circuit) is none }
+  claim if result is :clean(:complete(_)) { circuit.is_always_zero(circuit.gates.size - 1) }
 
   bits = input_bits(circuit)
   if bits <= effort.complete_bits {
@@ -39,71 +41,135 @@ pub fn search(circuit: Circuit, effort: Effort) -> Search {
   }
 }
 
-// An input's bits within the number of a case.
-data Field { wire: Wire, shift: Int, bits: Bits }
+fn input_bits(circuit: Circuit) -> Int {
+  claim result == bits_from(circuit, 0)
 
-// The first input gets the highest bits, and so is the last to change.
-fn fields_of(circuit: Circuit) -> List<Field> {
-  var fields = List<Field>(), shift = 0
-  for wire, gate in reverse circuit.gates {
-    :input(_, bits) = gate else continue
-    fields.push(Field { wire, shift, bits })
-    shift += bits
-  }
-
-  fields
+  circuit.gates.sum(gate => gate.input_bits())
 }
 
-fn input_bits(circuit: Circuit) -> Int { fields_of(circuit).sum(field => field.bits) }
+// Gives each case a number, in which each input has a field. The first input gets the highest bits,
+// and so is the last to change.
+type Numbering {
+  circuit: read Circuit,
+  shifts: List<Int>,    // For each input's wire, where its field begins.
+  moved_by: List<u64>,  // For each wire, the bits of a case's number that can affect it.
+}
+  claim bits_from(@circuit, 0) <= 62
+  claim @shifts.size == @circuit.gates.size and @moved_by.size == @circuit.gates.size
+  claim every wire, shift in @shifts { shift == bits_from(@circuit, wire + 1) }
+  claim every wire in 0..@moved_by.size { has_dependencies(@circuit, @moved_by, wire) }
+
+fn Numbering.new(circuit: Circuit) -> Numbering {
+  require input_bits(circuit) <= 62
+
+  var shifts = List<Int>(), moved_by = List<u64>(), shift = input_bits(circuit)
+  for wire, gate in circuit.gates {
+    invariant shift == bits_from(circuit, wire) and shift <= 62
+    invariant shifts.size == wire and moved_by.size == wire
+    invariant every i in 0..wire { shifts[i] == bits_from(circuit, i + 1) }
+    invariant every i in 0..wire { has_dependencies(circuit, moved_by, i) }
+
+    shift -= gate.input_bits()
+    shifts.push(shift)
+    moved_by.push(match gate {
+      :constant(_) => 0
+      :input(_, bits) => largest(bits) <<% shift
+      :binary(_, x, y) => moved_by[x] | moved_by[y]
+      :select(when, yes, no) => moved_by[when] | moved_by[yes] | moved_by[no]
+    })
+  }
+
+  Numbering { circuit, shifts, moved_by }
+}
 
 // Tries every case, and returns the first that hits.
 fn try_all(circuit: Circuit) -> Case? {
-  fields = fields_of(circuit)
-  moved_by = dependencies(circuit, fields)
-  first_hit(1 << CountedBits(input_bits(circuit)), (start, end) => {
-    var wires = lanes.blank(circuit)
-    for first in start..end by lane_count {
-      // From one block to the next, most of the number's bits stay the same, and so do most wires.
-      changed = u64(first) ^ (u64(first) -% lane_count)
-      for field in fields {
-        if first > start and (moved_by[field.wire] & changed) == 0 { continue }
-        lanes.count_from(u64(first), field.shift, largest(field.bits), edit wires[field.wire])
-      }
+  claim if result is none { circuit.is_always_zero(circuit.gates.size - 1) }
 
-      for wire, gate in circuit.gates {
-        if first > start and (moved_by[wire] & changed) == 0 { continue }
-        lanes.compute(gate, circuit.mask, wires[..wire], edit wires[wire])
-      }
-
-      if hit_among(circuit, wires, end - first) is some(case) { return case }
-    }
-
-    none
-  })
-}
-
-// Returns, for each wire, the bits of a case's number that can affect it.
-fn dependencies(circuit: Circuit, fields: [Field]) -> List<u64> {
-  var moved_by = List.filled(circuit.gates.size, u64(0))
-  for field in fields { moved_by[field.wire] = largest(field.bits) << field.shift }
-  for wire, gate in circuit.gates {
-    for source in gate.sources() { moved_by[wire] |= moved_by[source] }
+  numbering = Numbering(circuit)
+  count = 1 << input_bits(circuit)
+  hit = first_hit(count.ceil_div(batch_size), batch => numbering.try_batch(count, batch))
+  prove every number in 0..count {
+    if hit is none { misses(circuit, number) }
+  } by {
+    prove numbering.try_batch(count, number / batch_size) returns _
+    prove numbering.try_batch(count, number / batch_size) is none
   }
 
-  moved_by
+  proof every_case_has_a_number(circuit)
+  hit
+}
+
+fn Numbering.try_batch(self, count: Int, batch: Int) -> Case? {
+  require 0 <= batch * batch_size < count <= 1 << 62
+  claim if result is none {
+    every number in 0..count {
+      if number / batch_size == batch { misses(@circuit, number) }
+    }
+  }
+
+  (start, end) = batch_range(count, batch)
+  var wires = lanes.blank(@circuit), first = start
+  while first < end {
+    invariant first >= start and first % lane_count == 0 and wires.size == @circuit.gates.size
+    invariant first == start
+      or every wire, values in wires { is_block(@circuit, wire, u64(first - lane_count), values) }
+    invariant every number in start..min(first, end) { misses(@circuit, number) }
+
+    @compute_block(u64(first), first > start, edit wires)
+    if hit_among(@circuit, wires, end - first) is some(case) { return case }
+    prove every number in first..min(first + lane_count, end) { misses(@circuit, number) } by {
+      prove wires[wires.size - 1][number - first] == 0
+      prove is_block(@circuit, wires.size - 1, u64(first), wires[wires.size - 1])
+      prove u64(first) +% u64(number - first) == u64(number)
+    }
+
+    first += lane_count
+  }
+
+  none
+}
+
+// Fills `wires` with the block of cases that begins with `first`.
+inline fn Numbering.compute_block(self, first: u64, has_previous: Bool, edit wires: [Lanes]) {
+  proved require first % lane_count == 0 and wires.size == @circuit.gates.size
+  proved require not has_previous
+    or every wire, values in wires { is_block(@circuit, wire, first -% lane_count, values) }
+  claim every wire, values in wires { is_block(@circuit, wire, first, values) }
+
+  // From one block to the next, most of the number's bits stay the same, and so do most wires.
+  changed = first ^ (first -% lane_count)
+  for wire, gate in @circuit.gates {
+    invariant every i in 0..wire { is_block(@circuit, i, first, wires[i]) }
+    invariant every i in wire..wires.size { wires[i] == (old wires)[i] }
+
+    if has_previous and (@moved_by[wire] & changed) == 0 {
+      proof block_is_unchanged(self, wire, first, wires[wire])
+      continue
+    }
+
+    if gate is :input(_, bits) {
+      lanes.count_from(first, @shifts[wire], largest(bits), edit wires[wire])
+    } else {
+      lanes.compute(gate, @circuit.mask, wires[..wire], edit wires[wire])
+    }
+
+    prove is_block(@circuit, wire, first, wires[wire])
+  }
 }
 
 fn try_samples(circuit: Circuit, effort: Effort) -> Case? {
-  fields = fields_of(circuit)
   landmarks = landmarks_of(circuit)
-  first_hit(effort.samples, (start, end) => {
+  first_hit(effort.samples.ceil_div(batch_size), batch => {
+    (start, end) = batch_range(effort.samples, batch)
     var wires = lanes.blank(circuit), rng = random.stream(effort.seed, start)
     for first in start..end by lane_count {
       var previous = [u64(0); lane_count]
-      for field in fields {
-        mask = largest(field.bits)
-        for edit value in previous { value = draw(edit rng, field.bits, landmarks, value) & mask }
-        wires[field.wire] = previous
+      for wire, gate in reverse circuit.gates {
+        :input(_, bits) = gate else continue
+        mask = largest(bits)
+        for edit value in previous { value = draw(edit rng, bits, landmarks, value) & mask }
+        wires[wire] = previous
       }
 
       for wire, gate in circuit.gates {
@@ -140,20 +206,37 @@ inline fn draw(edit rng: random.Rng, bits: Bits, landmarks: [u64], other_input: 
   [number, number, number, landmark, landmark, landmark, small, other_input][Int(choice & 7)]
 }
 
-// Searches `count` cases in batches, on all cores. The answer doesn't depend on how many there are.
-fn first_hit(count: Int, try_batch: pure fn(Int, Int) -> Case?) -> Case? {
+// Returns where a batch starts and ends, among `count` cases.
+fn batch_range(count: Int, batch: Int) -> (Int, Int) {
+  start = batch * batch_size
+  (start, start + min(batch_size, count - start))
+}
+
+// Only claims use this. To a proof it's none if the batch doesn't return, so true means that it
+// did.
+fn finds_nothing(try_batch: pure fn(Int) -> Case?, batch: Int) -> Bool? { try_batch(batch) is none }
+
+// Searches `count` batches, on all cores. The answer doesn't depend on how many cores there are.
+fn first_hit(count: Int, try_batch: pure fn(Int) -> Case?) -> Case? {
+  claim if result is none {
+    every batch in 0..count { finds_nothing(try_batch, batch) == true }
+  }
+
   var done = 0
   while done < count {
+    invariant done >= 0
+    invariant every batch in 0..done { finds_nothing(try_batch, batch) == true }
+
     // The first round is short, since most faults show in the first few cases.
     round_start = done
-    done += min(count - done, if done == 0 { batch_size } else { batch_size * batches_in_round })
-    hits = parallel.filled_by((done - round_start).ceil_div(batch_size), batch => {
-      start = round_start + batch * batch_size
-      try_batch(start, start + min(batch_size, done - start))
-    })
-
+    done += min(count - done, if done == 0 { 1 } else { batches_in_round })
+    hits = parallel.filled_by(done - round_start, batch => try_batch(round_start + batch))
     for hit in hits {
       if hit is some(case) { return case }
+    }
+
+    prove every batch in round_start..done { finds_nothing(try_batch, batch) == true } by {
+      prove hits[batch - round_start] is none
     }
   }
 
@@ -162,6 +245,11 @@ fn first_hit(count: Int, try_batch: pure fn(Int, Int) -> Case?) -> Case? {
 
 // Returns the first hit in a block, if it's among the first `count` lanes.
 fn hit_among(circuit: Circuit, wires: [Lanes], count: Int) -> Case? {
+  claim wires.size > 0
+  claim if result is none {
+    every lane in 0..min(count, lane_count) { wires[wires.size - 1][lane] == 0 }
+  }
+
   lane = try lanes.first_nonzero(wires[wires.size - 1])
   if lane >= count { return none }
 
