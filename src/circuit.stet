@@ -2,6 +2,7 @@
 part proofs/circuit
 
 import ./word { Bits, Operator, is_mask, largest }
+import ./world { Run, Source, World }
 
 // A gate's result, by the gate's position. A gate only reads earlier gates.
 pub type Wire = Size
@@ -17,10 +18,14 @@ pub type Circuit {
   pub readonly gates: List<Gate> = [],
   pub readonly input_count: Size = 0,
   wires: Map<Gate, Wire> = Map(),  // Asking for the same gate twice gives the same wire.
+  sources: ProofOnly<SpecMap<Wire, Source>> = proof_only(SpecMap<Wire, Source>()),
 }
   claim is_mask(@mask)
   claim every wire, gate in @gates { gate.fits(wire, @mask) }
   claim every gate, wire in @wires { @gates.get(wire) == gate }
+  claim every wire: Wire {
+    if @sources.get(wire) is some(:cell(address)) { address < wire }
+  }
 
 // True if the gate only reads wires before `wire`, and brings in no more than a word.
 pub fn Gate.fits(self, wire: Wire, mask: u64) -> Bool {
@@ -60,13 +65,38 @@ pub spec fn Circuit.is_always_zero(self, wire: Int) -> Bool {
   }
 }
 
+// True if these are the circuit's signals when each input has its source's value, or as much of
+// that as fits.
+pub spec fn Circuit.follows(self, run: Run) -> Bool {
+  opaque
+
+  claim if result { @allows(run.signals) and run.world.mask == @mask }
+
+  @allows(run.signals) and run.world.mask == @mask and every wire, gate in @gates {
+    if gate is :input(_, bits) { run.on(wire) == @input_in(run, Wire(wire), bits) }
+  }
+}
+
+spec fn Circuit.input_in(self, run: Run, wire: Wire, bits: Bits) -> u64 {
+  min(run.value_of(@sources.get(wire) else :unnamed), largest(bits))
+}
+
 pub fn Circuit.new(mask: u64) -> Circuit {
   require is_mask(mask)
 
   Circuit { mask }
 }
 
+// Each function that adds gates says what its wire holds in any run, and that a run of the larger
+// circuit is still a run of the smaller one. So what's known of earlier wires stays true.
 fn Circuit.add(edit self, gate: Gate) -> Wire {
+  claim @mask == old @mask
+  claim every run: Run {
+    if @follows(run) {
+      (old self).follows(run) and gate.gives(run.on(result), run.signals, @mask)
+    }
+  }
+
   if @wires.get(gate) is some(wire) { wire } else { @append(gate) }
 }
 
@@ -79,19 +109,46 @@ fn Circuit.append(edit self, gate: Gate) -> Wire {
   wire
 }
 
-pub fn Circuit.constant(edit self, value: u64) -> Wire { @add(:constant(value)) }
+pub fn Circuit.constant(edit self, value: u64) -> Wire {
+  claim @mask == old @mask
+  claim every run: Run {
+    if @follows(run) { (old self).follows(run) and run.on(result) == value }
+  }
 
-pub fn Circuit.input(edit self, bits: Bits) -> Wire {
+  @add(:constant(value))
+}
+
+pub fn Circuit.input(edit self, bits: Bits, source: Source = :unnamed) -> Wire {
+  require if source is :cell(address) { address < @gates.size } else { true }
+  claim @mask == old @mask
+  claim every run: Run {
+    if @follows(run) {
+      (old self).follows(run) and run.on(result) == min(run.value_of(source), largest(bits))
+    }
+  }
+
   id = @input_count
   @input_count += 1
-  @add(:input(id, bits))
+  @sources = proof_only(@sources.with_entry(@gates.size, source))
+  @append(:input(id, bits))
 }
 
 pub fn Circuit.known_value(self, wire: Wire) -> u64? {
+  claim every run: Run {
+    if @follows(run) and result is some(value) { run.on(wire) == value }
+  }
+
   if @gates[wire] is :constant(value) { value } else { none }
 }
 
 pub fn Circuit.binary(edit self, operator: Operator, x: Wire, y: Wire) -> Wire {
+  claim @mask == old @mask
+  claim every run: Run {
+    if @follows(run) {
+      (old self).follows(run) and run.on(result) == operator.apply(run.on(x), run.on(y), @mask)
+    }
+  }
+
   match (@known_value(x), @known_value(y)) {
     (some(left), some(right)) => return @constant(operator.apply(left, right, @mask))
     (some(known), none) => if @shortcut(operator, known, y) is some(wire) { return wire }
@@ -104,6 +161,18 @@ pub fn Circuit.binary(edit self, operator: Operator, x: Wire, y: Wire) -> Wire {
 
 // Simplifies an operator that has one known operand, on either side.
 fn Circuit.shortcut(edit self, operator: Operator, known: u64, other: Wire) -> Wire? {
+  claim @mask == old @mask
+  claim every run: Run {
+    if @follows(run) { (old self).follows(run) }
+  }
+
+  claim every run: Run {
+    if @follows(run) and result is some(wire) {
+      run.on(wire) == operator.apply(known, run.on(other), @mask)
+        and run.on(wire) == operator.apply(run.on(other), known, @mask)
+    }
+  }
+
   is_test = @gates[other] is :binary(inner, _, _) and inner.is_test
   match operator {
     :both if known == 0 => @constant(0)
@@ -116,6 +185,14 @@ fn Circuit.shortcut(edit self, operator: Operator, known: u64, other: Wire) -> W
 }
 
 pub fn Circuit.select(edit self, when: Wire, yes: Wire, no: Wire) -> Wire {
+  claim @mask == old @mask
+  claim every run: Run {
+    if @follows(run) {
+      (old self).follows(run)
+        and run.on(result) == if run.is_set(when) { run.on(yes) } else { run.on(no) }
+    }
+  }
+
   if @known_value(when) is some(known) {
     return if known != 0 { yes } else { no }
   }
@@ -124,6 +201,13 @@ pub fn Circuit.select(edit self, when: Wire, yes: Wire, no: Wire) -> Wire {
 }
 
 pub fn Circuit.negate(edit self, x: Wire) -> Wire {
+  claim @mask == old @mask
+  claim every run: Run {
+    if @follows(run) {
+      (old self).follows(run) and run.on(result) == u64(not run.is_set(x))
+    }
+  }
+
   zero = @constant(0)
   @binary(:equal, x, zero)
 }

@@ -30,3 +30,69 @@ proof fn cut_keeps_every_case(cut: Circuit, whole: Circuit, kept: [Wire]) {
     prove cut.allows(picked)
   }
 }
+
+// The signals on the first `count` wires, worked out in order.
+spec fn first_signals(circuit: Circuit, world: World, count: Int) -> Signals {
+  decreases count
+
+  gate = circuit.gates.get(count - 1) else return Signals { values: [] }
+  earlier = first_signals(circuit, world, count - 1)
+  value = match gate {
+    :constant(value) => value
+    :input(_, bits) => circuit.input_in(Run { world, signals: earlier }, Wire(count - 1), bits)
+    :binary(operator, x, y) => operator.apply(earlier.on(x), earlier.on(y), circuit.mask)
+    :select(when, yes, no) => earlier.on(if earlier.on(when) != 0 { yes } else { no })
+  }
+
+  Signals { values: earlier.values + [value] }
+}
+
+pub spec fn Circuit.run_in(self, world: World) -> Run {
+  Run { world, signals: first_signals(self, world, @gates.size) }
+}
+
+spec fn is_right_at(circuit: Circuit, run: Run, wire: Wire) -> Bool {
+  gate = circuit.gates.get(wire) else return false
+  gate.gives(run.on(wire), run.signals, circuit.mask)
+    and if gate is :input(_, bits) {
+      run.on(wire) == circuit.input_in(run, wire, bits)
+    } else {
+      true
+    }
+}
+
+proof fn first_signals_are_right(circuit: Circuit, world: World, count: Int) {
+  require 0 <= count <= circuit.gates.size
+
+  spec signals = first_signals(circuit, world, count)
+  claim signals.values.size == count
+  claim every value in signals.values { value <= circuit.mask }
+  claim every wire in 0..count { is_right_at(circuit, Run { world, signals }, Wire(wire)) }
+
+  decreases count
+
+  if count > 0 {
+    first_signals_are_right(circuit, world, count - 1)
+    earlier = first_signals(circuit, world, count - 1)
+    prove every wire in 0..count - 1 { signals.on(wire) == earlier.on(wire) }
+    prove circuit.gates[count - 1].fits(Wire(count - 1), circuit.mask)
+    prove is_right_at(circuit, Run { world, signals }, Wire(count - 1))
+    prove every wire in 0..count - 1 {
+      is_right_at(circuit, Run { world, signals }, Wire(wire))
+    } by {
+      prove circuit.gates[wire].fits(Wire(wire), circuit.mask)
+      prove is_right_at(circuit, Run { world, signals: earlier }, Wire(wire))
+    }
+  }
+}
+
+// Whatever a world holds, some case of the circuit stands for it.
+pub proof fn every_world_has_a_run(circuit: Circuit, world: World) {
+  require world.mask == circuit.mask
+  claim circuit.follows(circuit.run_in(world))
+
+  first_signals_are_right(circuit, world, circuit.gates.size)
+  prove every wire in 0..circuit.gates.size {
+    is_right_at(circuit, circuit.run_in(world), Wire(wire))
+  }
+}
