@@ -4,9 +4,13 @@
 //
 // This mirrors machine.execute and monitor.guest_step. The circuit's inputs are all that the
 // instruction can read, so trying all of their values covers every state.
+part proofs/pairs
+
 import ./circuit { Circuit, Wire }
-import ./processor { Instruction, Processor, Space, base, bound, supervisor }
+import ./processor { Instruction, Op, Processor, Space, base, bound, supervisor }
+import ./trace { Host, Trace }
 import ./word { Operator }
+import ./world { Run }
 
 // Each of the last three wires is a question, whose answer is yes in the cases where it isn't 0.
 // `diverges` takes the monitor's memory to be zeros, as it is when a program starts. The other two
@@ -27,9 +31,6 @@ pub data Content { cell: Wire, value: Wire }
 
 data Store { cell: Wire, value: Wire, when: Wire }
 
-// Where an instruction is executed. On a blank host, the monitor's memory holds only zeros.
-type Host = native | blank_host | any_host
-
 // One execution.
 data Side {
   host: Host,
@@ -41,6 +42,20 @@ data Side {
 }
 
 type Builder { processor: read Processor, circuit: Circuit, contents: List<Content> = [] }
+  claim @circuit.mask == @processor.mask()
+  claim every run: Run {
+    if @circuit.follows(run) {
+      every content in @contents {
+        run.on(content.value) == run.world.word_in(run.on(content.cell))
+      }
+    }
+  }
+  claim every method { @processor == old @processor }
+  claim every method {
+    every run: Run {
+      if @circuit.follows(run) { (old @circuit).follows(run) }
+    }
+  }
 
 // A guest's memory, and the part of it that's mapped. The native machine's are the same.
 data Window { origin: Wire, last: Wire, start: Wire, size: Wire }
@@ -159,6 +174,15 @@ fn Builder.execute(
   window: Window,
   host: Host,
 ) -> Side {
+  claim every run: Run {
+    if @follows(run) and is_ready(run, operands, registers, window, @processor, host) {
+      result.shows(
+        run,
+        trace.after(@processor, instruction.code, run.world, host, instruction.code.size),
+      )
+    }
+  }
+
   zero = @circuit.constant(0)
   var side = Side {
     host,
@@ -169,38 +193,82 @@ fn Builder.execute(
   }
 
   var values = List<Wire>()
-  for op in instruction.code {
-    var value = zero
-    match op {
-      :number(number) => value = @circuit.constant(number)
-      :operand(position) => value = operands[position]
-      :binary(operator, x, y) => value = @gate(operator, values[x], values[y])
-      :read(register) => value = side.registers[register]
-      :write(register, source, when) => {
-        mask = @circuit.constant(@processor.registers[register].mask())
-        written = @gate(:bit_and, values[source], mask)
-        side.registers[register] = @circuit.select(values[when], written, side.registers[register])
-      }
-      :load(space, address, when) => {
-        cell = @access(edit side, space, values[address], values[when], window)
-        loaded =
-          @load(side.stores, cell, window, may_be_blank: host is :blank_host and space is :physical)
-        value = @circuit.select(values[when], loaded, zero)
-      }
-      :store(space, address, source, when) => {
-        cell = @access(edit side, space, values[address], values[when], window)
-        side.stores.push(Store { cell, value: values[source], when: values[when] })
-      }
-      :trap(when) => {
-        side.traps_by_rule = values[when]
-        side.traps = @gate(:either, side.traps, values[when])
+  for position, op in instruction.code {
+    invariant @processor == old @processor and side.host == host
+    invariant every run: Run {
+      if @follows(run) { (old self).follows(run) }
+    }
+
+    invariant every run: Run {
+      if @follows(run) and is_ready(run, operands, registers, window, @processor, host) {
+        traced = trace.after(@processor, instruction.code, run.world, host, position)
+        side.shows(run, traced) and carries(run, values, traced.values)
       }
     }
 
+    value = @step(edit side, op, values, operands, window)
     values.push(value)
   }
 
   side
+}
+
+// Returns the operation's value, given the `values` of those before it.
+fn Builder.step(
+  edit self,
+  edit side: Side,
+  op: Op,
+  values: [Wire],
+  operands: [Wire],
+  window: Window,
+) -> Wire {
+  claim side.host == old side.host
+  claim every run: Run, before: Trace {
+    if @follows(run)
+        and window.is_right(run)
+        and carries(run, operands, run.world.operands)
+        and (old side).shows(run, before)
+        and carries(run, values, before.values) {
+      traced = before.step(@processor, run.world, side.host, op)
+      side.shows(run, traced) and traced.values == before.values + [run.on(result)]
+    }
+  }
+
+  zero = @circuit.constant(0)
+  var value = zero
+  match op {
+    :number(number) => value = @circuit.constant(number)
+    :operand(position) => value = operands[position]
+    :binary(operator, x, y) => value = @gate(operator, values[x], values[y])
+    :read(register) => value = side.registers[register]
+    :write(register, source, when) => {
+      mask = @circuit.constant(@processor.registers[register].mask())
+      written = @gate(:bit_and, values[source], mask)
+      side.registers[register] = @circuit.select(values[when], written, side.registers[register])
+    }
+    :load(space, address, when) => {
+      cell = @access(edit side, space, values[address], values[when], window)
+      loaded = @load(
+        side.stores,
+        cell,
+        window,
+        may_be_blank: side.host is :blank_host and space is :physical,
+      )
+      value = @circuit.select(values[when], loaded, zero)
+    }
+    :store(space, address, source, when) => {
+      cell = @access(edit side, space, values[address], values[when], window)
+      store = Store { cell, value: values[source], when: values[when] }
+      proof one_more_store(side.stores, store)
+      side.stores.push(store)
+    }
+    :trap(when) => {
+      side.traps_by_rule = values[when]
+      side.traps = @gate(:either, side.traps, values[when])
+    }
+  }
+
+  value
 }
 
 // Returns the cell at an address, and notes when using it would trap or stray.
@@ -212,6 +280,19 @@ fn Builder.access(
   when: Wire,
   window: Window,
 ) -> Wire {
+  claim side == Side { ..old side, traps: side.traps, strays: side.strays }
+  claim every run: Run {
+    if @follows(run) and window.is_right(run) {
+      goes_outside =
+        run.is_set(when) and trace.is_outside(run.world, side.host, space, run.on(address))
+      can_stray = trace.can_stray(side.host, space)
+      run.on(result) == trace.cell_at(run.world, side.host, space, run.on(address))
+        and run.is_set(side.traps)
+          == (run.is_set(old side.traps) or (goes_outside and not can_stray))
+        and run.is_set(side.strays) == (run.is_set(old side.strays) or (goes_outside and can_stray))
+    }
+  }
+
   (cell, is_outside) = match space {
     :mapped => (@gate(:add, window.start, address), @gate(:at_most, window.size, address))
     :physical => {
@@ -243,6 +324,12 @@ fn Builder.load(
   window: Window,
   may_be_blank: Bool = false,
 ) -> Wire {
+  claim every run: Run {
+    if @follows(run) and window.is_right(run) {
+      run.on(result) == word_after(run, stores, run.on(cell), may_be_blank)
+    }
+  }
+
   // If a store surely wrote this cell, its old value needn't be an input.
   covered_by =
     stores.find_last_where(store => store.cell == cell and @circuit.known_value(store.when) == 1)
@@ -253,7 +340,21 @@ fn Builder.load(
     value = @circuit.select(is_guests, value, zero)
   }
 
-  for store in stores[if covered_by is some(position) { position + 1 } else { 0 }..] {
+  for position in (if covered_by is some(covering) { covering + 1 } else { 0 })..stores.size {
+    invariant @processor == old @processor
+    invariant every run: Run {
+      if @follows(run) { (old self).follows(run) }
+    }
+
+    invariant every run: Run {
+      if @follows(run) and window.is_right(run) {
+        run.on(value)
+          == (stored(run, stores, position, run.on(cell))
+            else trace.first_word(run.world, run.on(cell), may_be_blank))
+      }
+    }
+
+    store = stores[position]
     is_same = @gate(:equal, store.cell, cell)
     wrote_it = @gate(:both, store.when, is_same)
     value = @circuit.select(wrote_it, store.value, value)
@@ -264,10 +365,22 @@ fn Builder.load(
 
 // Returns what a cell held at first. That's a new input, unless it's a cell that was read before.
 fn Builder.initial(edit self, cell: Wire) -> Wire {
+  // It's the whole word, whatever that is.
+  claim every run: Run {
+    if @follows(run) { run.on(result) == run.world.word_in(run.on(cell)) }
+  }
+
   if @contents.first_where(known => known.cell == cell) is some(known) { return known.value }
 
-  var value = @circuit.input(@processor.word)
+  var value = @circuit.input(@processor.word, :cell(cell))
   for earlier in @contents {
+    invariant @circuit.mask == old @circuit.mask
+    invariant every run: Run {
+      if @circuit.follows(run) {
+        (old @circuit).follows(run) and run.on(value) == run.world.word_in(run.on(cell))
+      }
+    }
+
     is_same = @circuit.binary(:equal, earlier.cell, cell)
     value = @circuit.select(is_same, earlier.value, value)
   }

@@ -1,0 +1,81 @@
+// The terms in which pairs.stet says what its wires hold.
+part of pairs
+
+spec fn Builder.follows(self, run: Run) -> Bool { @circuit.follows(run) }
+
+spec fn carries(run: Run, wires: [Wire], values: [u64]) -> Bool {
+  wires.size == values.size and every i in 0..wires.size { run.on(wires[i]) == values[i] }
+}
+
+spec fn has_registers(run: Run, wires: [Wire], processor: Processor, host: Host) -> Bool {
+  wires.size == processor.registers.size and every i in 0..wires.size {
+    run.on(wires[i]) == trace.first_value(processor, run.world, host, i)
+  }
+}
+
+spec fn Window.is_right(self, run: Run) -> Bool {
+  run.on(@origin) == run.world.origin
+    and run.on(@last) == trace.last_cell(run.world)
+    and run.on(@start) == run.world.register(base)
+    and run.on(@size) == trace.reach(run.world)
+}
+
+// What the last store to the cell wrote, among the first `count`.
+spec fn stored(run: Run, stores: [Store], count: Int, cell: u64) -> u64? {
+  decreases count
+
+  store = stores.get(count - 1) else return none
+  if run.is_set(store.when) and run.on(store.cell) == cell {
+    run.on(store.value)
+  } else {
+    stored(run, stores, count - 1, cell)
+  }
+}
+
+spec fn word_after(run: Run, stores: [Store], cell: u64, may_be_blank: Bool) -> u64 {
+  stored(run, stores, stores.size, cell) else trace.first_word(run.world, cell, may_be_blank)
+}
+
+spec fn has_stores(run: Run, stores: [Store], traced: SpecMap<u64, u64>) -> Bool {
+  every cell: u64 { stored(run, stores, stores.size, cell) == traced.get(cell) }
+}
+
+spec fn Side.shows(self, run: Run, traced: Trace) -> Bool {
+  carries(run, @registers, traced.registers)
+    and has_stores(run, @stores, traced.stores)
+    and run.is_set(@traps) == traced.traps
+    and run.is_set(@strays) == traced.strays
+    and (traced.traps or not run.is_set(@traps_by_rule))
+}
+
+// True if these wires carry what an execution on this host starts with.
+spec fn is_ready(
+  run: Run,
+  operands: [Wire],
+  registers: [Wire],
+  window: Window,
+  processor: Processor,
+  host: Host,
+) -> Bool {
+  carries(run, operands, run.world.operands)
+    and has_registers(run, registers, processor, host)
+    and window.is_right(run)
+}
+
+proof fn later_store_is_ignored(run: Run, stores: [Store], store: Store, count: Int, cell: u64) {
+  require 0 <= count <= stores.size
+  claim stored(run, stores + [store], count, cell) == stored(run, stores, count, cell)
+}
+
+proof fn one_more_store(stores: [Store], store: Store) {
+  claim every run: Run, cell: u64 {
+    stored(run, stores + [store], stores.size + 1, cell)
+      == if run.is_set(store.when) and run.on(store.cell) == cell {
+        run.on(store.value)
+      } else {
+        stored(run, stores, stores.size, cell)
+      }
+  } by {
+    later_store_is_ignored(run, stores, store, stores.size, cell)
+  }
+}
