@@ -77,6 +77,13 @@ pub spec fn Circuit.follows(self, run: Run) -> Bool {
   }
 }
 
+// True if this circuit grew from `earlier`, so that what's known of its wires is still true.
+pub spec fn Circuit.extends(self, earlier: Circuit) -> Bool {
+  @mask == earlier.mask and every run: Run {
+    if @follows(run) { earlier.follows(run) }
+  }
+}
+
 spec fn Circuit.input_in(self, run: Run, wire: Wire, bits: Bits) -> u64 {
   min(run.value_of(@sources.get(wire) else :unnamed), largest(bits))
 }
@@ -87,14 +94,10 @@ pub fn Circuit.new(mask: u64) -> Circuit {
   Circuit { mask }
 }
 
-// Each function that adds gates says what its wire holds in any run, and that a run of the larger
-// circuit is still a run of the smaller one. So what's known of earlier wires stays true.
 fn Circuit.add(edit self, gate: Gate) -> Wire {
-  claim @mask == old @mask
+  claim @extends(old self)
   claim every run: Run {
-    if @follows(run) {
-      (old self).follows(run) and gate.gives(run.on(result), run.signals, @mask)
-    }
+    if @follows(run) { gate.gives(run.on(result), run.signals, @mask) }
   }
 
   if @wires.get(gate) is some(wire) { wire } else { @append(gate) }
@@ -110,9 +113,9 @@ fn Circuit.append(edit self, gate: Gate) -> Wire {
 }
 
 pub fn Circuit.constant(edit self, value: u64) -> Wire {
-  claim @mask == old @mask
+  claim @extends(old self)
   claim every run: Run {
-    if @follows(run) { (old self).follows(run) and run.on(result) == value }
+    if @follows(run) { run.on(result) == value }
   }
 
   @add(:constant(value))
@@ -120,11 +123,9 @@ pub fn Circuit.constant(edit self, value: u64) -> Wire {
 
 pub fn Circuit.input(edit self, bits: Bits, source: Source = :unnamed) -> Wire {
   require if source is :cell(address) { address < @gates.size } else { true }
-  claim @mask == old @mask
+  claim @extends(old self)
   claim every run: Run {
-    if @follows(run) {
-      (old self).follows(run) and run.on(result) == min(run.value_of(source), largest(bits))
-    }
+    if @follows(run) { run.on(result) == min(run.value_of(source), largest(bits)) }
   }
 
   id = @input_count
@@ -142,10 +143,10 @@ pub fn Circuit.known_value(self, wire: Wire) -> u64? {
 }
 
 pub fn Circuit.binary(edit self, operator: Operator, x: Wire, y: Wire) -> Wire {
-  claim @mask == old @mask
+  claim @extends(old self)
   claim every run: Run {
     if @follows(run) {
-      (old self).follows(run) and run.on(result) == operator.apply(run.on(x), run.on(y), @mask)
+      run.on(result) == operator.apply(run.on(x), run.on(y), @mask)
     }
   }
 
@@ -161,11 +162,7 @@ pub fn Circuit.binary(edit self, operator: Operator, x: Wire, y: Wire) -> Wire {
 
 // Simplifies an operator that has one known operand, on either side.
 fn Circuit.shortcut(edit self, operator: Operator, known: u64, other: Wire) -> Wire? {
-  claim @mask == old @mask
-  claim every run: Run {
-    if @follows(run) { (old self).follows(run) }
-  }
-
+  claim @extends(old self)
   claim every run: Run {
     if @follows(run) and result is some(wire) {
       run.on(wire) == operator.apply(known, run.on(other), @mask)
@@ -185,11 +182,10 @@ fn Circuit.shortcut(edit self, operator: Operator, known: u64, other: Wire) -> W
 }
 
 pub fn Circuit.select(edit self, when: Wire, yes: Wire, no: Wire) -> Wire {
-  claim @mask == old @mask
+  claim @extends(old self)
   claim every run: Run {
     if @follows(run) {
-      (old self).follows(run)
-        and run.on(result) == if run.is_set(when) { run.on(yes) } else { run.on(no) }
+      run.on(result) == if run.is_set(when) { run.on(yes) } else { run.on(no) }
     }
   }
 
@@ -201,11 +197,9 @@ pub fn Circuit.select(edit self, when: Wire, yes: Wire, no: Wire) -> Wire {
 }
 
 pub fn Circuit.negate(edit self, x: Wire) -> Wire {
-  claim @mask == old @mask
+  claim @extends(old self)
   claim every run: Run {
-    if @follows(run) {
-      (old self).follows(run) and run.on(result) == u64(not run.is_set(x))
-    }
+    if @follows(run) { run.on(result) == u64(not run.is_set(x)) }
   }
 
   zero = @constant(0)

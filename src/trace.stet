@@ -115,3 +115,54 @@ pub spec fn after(processor: Processor, code: [Op], world: World, host: Host, co
     strays: false,
   }
 }
+
+pub spec fn at_end(processor: Processor, code: [Op], world: World, host: Host) -> Trace {
+  after(processor, code, world, host, code.size)
+}
+
+pub spec fn Trace.register(self, position: Int) -> u64 { @registers.get(position) else 0 }
+
+pub spec fn Trace.word_in(self, world: World, cell: u64) -> u64 {
+  @stores.get(cell) else world.word_in(cell)
+}
+
+// True if a guest that didn't trap ends up as the native machine does.
+pub spec fn agree(processor: Processor, world: World, native: Trace, guest: Trace) -> Bool {
+  not native.traps
+    and (every i, register in processor.registers {
+      native.register(i)
+        == if register.is_privileged() { world.register(i) } else { guest.register(i) }
+    })
+    and (every cell: u64 {
+      if cell <= last_cell(world) { native.word_in(world, cell) == guest.word_in(world, cell) }
+    })
+}
+
+pub spec fn spares_host(processor: Processor, world: World, guest: Trace) -> Bool {
+  not guest.strays and every i, register in processor.registers {
+    if register.is_privileged() {
+      guest.register(i) == first_value(processor, world, :any_host, i)
+    }
+  }
+}
+
+pub spec fn is_harmless(processor: Processor, code: [Op], world: World) -> Bool {
+  guest = at_end(processor, code, world, :any_host)
+  guest.traps
+    or (spares_host(processor, world, guest)
+      and agree(processor, world, at_end(processor, code, world, :native), guest))
+}
+
+// What the monitor's memory holds only matters to an instruction that loads from it.
+pub proof fn blank_host_is_typical(processor: Processor, code: [Op], world: World, count: Int) {
+  require 0 <= count <= code.size
+
+  spec traced = after(processor, code, world, :any_host, count)
+  claim if not traced.strays or every op in code { op is not :load(:physical, _, _) } {
+    after(processor, code, world, :blank_host, count) == traced
+  }
+
+  decreases count
+
+  if count > 0 { blank_host_is_typical(processor, code, world, count - 1) }
+}

@@ -3,6 +3,13 @@ part of pairs
 
 spec fn Builder.follows(self, run: Run) -> Bool { @circuit.follows(run) }
 
+// True if all that was known of the earlier builder's wires is still true.
+spec fn Builder.extends(self, earlier: Builder) -> Bool {
+  @processor == earlier.processor and every run: Run {
+    if @follows(run) { earlier.follows(run) }
+  }
+}
+
 spec fn carries(run: Run, wires: [Wire], values: [u64]) -> Bool {
   wires.size == values.size and every i in 0..wires.size { run.on(wires[i]) == values[i] }
 }
@@ -22,6 +29,7 @@ spec fn Window.is_right(self, run: Run) -> Bool {
 
 // What the last store to the cell wrote, among the first `count`.
 spec fn stored(run: Run, stores: [Store], count: Int, cell: u64) -> u64? {
+  claim result is none or any store in stores { run.on(store.cell) == cell }
   decreases count
 
   store = stores.get(count - 1) else return none
@@ -77,5 +85,58 @@ proof fn one_more_store(stores: [Store], store: Store) {
       }
   } by {
     later_store_is_ignored(run, stores, store, stores.size, cell)
+  }
+}
+
+// True if a circuit's inputs can stand for this world.
+spec fn is_covered(world: World, processor: Processor, sees_mapping: Bool) -> Bool {
+  1 <= world.origin <= world.mask
+    and world.registers.size == processor.registers.size
+    and (every i, register in processor.registers { world.register(i) <= register.mask() })
+    and world.register(supervisor) <= 1
+    and (sees_mapping or (world.origin == 1 and world.register(base) == 0))
+}
+
+spec fn has_operands(world: World, instruction: Instruction) -> Bool {
+  world.operands.size == instruction.operands.size
+    and every i, operand in instruction.operands { world.operand(i) <= largest(operand.bits) }
+}
+
+spec fn Pair.is_clean_in(self, run: Run) -> Bool {
+  not run.is_set(@passes_trap_rule) or not (run.is_set(@diverges) or run.is_set(@escapes))
+}
+
+// True if a guest would see what the native machine has in this register.
+spec fn registers_agree(
+  run: Run,
+  processor: Processor,
+  native: Side,
+  guest: Side,
+  before: [Wire],
+  position: Int,
+) -> Bool {
+  register = processor.registers.get(position) else return false
+  believed = if register.is_privileged() {
+    before.get(position)
+  } else {
+    guest.registers.get(position)
+  }
+
+  native.registers.get(position) is some(natively)
+    and believed is some(hosted)
+    and run.on(natively) == run.on(hosted)
+}
+
+spec fn words_agree(run: Run, native: Side, guest: Side, cell: u64) -> Bool {
+  cell > trace.last_cell(run.world)
+    or word_after(run, native.stores, cell, false) == word_after(run, guest.stores, cell, false)
+}
+
+proof fn window_arithmetic(mask: u64, origin: u64, start: u64) {
+  require word.is_mask(mask), 1 <= origin <= mask, start <= mask
+  claim (mask -% origin) & mask == mask - origin
+  claim (0 -% origin) & mask == mask - origin + 1
+  claim if start <= mask - origin {
+    (((0 -% origin) & mask) -% start) & mask == mask - origin - start + 1
   }
 }
