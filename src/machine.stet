@@ -39,6 +39,11 @@ pub fn State.apply(edit self, effect: Effect) {
   for cell, value in effect.stores { @memory[cell] = value }
 }
 
+// What a cell holds once the effect has been applied to `memory`.
+pub spec fn Effect.word_in(self, memory: Memory, cell: u64) -> u64 {
+  @stores.get(cell) else memory.get(cell) else 0
+}
+
 // True if each of the instruction's operands and each register has a value that fits in it.
 pub fn is_well_formed(processor: Processor, call: Call, registers: [u64]) -> Bool {
   instruction = processor.instructions.get(call.instruction) else return false
@@ -95,7 +100,7 @@ pub fn execute(
 }
 
 // `registers` are those that the instruction began with, so it can't move its own mapping.
-fn find_cell(space: Space, address: u64, registers: [u64], bus: Bus, mask: u64) -> u64? {
+pub fn find_cell(space: Space, address: u64, registers: [u64], bus: Bus, mask: u64) -> u64? {
   physical = match space {
     :physical => address
     :mapped if address < registers[bound] => try registers[base].checked_add(address)

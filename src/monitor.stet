@@ -50,14 +50,29 @@ pub fn boot(processor: Processor, layout: Layout) -> State {
   State { registers, memory: Map() }
 }
 
+spec fn held_for_guest(processor: Processor, register: Int, believed: u64) -> u64 {
+  if processor.registers.get(register)?.role is some(:control(monitors_value)) {
+    monitors_value
+  } else {
+    believed
+  }
+}
+
 // Returns what the processor really holds while a guest believes that it holds `believed`.
 pub fn real_registers(processor: Processor, layout: Layout, believed: [u64]) -> List<u64> {
   claim result.size > bound and result[supervisor] == 0
   claim Mapping { base: result[base], bound: result[bound] }
     == layout.relocate(Mapping { base: believed[base], bound: believed[bound] })
+  claim result.size == believed.size and every position in bound + 1..result.size {
+    result[position] == held_for_guest(processor, position, believed[position])
+  }
 
   var real = copy believed
   for position, register in processor.registers {
+    invariant real.size == believed.size and every i in 0..real.size {
+      real[i] == if i < position { held_for_guest(processor, i, believed[i]) } else { believed[i] }
+    }
+
     if register.role is :control(monitors_value) { real[position] = monitors_value }
   }
 
@@ -92,6 +107,19 @@ pub type Route = imitated | direct | escaped
 // `effect` is none if the guest sees a trap.
 pub data GuestStep { effect: Effect?, route: Route }
 
+// True if executing a guest's call on the real processor comes to an end, and doesn't panic.
+pub spec fn is_executed(processor: Processor, layout: Layout, state: State, call: Call) -> Bool {
+  real_registers(processor, layout, state.registers) returns _
+    and machine.is_well_formed(processor, call, real_registers(processor, layout, state.registers))
+    and execute(
+      processor,
+      call,
+      real_registers(processor, layout, state.registers),
+      state.memory,
+      layout.host_bus(),
+    ) returns _
+}
+
 pub fn guest_step(processor: Processor, layout: Layout, state: State, call: Call) -> GuestStep {
   claim (result.route is :imitated)
     == (execute(
@@ -107,17 +135,81 @@ pub fn guest_step(processor: Processor, layout: Layout, state: State, call: Call
 
   claim if traps_in_user_mode(processor, call.instruction) { result.route is :imitated }
 
+  // One that doesn't trap has its real effect, but leaves the imitation registers alone.
+  spec held = real_registers(processor, layout, state.registers)
+  claim is_executed(processor, layout, state, call)
+  claim if execute(processor, call, held, state.memory, layout.host_bus()) is some(raw) {
+    result.effect is some(seen)
+      and identical(seen.stores, raw.stores)
+      and seen.registers.size == raw.registers.size
+      and (every i, register in processor.registers {
+        seen.registers[i]
+          == if register.is_privileged() { state.registers[i] } else { raw.registers[i] }
+      })
+      and (result.route is :escaped)
+        == (raw.highest_cell_used > layout.last() or any i, register in processor.registers {
+          register.is_privileged() and raw.registers[i] != held[i]
+        })
+  }
+
   real = real_registers(processor, layout, state.registers)
   var effect = execute(processor, call, real, state.memory, layout.host_bus())
     else return GuestStep { effect: native_step(processor, layout, state, call), route: :imitated }
 
   // The monitor never heard of this instruction, so its imitation registers stay as they were.
   var has_escaped = effect.highest_cell_used > layout.last()
+  spec direct = effect
   for position, register in processor.registers {
+    invariant identical(effect.stores, direct.stores)
+      and effect.registers.size == direct.registers.size
+    invariant every i in 0..effect.registers.size {
+      effect.registers[i]
+        == if i < position and processor.registers[i].is_privileged() {
+          state.registers[i]
+        } else {
+          direct.registers[i]
+        }
+    }
+
+    invariant has_escaped
+      == (direct.highest_cell_used > layout.last() or any i in 0..position {
+        processor.registers[i].is_privileged() and direct.registers[i] != real[i]
+      })
+
     if not register.is_privileged() { continue }
     if effect.registers[position] != real[position] { has_escaped = true }
     effect.registers[position] = state.registers[position]
   }
 
   GuestStep { effect, route: if has_escaped { :escaped } else { :direct } }
+}
+
+// True if the processor could be in this state, with a guest that's loaded here making this call.
+pub spec fn is_possible(processor: Processor, layout: Layout, state: State, call: Call) -> Bool {
+  layout.mask == processor.mask()
+    and machine.is_well_formed(processor, call, state.registers)
+    and every cell: u64 { (state.memory.get(cell) else 0) <= processor.mask() }
+}
+
+// True if both trap, or both leave the same value in every register and every cell.
+pub spec fn end_alike(memory: Memory, natively: Effect?, hosted: Effect?) -> Bool {
+  match (natively, hosted) {
+    (none, none) => true
+    (some(one), some(other)) => one.registers == other.registers
+      and every cell: u64 { one.word_in(memory, cell) == other.word_in(memory, cell) }
+    else => false
+  }
+}
+
+// True if no state at all makes the instruction misbehave, wherever the guest is loaded: the guest
+// ends up as the native machine does, and never reaches the host's own state.
+pub spec fn never_misbehaves(processor: Processor, instruction: Int) -> Bool {
+  every layout: Layout, state: State, call: Call {
+    if call.instruction == instruction
+        and is_possible(processor, layout, state, call)
+        and native_step(processor, layout, state, call) returns natively
+        and guest_step(processor, layout, state, call) returns hosted {
+      hosted.route is not :escaped and end_alike(state.memory, natively, hosted.effect)
+    }
+  }
 }

@@ -58,3 +58,26 @@ pub fn Processor.mask(self) -> u64 { largest(@word) }
 pub fn Processor.find_register(self, name: Str) -> Size? {
   @registers.find_where(register => register.name == name)
 }
+
+// False if the instruction only meets the mapping through `mem`.
+pub fn Instruction.sees_mapping(self) -> Bool { @code.any(op => op.sees_mapping()) }
+
+pub fn Op.sees_mapping(self) -> Bool {
+  match self {
+    :read(register) | :write(register, _, _) => register == base or register == bound
+    :load(space, _, _) | :store(space, _, _, _) => space is :physical
+    :number(_) | :operand(_) | :binary(_, _, _) | :trap(_) => false
+  }
+}
+
+// True if the built-in registers are there, and nothing that the instruction can read is wider
+// than a word.
+pub fn Processor.can_run(self, instruction: Instruction) -> Bool {
+  @registers.size > bound
+    and @registers[supervisor].bits == 1
+    and @registers[bound].bits == @word
+    and @registers[..=bound].all(register => register.is_privileged())
+    and @registers.all(register => register.mask() <= @mask())
+    and instruction.operands.all(operand => largest(operand.bits) <= @mask())
+    and instruction.code.all(op => not (op is :number(number) and number > @mask()))
+}

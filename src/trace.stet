@@ -1,6 +1,7 @@
 // The calculation that pairs.stet builds, done on one world's numbers. Only proofs use it. It's the
 // halfway point between the circuit and machine.execute: like the circuit, it never stops early.
 import ./processor { Op, Processor, Space, base, bound, supervisor }
+import ./word
 import ./world { World }
 
 // Where an instruction is executed. On a blank host, the monitor's memory holds only zeros.
@@ -165,4 +166,29 @@ pub proof fn blank_host_is_typical(processor: Processor, code: [Op], world: Worl
   decreases count
 
   if count > 0 { blank_host_is_typical(processor, code, world, count - 1) }
+}
+
+pub proof fn stores_stay_inside(
+  processor: Processor,
+  code: [Op],
+  world: World,
+  host: Host,
+  count: Int,
+) {
+  require 0 <= count <= code.size, word.is_mask(world.mask), 1 <= world.origin <= world.mask
+
+  spec traced = after(processor, code, world, host, count)
+  claim traced.traps
+    or traced.strays
+    or every cell: u64 { cell <= last_cell(world) or not traced.stores.has(cell) }
+  claim if host is :native { not traced.strays }
+
+  decreases count
+
+  if count > 0 {
+    stores_stay_inside(processor, code, world, host, count - 1)
+    prove every address: u64 {
+      address >= reach(world) or cell_at(world, host, :mapped, address) <= last_cell(world)
+    }
+  }
 }

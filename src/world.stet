@@ -1,7 +1,8 @@
 // What a circuit's inputs stand for. Proofs use this to show that they can reach every state.
 import ./circuit { Signals, Wire }
 import ./machine { Memory }
-import ./processor
+import ./processor { Instruction, Processor, base, supervisor }
+import ./word { largest }
 
 pub type Source =
   | unnamed
@@ -41,10 +42,24 @@ pub spec fn Run.is_set(self, wire: Int) -> Bool { @signals.on(wire) != 0 }
 pub spec fn Run.value_of(self, source: Source) -> u64 {
   match source {
     :unnamed => 0
-    :user_mode => u64(@world.register(processor.supervisor) == 0)
+    :user_mode => u64(@world.register(supervisor) == 0)
     :origin => @world.origin
     :register(position) => @world.register(position)
     :operand(position) => @world.operand(position)
     :cell(wire) => @world.word_in(@on(wire))
   }
+}
+
+// True if a circuit's inputs can stand for this world.
+pub spec fn is_covered(world: World, processor: Processor, sees_mapping: Bool) -> Bool {
+  1 <= world.origin <= world.mask
+    and world.registers.size == processor.registers.size
+    and (every i, register in processor.registers { world.register(i) <= register.mask() })
+    and world.register(supervisor) <= 1
+    and (sees_mapping or (world.origin == 1 and world.register(base) == 0))
+}
+
+pub spec fn has_operands(world: World, instruction: Instruction) -> Bool {
+  world.operands.size == instruction.operands.size
+    and every i, operand in instruction.operands { world.operand(i) <= largest(operand.bits) }
 }

@@ -88,20 +88,6 @@ proof fn one_more_store(stores: [Store], store: Store) {
   }
 }
 
-// True if a circuit's inputs can stand for this world.
-spec fn is_covered(world: World, processor: Processor, sees_mapping: Bool) -> Bool {
-  1 <= world.origin <= world.mask
-    and world.registers.size == processor.registers.size
-    and (every i, register in processor.registers { world.register(i) <= register.mask() })
-    and world.register(supervisor) <= 1
-    and (sees_mapping or (world.origin == 1 and world.register(base) == 0))
-}
-
-spec fn has_operands(world: World, instruction: Instruction) -> Bool {
-  world.operands.size == instruction.operands.size
-    and every i, operand in instruction.operands { world.operand(i) <= largest(operand.bits) }
-}
-
 spec fn Pair.is_clean_in(self, run: Run) -> Bool {
   not run.is_set(@passes_trap_rule) or not (run.is_set(@diverges) or run.is_set(@escapes))
 }
@@ -138,5 +124,31 @@ proof fn window_arithmetic(mask: u64, origin: u64, start: u64) {
   claim (0 -% origin) & mask == mask - origin + 1
   claim if start <= mask - origin {
     (((0 -% origin) & mask) -% start) & mask == mask - origin - start + 1
+  }
+}
+
+proof fn clean_pair_is_harmless(pair: Pair, processor: Processor, instruction: Instruction) {
+  require pair.circuit.mask == processor.mask()
+  require every run: Run {
+    if pair.circuit.follows(run)
+        and is_covered(run.world, processor, instruction.sees_mapping())
+        and has_operands(run.world, instruction)
+        and pair.is_clean_in(run) {
+      trace.is_harmless(processor, instruction.code, run.world)
+    }
+  }
+
+  claim if pair.is_clean() { fidelity.is_always_harmless(processor, instruction) }
+
+  prove every world: World {
+    if pair.is_clean()
+        and world.mask == processor.mask()
+        and is_covered(world, processor, instruction.sees_mapping())
+        and has_operands(world, instruction) {
+      trace.is_harmless(processor, instruction.code, world)
+    }
+  } by {
+    circuit.every_world_has_a_run(pair.circuit, world)
+    prove pair.is_clean_in(pair.circuit.run_in(world))
   }
 }
