@@ -5,6 +5,7 @@ import system
 import ./description
 import ./line { Mistake }
 import ./listing
+import ./monitor
 import ./probe
 import ./processor { Processor }
 import ./program
@@ -55,6 +56,15 @@ fn probe_processor(table_file: cli.File, options: ProbeOptions) -> Answer {
     complete_bits: options.complete_bits,
     samples: options.samples,
     seed: options.seed,
+  }
+
+  examine(processor, effort)
+}
+
+fn examine(processor: Processor, effort: Effort) -> Answer {
+  // Exit code 0 means that no instruction misbehaves in any state.
+  claim if result.status.exit_code == 0 {
+    every row in 0..processor.instructions.size { monitor.never_misbehaves(processor, row) }
   }
 
   verdicts = List.filled_by(processor.instructions.size, row => probe.judge(processor, row, effort))

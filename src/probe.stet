@@ -1,6 +1,7 @@
 // Reaches a verdict on an instruction.
 import ./accusation { Accusation }
 import ./diagnosis { Diagnosis }
+import ./fidelity
 import ./monitor
 import ./pairs
 import ./processor { Processor }
@@ -16,6 +17,13 @@ pub type Verdict =
   | accused(Accusation, Diagnosis)
 
 pub fn judge(processor: Processor, instruction: Size, effort: Effort) -> Verdict {
+  require processor.can_run(processor.instructions[instruction])
+
+  // It's only "tested completely" if no state at all makes it misbehave.
+  claim if result is :always_traps | :passed(:complete(_)) {
+    monitor.never_misbehaves(processor, instruction)
+  }
+
   // An accusation's program calls this instruction and no other, and its two runs really differ.
   claim if result is :accused(made, _) {
     made.rows == trial.run_both(processor, made.program)
@@ -28,6 +36,9 @@ pub fn judge(processor: Processor, instruction: Size, effort: Effort) -> Verdict
   claim if monitor.traps_in_user_mode(processor, instruction) { result is not :accused(_, _) }
 
   pair = pairs.build(processor, processor.instructions[instruction])
+  prove if pair.is_clean() { monitor.never_misbehaves(processor, instruction) } by {
+    fidelity.traces_cover_every_state(processor, instruction, processor.instructions[instruction])
+  }
 
   // A trap rule usually reads far less than its effect does, so this is quick and settles much.
   if sweep.search(pair.circuit.cut_to(pair.passes_trap_rule), effort) is :clean(:complete(_)) {

@@ -47,6 +47,10 @@ pub fn write(processor: Processor, verdicts: [Verdict]) -> Text {
 }
 
 fn summary(processor: Processor, instruction: Instruction, verdict: Verdict) -> (Text, Text) {
+  claim (result.0 == "tested completely") == (verdict is :always_traps | :passed(:complete(_)))
+  claim (result.0 == "only sampled") == (verdict is :passed(:sampled(_, _)))
+  claim (result.0 == "ACCUSED") == (verdict is :accused(_, _))
+
   match verdict {
     :always_traps => ("tested completely", "always traps when a guest runs it")
     :passed(:complete(0)) => ("tested completely", "passed its only case")
