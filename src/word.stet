@@ -57,6 +57,22 @@ pub inline fn Operator.apply(self, x: u64, y: u64, mask: u64) -> u64 {
   }
 }
 
+// The machine, the circuit and their claims all share `apply`, so this says what it has to give in
+// plain arithmetic.
+pub proof fn operators_are_exact(bits: Bits, x: u64, y: u64) {
+  require x <= largest(bits), y <= largest(bits)
+
+  spec mask = largest(bits)
+  spec size = 1 << bits
+  claim Operator.add.apply(x, y, mask) == if x + y < size { x + y } else { x + y - size }
+  claim Operator.subtract.apply(x, y, mask) == if y <= x { x - y } else { size + x - y }
+  claim Operator.multiply.apply(x, y, mask) == x * y % size
+  claim Operator.divide.apply(x, y, mask) == if y == 0 { size - 1 } else { x / y }
+  claim Operator.remainder.apply(x, y, mask) == if y == 0 { x } else { x % y }
+  claim Operator.shift_left.apply(x, y, mask) == if y < bits { x * (1 << Int(y)) % size } else { 0 }
+  claim Operator.shift_right.apply(x, y, mask) == if y < bits { x / (1 << Int(y)) } else { 0 }
+}
+
 test largest {
   1  => 1
   12 => 4095
