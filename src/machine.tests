@@ -1,4 +1,8 @@
+import arrays
+import random
+import ./description
 import ./helpers { with_rows }
+import ./model { Computer }
 
 // Runs `X 3` in supervisor mode, with base 10, bound 5, a = 7 and b = 2, on 14 words of memory.
 fn run(rule: Str, effect: Str, bound_value: u64 = 5) -> Effect? {
@@ -56,4 +60,49 @@ test "a rule that's only always true at this word size traps with any memory and
   memory = Map.of(List.filled_by(256, cell => u64(cell)), cell => (cell, contents))
   call = Call { instruction: 0, operands: [] }
   expect execute(with_rows("X | {rule} |"), call, registers, memory, bus) is none
+}
+
+type ModelBits = Int where 2 <= it <= 62  // The model calculates with Ints.
+
+fn random_word(edit rng: random.Rng, bits: ModelBits) -> Int {
+  rng.below(1 << [2, 2, min(bits, 6), bits][rng.below(4)])
+}
+
+// Most addresses in the model's rows are below 4, and most of these states map them.
+fn random_computer(edit rng: random.Rng, bits: ModelBits) -> Computer {
+  start = if rng.chance(0.8) { 0 } else { random_word(edit rng, bits) }
+  size = if rng.chance(0.8) { (1 << bits) - 1 } else { random_word(edit rng, bits) }
+  Computer {
+    word_count: 1 << bits,
+    registers: [rng.below(2), start, size, random_word(edit rng, bits), rng.below(2)],
+    base: start,
+    bound: size,
+    operand: rng.below(2),
+    memory: arrays.map([0; 4], _ => random_word(edit rng, bits)),
+    installed: rng.between(2, 4),
+  }
+}
+
+test "a random row does what the model does, at any word size" (seed: Int, bits: ModelBits) {
+  var rng = random.new(seed)
+  for number in 0..20 {
+    row = if number % 2 == 0 { model.random_row(edit rng) } else { model.random_deep_row(edit rng) }
+    source = row.source("X")
+    processor = description.parse("{model.heading.replace("word 2", "word {bits}")}{source}")
+    for _ in 0..10 {
+      before = random_computer(edit rng, bits)
+      var state = State { registers: before.registers.map(value => u64(value)), memory: Map() }
+      for cell, value in before.memory { state.set(:cell(u64(cell)), u64(value)) }
+
+      call = Call { instruction: 0, operands: [u64(before.operand)] }
+      bus = Bus { origin: 0, last: u64(before.installed - 1) }
+      outcome = execute(processor, call, state.registers, state.memory, bus)
+      after = before.after(row)
+      expect (source, outcome is none) == (source, after.has_trapped)
+
+      state.apply(outcome else continue)
+      expect (source, state.registers) == (source, after.registers.map(value => u64(value)))
+      expect (source, state.memory.values()) == (source, after.memory.map(value => u64(value)))
+    }
+  }
 }

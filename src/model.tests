@@ -1,5 +1,6 @@
 // A slow, plain model of a 2-bit processor and its monitor. It uses none of the program's code,
 // keeps real arrays of physical memory, and decides on an instruction by trying it in every state.
+// It can also run an instruction in one state with wider words.
 import random { Rng }
 
 pub const heading: Str = "processor Tiny\nword 2\nregister a\ncontrol level:1 = 1\n"
@@ -7,15 +8,32 @@ pub const heading: Str = "processor Tiny\nword 2\nregister a\ncontrol level:1 = 
 type Name = supervisor | base | bound | a | level
 type Space = mem | phys
 
-table Symbol | text: Str {
-  plus       | "+"
-  minus      | "-"
-  mask       | "&"
-  shift      | ">>"
-  same       | "=="
-  more       | ">"
-  both       | "and"
-  any        | "or"
+// The levels are README.md's, from loosest to tightest.
+table Symbol | text: Str | level: Int {
+  any        | "or"      | 1
+  both       | "and"     | 2
+  same       | "=="      | 4
+  different  | "!="      | 4
+  less       | "<"       | 4
+  at_most    | "<="      | 4
+  more       | ">"       | 4
+  at_least   | ">="      | 4
+  merge      | "|"       | 5
+  flip       | "^"       | 6
+  mask       | "&"       | 7
+  shift_up   | "<<"      | 8
+  shift      | ">>"      | 8
+  plus       | "+"       | 9
+  minus      | "-"       | 9
+  times      | "*"       | 10
+  over       | "/"       | 10
+  modulo     | "%"       | 10
+}
+
+table Prefix | text: Str | level: Int {
+  negation   | "not "    | 3
+  negative   | "-"       | 11
+  complement | "~"       | 11
 }
 
 type Expr =
@@ -24,9 +42,15 @@ type Expr =
   | user
   | name(Name)
   | fetch(Space, Expr)
+  | prefix(Prefix, Expr)
   | apply(Symbol, Expr, Expr)
 
-type Action = set(Name, Expr) | store(Space, Expr, Expr) | branch(Expr, List<Action>, List<Action>)
+type Action =
+  | set(Name, Expr)
+  | store(Space, Expr, Expr)
+  | branch(Expr, List<Action>, List<Action>)
+  // Names a value with `let`, takes the other actions, and then sets a register to that value.
+  | set_later(id: Int, Name, Expr, List<Action>)
 
 pub type Row { rule: Expr, actions: List<Action> }
 
@@ -41,10 +65,24 @@ pub fn random_row(edit rng: Rng) -> Row {
   Row { rule, actions: random_actions(edit rng, 1 + rng.below(2), 1) }
 }
 
+// A row that's nested too deeply to try in every state.
+pub fn random_deep_row(edit rng: Rng) -> Row {
+  Row {
+    rule: :number(0),
+    actions: [Action.set(:a, random_expr(edit rng, 4))] + random_actions(edit rng, 1, 3),
+  }
+}
+
 fn random_actions(edit rng: Rng, count: Int, depth: Int) -> List<Action> {
-  List.filled_by(count, _ => match rng.below(if depth > 0 { 4 } else { 3 }) {
+  List.filled_by(count, _ => match rng.below(if depth > 0 { 5 } else { 3 }) {
     0 | 1 => Action.set(random_name(edit rng), random_expr(edit rng, 2))
     2 => Action.store(random_space(edit rng), random_expr(edit rng, 1), random_expr(edit rng, 1))
+    3 => Action.set_later(
+      rng.below(1 << 60),
+      random_name(edit rng),
+      random_expr(edit rng, 1),
+      random_actions(edit rng, 1, depth - 1),
+    )
     else => Action.branch(
       random_expr(edit rng, 2),
       random_actions(edit rng, 1 + rng.below(2), depth - 1),
@@ -54,13 +92,14 @@ fn random_actions(edit rng: Rng, count: Int, depth: Int) -> List<Action> {
 }
 
 fn random_expr(edit rng: Rng, depth: Int) -> Expr {
-  match rng.below(if depth > 0 { 10 } else { 5 }) {
+  match rng.below(if depth > 0 { 11 } else { 5 }) {
     0 | 1 => :number(rng.below(4))
     2 => if rng.chance(0.2) { :user } else { :operand }
     3 | 4 => :name(random_name(edit rng))
     5 => :fetch(random_space(edit rng), random_expr(edit rng, depth - 1))
+    6 => :prefix(Prefix.all[rng.below(Prefix.all.size)], random_expr(edit rng, depth - 1))
     else => :apply(
-      Symbol.all[rng.below(8)],
+      Symbol.all[rng.below(Symbol.all.size)],
       random_expr(edit rng, depth - 1),
       random_expr(edit rng, depth - 1),
     )
@@ -76,7 +115,8 @@ fn random_space(edit rng: Rng) -> Space {
 }
 
 pub fn Row.source(self, name: Str) -> Text {
-  "{name} n:1 | {@rule.source()} | {actions_source(@actions)}\n"
+  rule = @rule.source()
+  "{name} n:1 | {if rule.has('|') { "({rule})" } else { rule }} | {actions_source(@actions)}\n"
 }
 
 fn actions_source(actions: [Action]) -> Text {
@@ -84,24 +124,36 @@ fn actions_source(actions: [Action]) -> Text {
     .map(action => match action {
       :set(name, value) => "{name.name} = {value.source()}"
       :store(space, address, value) => "{space.name}[{address.source()}] = {value.source()}"
+      :set_later(id, name, value, first) =>
+        "let t{id} = {value.source()}; {actions_source(first)}; {name.name} = t{id}"
       :branch(condition, yes, no) =>
         "if {condition.source()} \{ {actions_source(yes)} } else \{ {actions_source(no)} }"
     })
     .join("; ")
 }
 
-fn Expr.source(self) -> Text {
-  match self {
-    :number(number) => "{number}"
-    :operand => "n"
-    :user => "user"
-    :name(name) => name.name
-    :fetch(space, address) => "{space.name}[{address.source()}]"
-    :apply(symbol, x, y) => "({x.source()} {symbol.text} {y.source()})"
+// It only has the parentheses that it needs, where nothing looser than `min_level` can stand.
+fn Expr.source(self, min_level: Int = 0) -> Text {
+  (text, level) = match self {
+    :number(number) => return "{number}"
+    :operand => return "n"
+    :user => return "user"
+    :name(name) => return name.name
+    :fetch(space, address) => return "{space.name}[{address.source()}]"
+    :prefix(prefix, x) => ("{prefix.text}{x.source(prefix.level)}", prefix.level)
+    :apply(symbol, x, y) => {
+      // Comparisons don't chain, and the others group to the left.
+      left =
+        x.source(if symbol.level == Symbol.same.level { symbol.level + 1 } else { symbol.level })
+      ("{left} {symbol.text} {y.source(symbol.level + 1)}", symbol.level)
+    }
   }
+
+  if level < min_level { "({text})" } else { text }
 }
 
-data Computer {
+pub data Computer {
+  word_count: Int = 4,  // How many values a word can hold.
   registers: [Int; 5],  // In the order of Name.
   base: Int,            // The mapping that the instruction began with.
   bound: Int,
@@ -112,7 +164,7 @@ data Computer {
   has_trapped: Bool = false,
 }
 
-fn Computer.after(self, row: Row) -> Computer {
+pub fn Computer.after(self, row: Row) -> Computer {
   var next = self
   if next.value(row.rule) != 0 { next.has_trapped = true }
   next.perform(row.actions)
@@ -124,7 +176,12 @@ fn Computer.perform(edit self, actions: [Action]) {
     match action {
       :set(name, value) => {
         number = @value(value)
-        @registers[Int(name)] = if name is :supervisor | :level { number % 2 } else { number }
+        @set(name, number)
+      }
+      :set_later(_, name, value, first) => {
+        number = @value(value)
+        @perform(first)
+        @set(name, number)
       }
       :store(space, address, value) => {
         (physical, number) = (@locate(space, address), @value(value))
@@ -137,6 +194,10 @@ fn Computer.perform(edit self, actions: [Action]) {
       }
     }
   }
+}
+
+fn Computer.set(edit self, name: Name, number: Int) {
+  @registers[Int(name)] = if name is :supervisor | :level { number % 2 } else { number }
 }
 
 fn Computer.locate(edit self, space: Space, address: Expr) -> Int {
@@ -163,17 +224,39 @@ fn Computer.value(edit self, expr: Expr) -> Int {
     }
     :apply(symbol, left, right) => {
       (x, y) = (@value(left), @value(right))
-      match symbol {
-        :plus => (x + y) % 4
-        :minus => (x + 4 - y) % 4
-        :mask => x & y
-        :shift => x >> y
-        :same => Int(x == y)
-        :more => Int(x > y)
-        :both => Int(x > 0 and y > 0)
-        :any => Int(x > 0 or y > 0)
+      symbol.apply(x, y, @word_count)
+    }
+    :prefix(prefix, inner) => {
+      x = @value(inner)
+      match prefix {
+        :negation => Int(x == 0)
+        :negative => (@word_count - x) % @word_count
+        :complement => @word_count - 1 - x
       }
     }
+  }
+}
+
+fn Symbol.apply(self, x: Int, y: Int, word_count: Int) -> Int {
+  match self {
+    :any => Int(x > 0 or y > 0)
+    :both => Int(x > 0 and y > 0)
+    :same => Int(x == y)
+    :different => Int(x != y)
+    :less => Int(x < y)
+    :at_most => Int(x <= y)
+    :more => Int(x > y)
+    :at_least => Int(x >= y)
+    :merge => x | y
+    :flip => x ^ y
+    :mask => x & y
+    :shift_up => if y < 62 { Int(i128(x) * (1 << y) % word_count) } else { 0 }
+    :shift => if y < 62 { x >> y } else { 0 }
+    :plus => (x + y) % word_count
+    :minus => (x + word_count - y) % word_count
+    :times => Int(i128(x) * y % word_count)
+    :over => if y == 0 { word_count - 1 } else { x / y }
+    :modulo => if y == 0 { x } else { x % y }
   }
 }
 
