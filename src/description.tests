@@ -1,4 +1,8 @@
+import random
+import ./model
+import ./probe
 import ./processor { Op }
+import ./sweep { Effort }
 
 const heading = "processor P\nword 8\n"
 
@@ -71,4 +75,45 @@ test mistake_in_row {
   "X | never | if a \{ a = 1"              => "4: expected `}`, but found the end of the line"
   "X | never | a = {"(".repeat(5000)}"     => "4: the row is nested too deeply"
   "X | never | {"if a \{".repeat(5000)}"   => "4: the row is nested too deeply"
+}
+
+const strays: List<Text> = [
+  "",
+  "(",
+  ")",
+  "[",
+  "]",
+  "\{",
+  "}",
+  "|",
+  ";",
+  "=",
+  ",",
+  ":",
+  "4",
+  "0x",
+  "let",
+  "if",
+  "else",
+  "mem",
+  "not",
+  "b",
+  "n",
+  "é",
+]
+
+test "a row with a slip is refused with its line, or else can be judged" (seed: Int) {
+  var rng = random.new(seed)
+  for _ in 0..10 {
+    var words = model.random_row(edit rng).source("X").split(' ').map(word => Text(word))
+    words[rng.below(words.size - 1)] = strays[rng.below(strays.size)]
+    text = "{model.heading}{words.join(" ")}NOP | never |"
+    parsed = parse(text) catch e {
+      expect (text, e.line) == (text, 5)
+      continue
+    }
+
+    expect parsed.instructions.size == 2 and parsed.can_run(parsed.instructions[0])
+    _ = probe.judge(parsed, 0, Effort { complete_bits: 8, samples: 256, seed })
+  }
 }

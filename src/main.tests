@@ -165,3 +165,35 @@ test "each program in a report can be pasted into run, and gives the same listin
     }
   })
 }
+
+test "the report says how many cases there were, however few or many" with scenarios {
+  with_tool(() => {
+    write_file(
+      "t",
+      "processor P\nword 30\nregister a, b:29\nNOP | never |\nA | never | a = a + 1\nB | never | b = b + 1",
+    )
+    stdout = """
+      P: 30-bit words, 3 instructions
+
+        NOP  tested completely  passed its only case
+        A    only sampled       passed 10 of 2^30 cases
+        B    only sampled       passed 10 of 536,870,912 cases
+
+      Maybe. Nothing is accused, but P isn't cleared. Instructions: 2 only sampled, 1 tested completely.
+
+      """
+    expect run_command("probe t --complete-bits 0 --samples 10")
+      == CommandResult { exit_code: 3, stdout }
+  })
+}
+
+test "a seed chooses the samples, and one that misses a fault never clears it" with scenarios {
+  with_tool(() => {
+    write_file("t", small + "X | never | a = a & supervisor")
+    codes = List.filled_by(
+      12,
+      seed => run_command("probe t --complete-bits 0 --samples 1 --seed {seed}").exit_code,
+    )
+    expect Set.of(codes) == Set.of([1, 3])
+  })
+}

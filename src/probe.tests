@@ -1,6 +1,7 @@
 import random
 import ./description
 import ./helpers { with_rows }
+import ./listing
 import ./machine { Call }
 import ./model { Truth }
 import ./monitor { Layout }
@@ -139,4 +140,35 @@ test "no program can tell that it's a guest on a processor that was cleared" (se
 
   outcome = trial.run_both(processor, Program { layout, steps })
   expect outcome.all(row => row.native == row.guest and row.route != :escaped)
+}
+
+// Prints an accusation as a report does, reads that text back as a program, and runs it.
+fn expect_replay(processor: Processor, made: Accusation) {
+  printed = listing.side_by_side(processor, made.program, made.rows)
+  reread = program.parse(processor, printed)
+  expect reread == made.program
+  expect trial.run_both(processor, reread).any(row => row.native != row.guest)
+}
+
+test "the program that's printed for a random row can be run, and differs" (seed: Int, word: Bits) {
+  var rng = random.new(seed)
+  heading = model.heading.replace("word 2", "word {max(word, 2)}")
+  for _ in 0..5 {
+    processor = description.parse("{heading}{model.random_row(edit rng).source("X")}")
+    verdict = judge(processor, 0, Effort { complete_bits: 10, samples: 500, seed })
+    if verdict is :accused(made, _) { expect_replay(processor, made) }
+  }
+}
+
+test "so can one that needs an unusual origin, or the far end of memory" {
+  row = each(
+    "X | base != 1000 | a = supervisor",
+    "X | never | a = mem[65000] * supervisor",
+    "X | never | mem[65533] = supervisor",
+  )
+
+  processor = description.parse("processor P\nword 16\nregister a\n{row}")
+  :accused(made, _) = judge(processor, 0, quick_effort) else panic("it leaks the mode")
+  expect made.program.layout != Layout.usual(processor)
+  expect_replay(processor, made)
 }

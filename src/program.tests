@@ -1,4 +1,6 @@
+import ./description
 import ./helpers { with_rows }
+import ./word { Bits }
 
 // Returns a program as it would be printed, or what's wrong with it.
 fn reprinted(text: Str) -> Text {
@@ -23,4 +25,12 @@ test reprinted {
   "NOP 1"                                   => "1: expected the end of the line, but found `1`"
   "PAIR 1"                                  => "1: expected `,`, but found the end of the line"
   "PAIR 1, 4"                               => "1: 4 doesn't fit in 2 bits"
+}
+
+test "the guest's memory ends where its origin says, at any word size" (word: Bits, number: u64) {
+  processor = description.parse("processor P\nword {word}\nNOP | never |")
+  origin = max(number & processor.mask(), 1)
+  last = processor.mask() - origin
+  expect parse(processor, ".origin {origin}\n.show phys[{last}]").steps == [:show(:cell(last))]
+  expect parse(processor, ".origin {origin}\n.show phys[{last + 1}]") fails Mistake { line: 2, .. }
 }
