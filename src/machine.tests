@@ -40,6 +40,8 @@ test a_after {
   "base = 0; a = mem[n]"                    => 99
   "a = mem[4]"                              => none
   "phys[14] = 1"                            => none
+  `if user { a = (mem[200] + 1) * ~-mem[mem[201]] }` => 7
+  `if user { if not mem[200] { mem[mem[200]] = mem[201] } }` => 7
   `if user { a = mem[200] }`                => 7
 }
 

@@ -3,7 +3,7 @@
 // The monitor keeps the host's memory below `origin`, and the guest has the rest. The native
 // machine has just as much memory as the guest. A guest's State is what the monitor shows it: the
 // real ordinary registers and memory, and the monitor's imitation of each privileged register.
-import ./machine { Bus, Call, Effect, Memory, State, execute }
+import ./machine { Bus, Call, Effect, Memory, Place, State, execute }
 import ./processor { Processor, base, bound, supervisor }
 
 // `mask` is the host's last address.
@@ -16,6 +16,9 @@ pub fn Layout.usual(processor: Processor) -> Layout {
 
 // The guest's last cell.
 pub fn Layout.last(self) -> u64 { @mask - @origin }
+
+// False for a word of the monitor's memory, which a guest's console can't set or show.
+pub fn Layout.has(self, place: Place) -> Bool { not (place is :cell(cell) and cell > @last()) }
 
 pub fn Layout.native_bus(self) -> Bus { Bus { origin: 0, last: @last() } }
 

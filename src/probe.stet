@@ -33,6 +33,9 @@ pub fn judge(processor: Processor, instruction: Size, effort: Effort) -> Verdict
       })
   }
 
+  // It doesn't get that difference by setting or showing the monitor's memory.
+  claim if result is :accused(made, _) { made.program.stays_in_guest() }
+
   claim if monitor.traps_in_user_mode(processor, instruction) { result is not :accused(_, _) }
 
   pair = pairs.build(processor, processor.instructions[instruction])

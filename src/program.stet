@@ -9,6 +9,13 @@ pub data Program { layout: Layout, steps: List<Step> }
 // `set` and `show` stand for the operator's console, which a monitor always imitates correctly.
 pub type Step = set(Place, u64) | show(Place) | call(Call)
 
+// True if the program leaves the monitor's memory alone, as one that's read from a file has to.
+pub spec fn Program.stays_in_guest(self) -> Bool {
+  every step in @steps {
+    if step is :set(place, _) | :show(place) { @layout.has(place) }
+  }
+}
+
 pub fn parse(processor: Processor, text: Str) -> Program fails Mistake {
   var program = Program { layout: Layout.usual(processor), steps: [] }, is_first = true
   for index, row in text.lines() {

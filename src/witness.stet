@@ -9,13 +9,17 @@ import ./sweep { Case }
 // One call, and how the state that it's made in differs from a machine that has just booted.
 pub data Scene { layout: Layout, settings: List<Setting>, call: Call }
 
+pub spec fn Scene.stays_in_guest(self) -> Bool {
+  every setting in @settings { @layout.has(setting.place) }
+}
+
 pub data Setting { place: Place, value: u64 }
 
 // How a guest can tell that it isn't native.
 pub type Symptom = missed_trap | wrong_value(Place)
 
 pub fn scene_of(processor: Processor, instruction: Size, pair: Pair, case: Case) -> Scene {
-  claim result.call.instruction == instruction
+  claim result.call.instruction == instruction and result.stays_in_guest()
 
   values = pair.circuit.evaluate(case)
   layout = Layout { origin: values[pair.origin], mask: processor.mask() }
@@ -46,6 +50,8 @@ pub fn Scene.state(self, processor: Processor) -> State {
 
 // Returns none if the native machine and the guest agree.
 pub fn Scene.symptom(self, processor: Processor) -> Symptom? {
+  claim if result is some(:wrong_value(place)) { @layout.has(place) }
+
   var native = @state(processor), guest = @state(processor)
   hosted = try monitor.guest_step(processor, @layout, guest, @call).effect
   natively = monitor.native_step(processor, @layout, native, @call) else return :missed_trap
@@ -63,6 +69,7 @@ pub fn Scene.symptom(self, processor: Processor) -> Symptom? {
 // Returns the plainest scene that it can find that still has a symptom.
 pub fn simplify(processor: Processor, take scene: Scene) -> Scene {
   claim result.call.instruction == old scene.call.instruction
+  claim if (old scene).stays_in_guest() { result.stays_in_guest() }
 
   booted = monitor.boot(processor, scene.layout)
   scene.settings.retain(setting => booted.get(setting.place) != setting.value)
@@ -76,6 +83,9 @@ pub fn simplify(processor: Processor, take scene: Scene) -> Scene {
 // Each of these has the usual layout in place of another, fewer settings, or a smaller number.
 fn plainer_scenes(processor: Processor, scene: Scene) -> List<Scene> {
   claim every other in result { other.call.instruction == scene.call.instruction }
+  claim if scene.stays_in_guest() {
+    every other in result { other.stays_in_guest() }
+  }
 
   var scenes = List<Scene>()
   for position in 0..scene.settings.size {
@@ -86,7 +96,7 @@ fn plainer_scenes(processor: Processor, scene: Scene) -> List<Scene> {
   }
 
   usual = Layout.usual(processor)
-  fits = scene.settings.all(setting => not (setting.place is :cell(cell) and cell > usual.last()))
+  fits = scene.settings.all(setting => usual.has(setting.place))
   if scene.layout != usual and fits {
     scenes.push(Scene { ..scene, layout: usual })
 
@@ -120,6 +130,10 @@ fn smaller_than(number: u64) -> List<u64> { [0, 1, number / 2].filter(other => o
 pub fn Scene.program(self, symptom: Symptom) -> Program {
   claim every step in result.steps {
     if step is :call(call) { call == @call }
+  }
+
+  claim if @stays_in_guest() and not (symptom is :wrong_value(place) and not @layout.has(place)) {
+    result.stays_in_guest()
   }
 
   var steps = @settings.map(setting => Step.set(setting.place, setting.value))
