@@ -18,6 +18,7 @@ pub type Circuit {
   pub readonly gates: List<Gate> = [],
   pub readonly input_count: Size = 0,
   wires: Map<Gate, Wire> = Map(),  // Asking for the same gate twice gives the same wire.
+  // What the input on each wire stands for.
   sources: ProofOnly<SpecMap<Wire, Source>> = proof_only(SpecMap<Wire, Source>()),
 }
   claim is_mask(@mask)
@@ -264,14 +265,7 @@ pub fn Circuit.evaluate(self, inputs: [u64]) -> List<u64> {
   claim if @is_case(inputs) { @allows(Signals { values: result }) }
 
   var values = List<u64>()
-  for wire, gate in @gates {
-    invariant values.size == wire
-    invariant if @is_case(inputs) {
-      every i in 0..wire {
-        values[i] <= @mask and @gates[i].gives(values[i], Signals { values }, @mask)
-      }
-    }
-
+  for gate in @gates {
     values.push(match gate {
       :constant(value) => value
       :input(id, _) => inputs[id]

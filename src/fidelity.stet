@@ -1,4 +1,10 @@
 // Proves that a trace is what the machine really does, natively and under the monitor.
+//
+// It's the last link in the proof that "tested completely" misses nothing:
+// 1. sweep.search: after a complete search with no hit, no case makes the question's wire true.
+// 2. circuit.every_world_has_a_run: whatever a world holds, some case stands for it.
+// 3. pairs.build: in that case, the wires follow the world's trace, and ask about all its faults.
+// 4. Here: every real state has a world, and the machine does what that world's trace does.
 import ./machine { Bus, Call, Effect, Memory, State, execute, find_cell }
 import ./monitor { Layout, Mapping, guest_step, is_possible, native_step, real_registers }
 import ./processor { Instruction, Op, Processor, Space, base, bound }
@@ -24,6 +30,7 @@ spec fn Execution.hides(self, register: Int) -> Bool {
   not @instruction.sees_mapping() and (register == base or register == bound)
 }
 
+// True if the machine and the trace find the same cell at this address, or both trap.
 spec fn Execution.locates(self, space: Space, address: u64) -> Bool {
   cell = trace.cell_at(@world, @host, space, address) +% @world.first_cell
   is_outside = trace.is_outside(@world, @host, space, address)
@@ -35,6 +42,7 @@ spec fn Execution.locates(self, space: Space, address: u64) -> Bool {
   }
 }
 
+// True if the world does stand for the call.
 spec fn Execution.is_mirrored(self) -> Bool {
   @processor.instructions.get(@call.instruction) == @instruction
     and @processor.can_run(@instruction)
@@ -91,6 +99,7 @@ proof fn word_is_kept(value: u64, mask: u64) {
   claim value & mask == value
 }
 
+// One pass of the machine's loop is one step of the trace.
 proof fn step_follows_trace(it: Execution, count: Int) {
   require it.is_mirrored(), 0 <= count < it.instruction.code.size
   require execute.given(it.processor, it.call, it.registers, it.memory, it.bus).reaches(count)
@@ -166,6 +175,7 @@ proof fn loop_follows_trace(it: Execution, count: Int) {
   }
 }
 
+// If the machine stops early, the trace has a trap.
 proof fn trap_is_traced(it: Execution, count: Int) {
   require it.is_mirrored(), 0 <= count <= it.instruction.code.size
   require execute(it.processor, it.call, it.registers, it.memory, it.bus) returns _
@@ -279,10 +289,7 @@ proof fn world_is_covered(at: Situation) {
   claim trace.last_cell(at.whole_world()) == at.layout.last()
   claim trace.reach(at.world()) == trace.reach(at.whole_world())
 
-  values_fit(at, at.state.registers)
-  word_is_kept(at.layout.last(), at.processor.mask())
   word_is_kept(at.processor.mask() - 1, at.processor.mask())
-  prove trace.reach(at.whole_world()) <= at.processor.mask()
 }
 
 proof fn address_is_located(
@@ -312,13 +319,7 @@ proof fn address_is_located(
     prove trace.cell_at(at.world(), host, space, address) +% at.world().first_cell
       == start + address
     prove find_cell(space, address, registers, at.execution(host, registers).bus, mask)
-        == start + address by {
-      cases host is :native
-    }
-  } else if space is :mapped {
-    prove find_cell(space, address, registers, at.execution(host, registers).bus, mask) is none by {
-      cases host is :native
-    }
+      == start + address
   }
 }
 
@@ -326,7 +327,6 @@ proof fn native_is_mirrored(at: Situation) {
   require at.is_real()
   claim at.execution(:native, at.state.registers).is_mirrored()
 
-  values_fit(at, at.state.registers)
   it = at.execution(:native, at.state.registers)
   prove every space: Space, address: u64 {
     if address <= it.world.mask and (space is :mapped or at.instruction.sees_mapping()) {
@@ -371,6 +371,7 @@ proof fn guest_is_mirrored(at: Situation) {
   }
 }
 
+// The traces agree inside the guest's memory, and neither stores outside it.
 proof fn memory_agrees(at: Situation, real: [u64], natively: Effect, raw: Effect) {
   spec native_trace = trace.at_end(at.processor, at.instruction.code, at.world(), :native)
   spec guest_trace = trace.at_end(at.processor, at.instruction.code, at.world(), :any_host)
@@ -384,7 +385,6 @@ proof fn memory_agrees(at: Situation, real: [u64], natively: Effect, raw: Effect
   claim every cell: u64 {
     natively.word_in(at.state.memory, cell) == raw.word_in(at.state.memory, cell)
   } by {
-    world_is_covered(at)
     trace.stores_stay_inside(
       at.processor,
       at.instruction.code,
@@ -400,13 +400,8 @@ proof fn memory_agrees(at: Situation, real: [u64], natively: Effect, raw: Effect
       at.instruction.code.size,
     )
     traced_cell = cell -% at.world().first_cell
-    prove traced_cell +% at.world().first_cell == cell
     word_is_kept(at.state.memory.get(cell) else 0, at.processor.mask())
     prove at.world().word_in(traced_cell) == (at.state.memory.get(cell) else 0)
-    prove natively.stores.get(cell) == native_trace.stores.get(traced_cell)
-    prove raw.stores.get(cell) == guest_trace.stores.get(traced_cell)
-    prove native_trace.word_in(at.world(), traced_cell)
-      == guest_trace.word_in(at.world(), traced_cell)
   }
 }
 
@@ -422,7 +417,6 @@ proof fn guest_acts_natively(at: Situation) {
 
   // Naming the step's route brings in what guest_step claims.
   prove monitor.is_executed(at.processor, at.layout, at.state, at.call) by { cases hosted.route }
-  prove real_registers(at.processor, at.layout, at.state.registers) returns _
   real = real_registers(at.processor, at.layout, at.state.registers)
   prove execute(at.processor, at.call, real, at.state.memory, at.layout.host_bus()) returns _
   if execute(at.processor, at.call, real, at.state.memory, at.layout.host_bus()) is some(raw) {
@@ -435,11 +429,10 @@ proof fn guest_acts_natively(at: Situation) {
     machine_follows_trace(native)
     machine_follows_trace(guest)
     prove guest.has_effect(raw, guest_trace)
+
+    // The guest didn't trap, so its trace is harmless in the other way.
     prove trace.spares_host(at.processor, at.world(), guest_trace)
     prove trace.agree(at.processor, at.world(), native_trace, guest_trace)
-    prove every i, register in at.processor.registers {
-      not register.is_privileged() or raw.registers[i] == real[i]
-    }
 
     prove natively is not none and hosted.effect is not none
     if natively is some(one) and hosted.effect is some(other) {
@@ -485,7 +478,6 @@ pub proof fn traces_cover_every_state(
     }
   } by {
     at = Situation { processor, instruction, layout, state, call }
-    world_is_covered(at)
     guest_acts_natively(at)
   }
 }

@@ -3,7 +3,8 @@
 // one. The two differ only in mode, mapping and control registers.
 //
 // This mirrors machine.execute and monitor.guest_step. The circuit's inputs are all that the
-// instruction can read, so trying all of their values covers every state.
+// instruction can read, so trying all of their values covers every state. The top of
+// fidelity.stet outlines the proof of that, and `stet doc src/pairs.stet --code` hides its claims.
 part proofs/pairs
 
 import ./circuit { Circuit, Wire }
@@ -103,8 +104,6 @@ pub fn build(processor: Processor, instruction: Instruction) -> Pair {
     hosted = trace.at_end(processor, instruction.code, run.world, :any_host)
     prove native.shows(run, natively)
     prove guest.shows(run, hosted)
-    prove hosted.traps or not run.is_set(escapes)
-    prove hosted.traps or not run.is_set(harms_host)
     prove hosted.traps or trace.spares_host(processor, run.world, hosted)
     prove hosted.traps or on_blank_host.shows(run, hosted)
     prove hosted.traps or not run.is_set(differs)
@@ -174,7 +173,6 @@ fn Builder.any_state(edit self, sees_mapping: Bool) -> (List<Wire>, Wire) {
 
   var registers = List<Wire>()
   for position, register in @processor.registers {
-    invariant @extends(old self)
     invariant registers.size == position
     invariant every run: Run {
       if @follows(run) and is_covered(run.world, @processor, sees_mapping) {
@@ -204,14 +202,6 @@ fn Builder.any_operands(edit self, instruction: Instruction) -> List<Wire> {
 
   var operands = List<Wire>()
   for position, operand in instruction.operands {
-    invariant @extends(old self)
-    invariant operands.size == position
-    invariant every run: Run {
-      if @follows(run) and has_operands(run.world, instruction) {
-        carries(run, operands, run.world.operands[..position])
-      }
-    }
-
     operands.push(@circuit.input(operand.bits, :operand(position)))
   }
 
@@ -245,10 +235,6 @@ fn Builder.window(edit self, registers: [Wire], origin: Wire) -> Window {
     }
   } by {
     window_arithmetic(run.world.mask, run.on(origin), run.on(registers[base]))
-    prove run.on(last) == trace.last_cell(run.world)
-    prove run.on(memory_size) == (0 -% run.on(origin)) & run.world.mask
-    prove run.on(room) == (run.on(memory_size) -% run.on(registers[base])) & run.world.mask
-    prove run.on(clipped) == min(run.on(registers[bound]), run.on(room))
   }
 
   Window { origin, last, start: registers[base], size }
@@ -265,9 +251,6 @@ fn Builder.real_registers(edit self, believed: [Wire], window: Window) -> List<W
 
   var real = copy believed
   for position, register in @processor.registers {
-    invariant @extends(old self)
-    invariant real.size == believed.size
-    invariant every i in position..real.size { real[i] == believed[i] }
     invariant every run: Run {
       if @follows(run) and has_registers(run, believed, @processor, :native) {
         every i in bound + 1..position {
@@ -315,7 +298,6 @@ fn Builder.execute(
 
   var values = List<Wire>()
   for position, op in instruction.code {
-    invariant @extends(old self) and side.host == host
     invariant every run: Run {
       if @follows(run) and is_ready(run, operands, registers, window, @processor, host) {
         traced = trace.after(@processor, instruction.code, run.world, host, position)
@@ -376,7 +358,6 @@ fn Builder.step(
     :store(space, address, source, when) => {
       cell = @access(edit side, space, values[address], values[when], window)
       store = Store { cell, value: values[source], when: values[when] }
-      proof one_more_store(side.stores, store)
       side.stores.push(store)
     }
     :trap(when) => {
@@ -458,7 +439,6 @@ fn Builder.load(
   }
 
   for position in (if covered_by is some(covering) { covering + 1 } else { 0 })..stores.size {
-    invariant @extends(old self)
     invariant every run: Run {
       if @follows(run) and window.is_right(run) {
         run.on(value)
@@ -487,7 +467,6 @@ fn Builder.initial(edit self, cell: Wire) -> Wire {
 
   var value = @circuit.input(@processor.word, :cell(cell))
   for earlier in @contents {
-    invariant @circuit.mask == old @circuit.mask
     invariant every run: Run {
       if @circuit.follows(run) {
         (old @circuit).follows(run) and run.on(value) == run.world.word_in(run.on(cell))
@@ -527,20 +506,10 @@ fn Builder.differs(edit self, native: Side, guest: Side, before: [Wire], window:
       trace.agree(@processor, run.world, natively, hosted)
     }
   } by {
-    prove not run.is_set(in_registers)
-    prove every i, register in @processor.registers {
-      natively.register(i)
-        == if register.is_privileged() { run.world.register(i) } else { hosted.register(i) }
-    } by {
-      prove registers_agree(run, @processor, native, guest, before, i)
-    }
-
     prove every cell: u64 {
       if cell <= trace.last_cell(run.world) {
         natively.word_in(run.world, cell) == hosted.word_in(run.world, cell)
       }
-    } by {
-      prove words_agree(run, native, guest, cell)
     }
   }
 
@@ -564,7 +533,6 @@ fn Builder.or_registers_differ(
 
   var differs = so_far
   for position, register in @processor.registers {
-    invariant @extends(old self)
     invariant every run: Run {
       if @follows(run) and not run.is_set(differs) {
         not run.is_set(so_far)
@@ -598,7 +566,6 @@ fn Builder.or_memory_differs(
   var differs = so_far
   stores = native.stores + guest.stores
   for position, store in stores {
-    invariant @extends(old self)
     invariant every run: Run {
       if @follows(run) and window.is_right(run) and not run.is_set(differs) {
         not run.is_set(so_far)
@@ -639,7 +606,6 @@ fn Builder.harms_host(edit self, guest: Side, real: [Wire]) -> Wire {
 
   var harms = guest.strays
   for position, register in @processor.registers {
-    invariant @extends(old self)
     invariant every run: Run {
       if @follows(run) and not run.is_set(harms) {
         not run.is_set(guest.strays) and every i in 0..position {

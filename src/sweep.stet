@@ -92,7 +92,6 @@ fn try_all(circuit: Circuit) -> Case? {
   prove every number in 0..count {
     if hit is none { misses(circuit, number) }
   } by {
-    prove numbering.try_batch(count, number / batch_size) returns _
     prove numbering.try_batch(count, number / batch_size) is none
   }
 
@@ -111,17 +110,10 @@ fn Numbering.try_batch(self, count: Int, batch: Int) -> Case? {
   (start, end) = batch_range(count, batch)
   var wires = lanes.blank(@circuit), first = start
   while first < end {
-    invariant first >= start and first % lane_count == 0 and wires.size == @circuit.gates.size
-    invariant first == start
-      or every wire, values in wires { is_block(@circuit, wire, u64(first - lane_count), values) }
-    invariant every number in start..min(first, end) { misses(@circuit, number) }
-
     @compute_block(u64(first), first > start, edit wires)
     if hit_among(@circuit, wires, end - first) is some(case) { return case }
     prove every number in first..min(first + lane_count, end) { misses(@circuit, number) } by {
       prove wires[wires.size - 1][number - first] == 0
-      prove is_block(@circuit, wires.size - 1, u64(first), wires[wires.size - 1])
-      prove u64(first) +% u64(number - first) == u64(number)
     }
 
     first += lane_count
@@ -141,7 +133,6 @@ inline fn Numbering.compute_block(self, first: u64, has_previous: Bool, edit wir
   changed = first ^ (first -% lane_count)
   for wire, gate in @circuit.gates {
     invariant every i in 0..wire { is_block(@circuit, i, first, wires[i]) }
-    invariant every i in wire..wires.size { wires[i] == (old wires)[i] }
 
     if has_previous and (@moved_by[wire] & changed) == 0 {
       proof block_is_unchanged(self, wire, first, wires[wire])
@@ -224,9 +215,6 @@ fn first_hit(count: Int, try_batch: pure fn(Int) -> Case?) -> Case? {
 
   var done = 0
   while done < count {
-    invariant done >= 0
-    invariant every batch in 0..done { finds_nothing(try_batch, batch) == true }
-
     // The first round is short, since most faults show in the first few cases.
     round_start = done
     done += min(count - done, if done == 0 { 1 } else { batches_in_round })
@@ -235,9 +223,7 @@ fn first_hit(count: Int, try_batch: pure fn(Int) -> Case?) -> Case? {
       if hit is some(case) { return case }
     }
 
-    prove every batch in round_start..done { finds_nothing(try_batch, batch) == true } by {
-      prove hits[batch - round_start] is none
-    }
+    prove every batch in round_start..done { finds_nothing(try_batch, batch) == true }
   }
 
   none

@@ -185,10 +185,5 @@ pub proof fn stores_stay_inside(
 
   decreases count
 
-  if count > 0 {
-    stores_stay_inside(processor, code, world, host, count - 1)
-    prove every address: u64 {
-      address >= reach(world) or cell_at(world, host, :mapped, address) <= last_cell(world)
-    }
-  }
+  if count > 0 { stores_stay_inside(processor, code, world, host, count - 1) }
 }

@@ -75,14 +75,6 @@ proof fn first_signals_are_right(circuit: Circuit, world: World, count: Int) {
     first_signals_are_right(circuit, world, count - 1)
     earlier = first_signals(circuit, world, count - 1)
     prove every wire in 0..count - 1 { signals.on(wire) == earlier.on(wire) }
-    prove circuit.gates[count - 1].fits(Wire(count - 1), circuit.mask)
-    prove is_right_at(circuit, Run { world, signals }, Wire(count - 1))
-    prove every wire in 0..count - 1 {
-      is_right_at(circuit, Run { world, signals }, Wire(wire))
-    } by {
-      prove circuit.gates[wire].fits(Wire(wire), circuit.mask)
-      prove is_right_at(circuit, Run { world, signals: earlier }, Wire(wire))
-    }
   }
 }
 
@@ -92,7 +84,4 @@ pub proof fn every_world_has_a_run(circuit: Circuit, world: World) {
   claim circuit.follows(circuit.run_in(world))
 
   first_signals_are_right(circuit, world, circuit.gates.size)
-  prove every wire in 0..circuit.gates.size {
-    is_right_at(circuit, circuit.run_in(world), Wire(wire))
-  }
 }

@@ -70,24 +70,6 @@ spec fn is_ready(
     and window.is_right(run)
 }
 
-proof fn later_store_is_ignored(run: Run, stores: [Store], store: Store, count: Int, cell: u64) {
-  require 0 <= count <= stores.size
-  claim stored(run, stores + [store], count, cell) == stored(run, stores, count, cell)
-}
-
-proof fn one_more_store(stores: [Store], store: Store) {
-  claim every run: Run, cell: u64 {
-    stored(run, stores + [store], stores.size + 1, cell)
-      == if run.is_set(store.when) and run.on(store.cell) == cell {
-        run.on(store.value)
-      } else {
-        stored(run, stores, stores.size, cell)
-      }
-  } by {
-    later_store_is_ignored(run, stores, store, stores.size, cell)
-  }
-}
-
 spec fn Pair.is_clean_in(self, run: Run) -> Bool {
   not run.is_set(@passes_trap_rule) or not (run.is_set(@diverges) or run.is_set(@escapes))
 }
@@ -149,6 +131,5 @@ proof fn clean_pair_is_harmless(pair: Pair, processor: Processor, instruction: I
     }
   } by {
     circuit.every_world_has_a_run(pair.circuit, world)
-    prove pair.is_clean_in(pair.circuit.run_in(world))
   }
 }

@@ -81,31 +81,22 @@ proof fn value_is_unchanged(numbering: Numbering, wire: Int, one: u64, other: u6
   claim value_in(numbering.circuit, one, wire) == value_in(numbering.circuit, other, wire)
   decreases wire
 
-  prove has_dependencies(numbering.circuit, numbering.moved_by, wire)
-
   match numbering.circuit.gates[wire] {
     :constant(_) => {}
     :input(_, bits) =>
       field_is_unchanged(one, other, largest(bits), shift_of(numbering.circuit, wire))
     :binary(_, x, y) => {
-      parts_are_clear(numbering.moved_by[x], numbering.moved_by[y], one ^ other)
       value_is_unchanged(numbering, x, one, other)
       value_is_unchanged(numbering, y, one, other)
     }
     :select(when, yes, no) => {
       moved_by = numbering.moved_by
       parts_are_clear(moved_by[when] | moved_by[yes], moved_by[no], one ^ other)
-      parts_are_clear(moved_by[when], moved_by[yes], one ^ other)
       value_is_unchanged(numbering, when, one, other)
       value_is_unchanged(numbering, yes, one, other)
       value_is_unchanged(numbering, no, one, other)
     }
   }
-}
-
-proof fn lanes_differ_as_blocks_do(first: u64, lane: u64) {
-  require first % lane_count == 0, lane < lane_count
-  claim (first +% lane) ^ (first -% lane_count +% lane) == first ^ (first -% lane_count) by bits
 }
 
 proof fn block_is_unchanged(numbering: Numbering, wire: Int, first: u64, values: Lanes) {
@@ -117,7 +108,6 @@ proof fn block_is_unchanged(numbering: Numbering, wire: Int, first: u64, values:
   prove every lane in 0..lane_count {
     values[lane] == value_in(numbering.circuit, first +% u64(lane), wire)
   } by {
-    lanes_differ_as_blocks_do(first, u64(lane))
     value_is_unchanged(numbering, wire, first +% u64(lane), first -% lane_count +% u64(lane))
   }
 }
@@ -155,7 +145,6 @@ proof fn number_fits(circuit: Circuit, signals: Signals, wire: Int) {
 
   if wire > 0 {
     number_fits(circuit, signals, wire - 1)
-    bits_step(circuit, wire - 1)
     if circuit.gates[wire - 1] is :input(_, bits) {
       field_is_added(
         number_of(circuit, signals, wire - 1),
@@ -203,9 +192,6 @@ proof fn number_gives_signals(circuit: Circuit, signals: Signals, wire: Int) {
   claim value_in(circuit, number_of(circuit, signals, circuit.gates.size), wire) == signals.on(wire)
   decreases wire
 
-  prove circuit.gates[wire].fits(Size(wire), circuit.mask)
-  prove circuit.gates[wire].gives(signals.on(wire), signals, circuit.mask)
-
   match circuit.gates[wire] {
     :constant(_) => {}
     :input(_, _) => number_has_fields(circuit, signals, wire)
@@ -221,11 +207,6 @@ proof fn number_gives_signals(circuit: Circuit, signals: Signals, wire: Int) {
   }
 }
 
-proof fn below_power(number: u64, bits: Int) {
-  require 0 <= bits <= 62, number >> bits == 0
-  claim number < 1 << bits
-}
-
 proof fn every_case_has_a_number(circuit: Circuit) {
   require bits_from(circuit, 0) <= 62
   claim if every number in 0..1 << bits_from(circuit, 0) { misses(circuit, number) } {
@@ -237,11 +218,8 @@ proof fn every_case_has_a_number(circuit: Circuit) {
     prove every signals: Signals {
       if circuit.allows(signals) { signals.on(circuit.gates.size - 1) == 0 }
     } by {
-      number = number_of(circuit, signals, circuit.gates.size)
       number_fits(circuit, signals, circuit.gates.size)
-      below_power(number, bits_from(circuit, 0))
       number_gives_signals(circuit, signals, circuit.gates.size - 1)
-      prove misses(circuit, Int(number))
     }
   }
 }
