@@ -74,19 +74,40 @@ visible results are what it shows, and which of its instructions trap.
 | `.origin 16` | On the first line, gives the monitor 16 words and the guest the rest. By default the monitor has a quarter. |
 
 ## What's proved and what's tested
-Proved, for every run that finishes:
+The proofs are about a table once it has been read, and about calls that finish without a panic.
+They take `execute` in src/machine.stet as the meaning of an instruction, and src/monitor.stet as
+the monitor.
+
+Proved:
+- "Tested completely" misses nothing. In every state, with any operands, wherever the guest is loaded
+  and whatever the monitor's memory holds, the instruction leaves a guest just as it leaves the
+  native machine, and doesn't reach the host's own state. That's at every word size, with the
+  monitor's control registers as the table gives them. It's about one instruction, so that a whole
+  program then runs alike is only tested.
+- Each of the labels "tested completely", "only sampled" and "ACCUSED" is chosen for just its verdict.
+  The conclusion is yes, and `probe` chooses exit code 0, only if every instruction was tested
+  completely.
 - An instruction that traps in every user state is never accused. A program made only of such
   instructions shows the same results both ways.
+- An accusation's program uses no instruction but the accused one, and never sets or shows the
+  monitor's memory.
 - An instruction that traps to the monitor has exactly its native effect.
-- A guest really runs in user mode. Its mapping allows just the addresses that it would natively,
-  and they lead to its own memory.
-- The conclusion is yes only if every instruction's verdict is "tested completely".
+- A guest really runs in user mode, with the monitor's control registers. Its mapping allows just
+  the addresses that it would natively, and they lead to its own memory.
+- `+ - * / % << >>` give the exact answer, wrapped at the word size.
 
-Checked on every call, with a proof that the check can't be skipped: an accusation's program uses no
-instruction but the accused one, and has been run both ways with different visible results.
+Checked on every call:
+- An accusation's program has been run both ways, with different visible results. It's proved that
+  this check can't be skipped. If it failed, `probe` would panic.
+- No register, operand or number in a table is wider than a word, which the first proof relies on.
 
 Only tested:
-- That "tested completely" misses nothing. Verdicts on random 2-bit instructions are compared with a
-  separate model that tries every state, and random programs are run on processors that were
-  cleared. At other word sizes, the fast search is compared with the plain machine on random cases.
-- Reading tables and programs, what each operation does, the explanations and the printed report.
+- That a harmless instruction is cleared, and that a faulty one is accused and not just suspected.
+  Verdicts on random 2-bit instructions are compared with a separate model that tries every state,
+  and random programs are run on processors that were cleared. At other word sizes, the fast search
+  is compared with the plain machine on random cases.
+- Reading a table, and what its rows do. Random rows with every operator are compared with the
+  model at word sizes from 2 to 62, and rows with slips have to be refused with their line.
+- Reading and printing programs. Those printed for random accusations are read back and run.
+- How samples are drawn, the counts of cases, the reason beside each label, the explanations, and
+  the rest of the printed report.

@@ -194,9 +194,8 @@ proof fn trap_is_traced(it: Execution, count: Int) {
           .reaches(count) {
       loop_follows_trace(it, count - 1)
       prove it.instruction.sees_mapping() or not op.sees_mapping()
-      match op {
-        :load(space, address, _) | :store(space, address, _, _) => prove it.locates(space, before.value(address))
-        else => {}
+      if op is :load(space, address, _) | :store(space, address, _, _) {
+        prove it.locates(space, before.value(address))
       }
 
       prove it.trace(count).traps by { cases op }
