@@ -1,4 +1,3 @@
-import arrays
 import random
 import ./description
 import ./helpers { with_rows }
@@ -74,13 +73,15 @@ fn random_word(edit rng: random.Rng, bits: ModelBits) -> Int {
 fn random_computer(edit rng: random.Rng, bits: ModelBits) -> Computer {
   start = if rng.chance(0.8) { 0 } else { random_word(edit rng, bits) }
   size = if rng.chance(0.8) { (1 << bits) - 1 } else { random_word(edit rng, bits) }
+  var memory = [0; 4]
+  for edit value in memory { value = random_word(edit rng, bits) }
   Computer {
     word_count: 1 << bits,
     registers: [rng.below(2), start, size, random_word(edit rng, bits), rng.below(2)],
     base: start,
     bound: size,
     operand: rng.below(2),
-    memory: arrays.map([0; 4], _ => random_word(edit rng, bits)),
+    memory,
     installed: rng.between(2, 4),
   }
 }
