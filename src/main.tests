@@ -197,3 +197,31 @@ test "a seed chooses the samples, and one that misses a fault never clears it" w
     expect Set.of(codes) == Set.of([1, 3])
   })
 }
+
+test "a change that the monitor's own control value lets through is named as one" with scenarios {
+  with_tool(() => {
+    rows = """
+      control io:1 = 1, vector = 9
+      SETVEC | user and not io | vector = a
+      FLAGS  | never           | io = supervisor
+      TRYVEC | user and not io | if supervisor \{ vector = a }
+      """
+    write_file("t", small + rows)
+    report = run_command("probe t").stdout
+    expect report.contains("""
+      == SETVEC changes `vector` without trapping
+
+        In two states that differ only in the mode:
+          supervisor mode  changes vector to 0
+          user mode        changes vector to 0
+      """)
+    expect report.contains("== FLAGS changes `io` without trapping\n")
+    expect report.contains("""
+      == TRYVEC silently fails to change `vector`
+
+        In two states that differ only in the mode:
+          supervisor mode  changes vector to 0
+          user mode        leaves vector at 9
+      """)
+  })
+}
