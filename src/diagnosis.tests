@@ -1,5 +1,8 @@
+import random
+import ./description
 import ./helpers { with_rows }
 import ./machine { Call, Place }
+import ./model
 import ./monitor { Layout }
 import ./witness { Setting }
 
@@ -27,4 +30,57 @@ test summary {
   "X | never | level = b"                   => (:changes(level), [(:mode, :value(2), :value(2))])
   `X | never | if supervisor { level = b }` => (:is_ignored(level), [(:mode, :value(2), :value(0))])
   "X | never | supervisor = 0"              => (:is_ignored(supervisor), [(:mode, :value(0), :value(0))])
+}
+
+fn Reading.changes(self, register: Size) -> Bool {
+  @seen is :value(after) and after != @registers[register]
+}
+
+fn Reading.leaves(self, register: Size) -> Bool { @seen == :value(@registers[register]) }
+
+// True if the charge fits what the guest did to the real processor, and the states that are shown
+// bear it out.
+fn Diagnosis.is_fair(self, processor: Processor, scene: Scene) -> Bool {
+  state = scene.state(processor)
+  real = monitor.real_registers(processor, scene.layout, state.registers)
+  effect = machine.execute(processor, scene.call, real, state.memory, scene.layout.host_bus())
+    else panic("an instruction that trapped has no symptom")
+  readings = @contrasts.flat_map(pair => [pair.first, pair.second])
+  match @offense {
+    :changes(register) =>
+      readings.any(reading => reading.registers[supervisor] == 0 and reading.changes(register))
+    :is_ignored(register) => effect.registers[register] == real[register]
+      and readings.any(reading => reading.changes(register))
+      and readings.any(reading => reading.leaves(register))
+    :leaks | :misses_trap =>
+      not @contrasts.is_empty() and @contrasts.all(pair => pair.first.seen != pair.second.seen)
+  }
+}
+
+fn Contrast.differs_only_in_its_aspect(self) -> Bool {
+  @first.registers != @second.registers and every i, value in @first.registers {
+    @aspect.registers().has(i) or value == @second.registers[i]
+  }
+}
+
+test "an explanation fits what the guest did, and its states bear it out" (seed: Int) {
+  var rng = random.new(seed)
+  for _ in 0..20 {
+    source = model.random_privileged_row(edit rng).source("X")
+    processor = description.parse("{model.heading}{source}")
+    for _ in 0..10 {
+      scene = Scene {
+        layout: Layout { origin: u64(rng.between(1, 3)), mask: 3 },
+        settings: List.filled_by(processor.registers.size, register => Setting {
+          place: :register(register),
+          value: rng.next() & processor.registers[register].mask(),
+        }),
+        call: Call { instruction: 0, operands: [rng.next() % 2] },
+      }
+
+      found = diagnose(processor, scene, scene.symptom(processor) else continue)
+      expect (source, found.is_fair(processor, scene)) == (source, true)
+      expect found.contrasts.all(pair => pair.differs_only_in_its_aspect())
+    }
+  }
 }

@@ -73,6 +73,21 @@ pub fn random_deep_row(edit rng: Rng) -> Row {
   }
 }
 
+// A row whose trap rule, condition and target are mostly privileged.
+pub fn random_privileged_row(edit rng: Rng) -> Row {
+  rule: Expr = if rng.chance(0.3) { :number(0) } else { random_privilege_test(edit rng) }
+  value = if rng.chance(0.3) { random_privilege_test(edit rng) } else { random_expr(edit rng, 1) }
+  write = Action.set(Name.all[rng.below(5)], value)
+  if rng.chance(0.5) { return Row { rule, actions: [write] } }
+  Row { rule, actions: [:branch(random_privilege_test(edit rng), [write], [])] }
+}
+
+fn random_privilege_test(edit rng: Rng) -> Expr {
+  name = Expr.name(Name.all[rng.below(5)])
+  check = Expr.apply(if rng.chance(0.5) { :same } else { :different }, name, :number(rng.below(2)))
+  if rng.chance(0.5) { :apply(:both, :user, check) } else { check }
+}
+
 fn random_actions(edit rng: Rng, count: Int, depth: Int) -> List<Action> {
   List.filled_by(count, _ => match rng.below(if depth > 0 { 5 } else { 3 }) {
     0 | 1 => Action.set(random_name(edit rng), random_expr(edit rng, 2))
