@@ -37,20 +37,54 @@ pub fn diagnose(processor: Processor, scene: Scene, symptom: Symptom) -> Diagnos
   }
 }
 
+// The monitor's mapping and control values can decide whether a user-mode write traps, or what it
+// writes. So this looks at the guest's real state as well as the native one.
 fn diagnose_change(processor: Processor, scene: Scene, register: Size) -> Diagnosis {
   symptom: Symptom = :wrong_value(:register(register))
-  var state = scene.state(processor)
-  state.registers[supervisor] = 1
-  as_supervisor = observe(processor, scene, symptom, state, scene.layout.native_bus())
-  state.registers[supervisor] = 0
-  as_user = observe(processor, scene, symptom, state, scene.layout.native_bus())
-
-  is_changed = as_user.seen is :value(after) and after != state.registers[register]
-  Diagnosis {
-    symptom,
-    offense: if is_changed { :changes(register) } else { :is_ignored(register) },
-    contrasts: [Contrast { aspect: :mode, first: as_supervisor, second: as_user }],
+  native = scene.state(processor)
+  real = State {
+    ..native,
+    registers: monitor.real_registers(processor, scene.layout, native.registers),
   }
+
+  natively = in_both_modes(processor, scene, symptom, native, scene.layout.native_bus())
+  hosted = in_both_modes(processor, scene, symptom, real, scene.layout.host_bus())
+  for pair in [natively, hosted] {
+    if pair.second.fate_of(register) is :changed {
+      return Diagnosis { symptom, offense: :changes(register), contrasts: [pair] }
+    }
+  }
+
+  contrasts: List<Contrast> = if natively.second.fate_of(register) is :kept {
+    [natively]
+  } else {
+    neighbors(processor, scene, symptom)
+      .filter(pair => pair.first.fate_of(register) != pair.second.fate_of(register))
+  }
+
+  Diagnosis { symptom, offense: :is_ignored(register), contrasts }
+}
+
+type Fate = changed | kept | trapped
+
+// `register` is the symptom's place.
+fn Reading.fate_of(self, register: Size) -> Fate {
+  :value(after) = @seen else return :trapped
+  if after == @registers[register] { :kept } else { :changed }
+}
+
+// Observes a state in supervisor mode, and then in user mode.
+fn in_both_modes(
+  processor: Processor,
+  scene: Scene,
+  symptom: Symptom,
+  take state: State,
+  bus: Bus,
+) -> Contrast {
+  state.registers[supervisor] = 1
+  first = observe(processor, scene, symptom, state, bus)
+  state.registers[supervisor] = 0
+  Contrast { aspect: :mode, first, second: observe(processor, scene, symptom, state, bus) }
 }
 
 // Returns each pair of neighbors on the way from the native state to the guest's real one.
