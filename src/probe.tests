@@ -69,6 +69,16 @@ test "a trap rule that trapped every sample may still let a guest through" {
   expect first_verdict(36, "register a, b\n{row}") is :passed(:sampled(20_000, _))
 }
 
+test "a back door that one search found is used to accuse the instruction" {
+  row = each(
+    `X | never | b = b + c; if a * 0o7654321 == 0o1234567 { io = 0 }`,
+    "X | user and a * 0o7654321 != 0o1234567 | b = b + c + supervisor",
+  )
+
+  processor = description.parse("processor P\nword 22\nregister a, b, c\ncontrol io:1 = 1\n{row}")
+  expect judge(processor, 0, Effort { ..quick_effort, complete_bits: 22 }) is :accused(_, _)
+}
+
 test "a word of memory is tried with more than 8 bits" {
   row = `X | never | if mem[0] == 256 { f = supervisor }`
   expect first_verdict(12, "register f:1\n{row}") is :accused(_, _)
