@@ -79,6 +79,26 @@ test "a back door that one search found is used to accuse the instruction" {
   expect judge(processor, 0, Effort { ..quick_effort, complete_bits: 22 }) is :accused(_, _)
 }
 
+test "unrelated work doesn't hide a fault that a narrow trap rule or escape gives away" (key: u16) {
+  // Only one value of `a` opens the door, and it isn't among the row's constants.
+  door = "(a + 12345) * 54321 == {key}"
+  for work in ["b = b + c", "b = b * c + a", `if b < c { b = c }`] {
+    for row in [
+      "X | never | {work}; if {door} \{ io = 0 }",
+      "X | never | {work}; if {door} \{ io = 1 - io }",
+      "X | user and not {door} | {work}; mem[b] = mem[c] + user",
+      "X | user and not {door} | {work}; c = supervisor",
+      "X | user and not {door} | {work}; if supervisor \{ io = c }",
+      "X | user and not {door} | {work}; c = c + base",
+    ] {
+      processor =
+        description.parse("processor P\nword 16\nregister a, b, c\ncontrol io:1 = 1\n{row}")
+      verdict = judge(processor, 0, Effort { complete_bits: 16, samples: 500, seed: 0 })
+      expect (row, verdict is :accused(_, _)) == (row, true)
+    }
+  }
+}
+
 test "a word of memory is tried with more than 8 bits" {
   row = `X | never | if mem[0] == 256 { f = supervisor }`
   expect first_verdict(12, "register f:1\n{row}") is :accused(_, _)
