@@ -38,6 +38,10 @@
 - `x / 0` is the largest word, `x % 0` is `x`, and a shift by the word size or more gives 0.
 - A value that's stored in a narrow register loses its high bits. A written number has to fit.
 - A row may nest about 250 levels deep, and a deeper one is refused.
+- An instruction "changes" a privileged register if it does so in user mode, with either the guest's
+  values or the monitor's. It only "silently fails to change" one if it does with neither.
 - An instruction that has several faults is accused of the first that's found.
 - Samples favor small numbers, equal numbers and the instruction's own constants, and may repeat. The
   same table and options always give the same report.
+- If samples show no difference, but a case was found that reaches the host's state or gets past the
+  trap rule, as many again are drawn with that case's values. The report doesn't count those.

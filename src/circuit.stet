@@ -241,6 +241,10 @@ pub fn Circuit.cut_to(self, goal: Wire) -> Circuit {
   cut
 }
 
+pub fn Circuit.input_ids(self) -> Set<Size> {
+  Set.of(@gates.filter_map(gate => if gate is :input(id, _) { id } else { none }))
+}
+
 pub fn Gate.input_bits(self) -> Int {
   if self is :input(_, bits) { bits } else { 0 }
 }

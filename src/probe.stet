@@ -3,9 +3,9 @@ import ./accusation { Accusation }
 import ./diagnosis { Diagnosis }
 import ./fidelity
 import ./monitor
-import ./pairs
+import ./pairs { Pair }
 import ./processor { Processor }
-import ./sweep { Coverage, Effort }
+import ./sweep { Case, Coverage, Effort }
 import ./trial
 import ./witness
 
@@ -44,23 +44,44 @@ pub fn judge(processor: Processor, instruction: Size, effort: Effort) -> Verdict
   }
 
   // A trap rule usually reads far less than its effect does, so this is quick and settles much.
-  if sweep.search(pair.circuit.cut_to(pair.passes_trap_rule), effort) is :clean(:complete(_)) {
-    return :always_traps
+  passes_trap_rule = pair.circuit.cut_to(pair.passes_trap_rule)
+  passing = sweep.search(passes_trap_rule, effort)
+  if passing is :clean(:complete(_)) { return :always_traps }
+
+  diverges = pair.circuit.cut_to(pair.diverges)
+  coverage = match sweep.search(diverges, effort) {
+    :hit(case) => return accuse(processor, instruction, pair, case)
+    :clean(covered) => covered
   }
 
-  match sweep.search(pair.circuit.cut_to(pair.diverges), effort) {
-    :hit(case) => {
-      scene = witness.simplify(processor, witness.scene_of(processor, instruction, pair, case))
-      symptom = scene.symptom(processor) else panic("the circuit agrees with the machine")
-      confirmed =
-        accusation.confirm(processor, scene.program(symptom)) else panic("a symptom is visible")
-      :accused(confirmed, diagnosis.diagnose(processor, scene, symptom))
+  escapes = pair.circuit.cut_to(pair.escapes)
+  escaping = sweep.search(escapes, effort)
+
+  // The other two questions often read fewer bits, and may have found a value that samples missed.
+  if coverage is :sampled(_, _) {
+    if escaping is :hit(lead) and sweep.search_near(diverges, escapes, lead, effort) is some(case) {
+      return accuse(processor, instruction, pair, case)
     }
-    :clean(coverage) => match sweep.search(pair.circuit.cut_to(pair.escapes), effort) {
-      :hit(_) => :suspected
-      :clean(escape_coverage) => :passed(weaker(coverage, escape_coverage))
+
+    if passing is :hit(lead)
+        and sweep.search_near(diverges, passes_trap_rule, lead, effort) is some(case) {
+      return accuse(processor, instruction, pair, case)
     }
   }
+
+  match escaping {
+    :hit(_) => :suspected
+    :clean(escape_coverage) => :passed(weaker(coverage, escape_coverage))
+  }
+}
+
+// `case` is one in which the pair diverges.
+fn accuse(processor: Processor, instruction: Size, pair: Pair, case: Case) -> Verdict {
+  scene = witness.simplify(processor, witness.scene_of(processor, instruction, pair, case))
+  symptom = scene.symptom(processor) else panic("the circuit agrees with the machine")
+  confirmed =
+    accusation.confirm(processor, scene.program(symptom)) else panic("a symptom is visible")
+  :accused(confirmed, diagnosis.diagnose(processor, scene, symptom))
 }
 
 // Of two searches' coverage, returns a sampled one if there is one, or else the wider.

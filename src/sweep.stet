@@ -33,12 +33,22 @@ pub fn search(circuit: Circuit, effort: Effort) -> Search {
   if bits <= effort.complete_bits {
     if try_all(circuit) is some(case) { :hit(case) } else { :clean(:complete(bits)) }
   } else {
-    if try_samples(circuit, effort) is some(case) {
+    if try_samples(circuit, effort, fixed: Map()) is some(case) {
       :hit(case)
     } else {
       :clean(:sampled(effort.samples, bits))
     }
   }
+}
+
+// Samples the cases of `circuit` that agree with a case that was found for `other`, on the inputs
+// that both read. They have to be cut from the same circuit.
+pub fn search_near(circuit: Circuit, other: Circuit, found: Case, effort: Effort) -> Case? {
+  var fixed = Map<Size, u64>()
+  for id in circuit.input_ids().intersection(other.input_ids()) { fixed[id] = found[id] }
+
+  // With nothing fixed, these would be the samples that `search` draws.
+  if fixed.is_empty() { none } else { try_samples(circuit, effort, fixed) }
 }
 
 fn input_bits(circuit: Circuit) -> Int {
@@ -149,7 +159,8 @@ inline fn Numbering.compute_block(self, first: u64, has_previous: Bool, edit wir
   }
 }
 
-fn try_samples(circuit: Circuit, effort: Effort) -> Case? {
+// An input whose id is in `fixed` has that value in every sample.
+fn try_samples(circuit: Circuit, effort: Effort, fixed: Map<Size, u64>) -> Case? {
   landmarks = landmarks_of(circuit)
   first_hit(effort.samples.ceil_div(batch_size), batch => {
     (start, end) = batch_range(effort.samples, batch)
@@ -157,9 +168,14 @@ fn try_samples(circuit: Circuit, effort: Effort) -> Case? {
     for first in start..end by lane_count {
       var previous = [u64(0); lane_count]
       for wire, gate in reverse circuit.gates {
-        :input(_, bits) = gate else continue
-        mask = largest(bits)
-        for edit value in previous { value = draw(edit rng, bits, landmarks, value) & mask }
+        :input(id, bits) = gate else continue
+        if fixed.get(id) is some(known) {
+          previous.fill(known)
+        } else {
+          mask = largest(bits)
+          for edit value in previous { value = draw(edit rng, bits, landmarks, value) & mask }
+        }
+
         wires[wire] = previous
       }
 
