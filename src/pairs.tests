@@ -33,3 +33,14 @@ test answers {
   "X | never | phys[a] = b"                              => "runs diverges escapes"
   `X | never | a = mem[0]; if base == 255 { level = 0 }` => "runs escapes"
 }
+
+// Each case that's tried costs a step for each of these gates.
+fn gate_count(effect: Str) -> Int {
+  processor = with_rows("X | never | {effect}")
+  pair = build(processor, processor.instructions[0])
+  pair.circuit.cut_to(pair.diverges).gates.size
+}
+
+test "clearing a block of 16 words takes a few gates for each" {
+  expect gate_count(List.filled_by(16, i => "mem[a + {i}] = 0").join("; ")) <= 16 * 6
+}
