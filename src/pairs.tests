@@ -44,3 +44,25 @@ fn gate_count(effect: Str) -> Int {
 test "clearing a block of 16 words takes a few gates for each" {
   expect gate_count(List.filled_by(16, i => "mem[a + {i}] = 0").join("; ")) <= 16 * 6
 }
+
+test "the work grows in step with the words that are used at fixed distances" (first: u8) {
+  access = each(
+    "mem[a + #] = b",
+    "mem[# + a] = 0",
+    "mem[a - #] = b + #",
+    "a = a - 1; mem[a] = #",
+    "b = b + mem[a + #]",
+    "b = b ^ mem[a]; a = a + 1",
+    "mem[a + #] = mem[a + #] + 1",
+    `if flag { mem[a + #] = b }`,
+  )
+
+  counts = [8, 16, 24].map(
+    size => gate_count(
+      List.filled_by(size, i => access.replace("#", "{(i + first) % 256}")).join("; ")
+    )
+  )
+
+  // A constant such as 0 or 1 may be shared, or need no gate.
+  expect counts[2] - counts[1] <= counts[1] - counts[0] + 8
+}
