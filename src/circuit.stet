@@ -155,10 +155,67 @@ pub fn Circuit.binary(edit self, operator: Operator, x: Wire, y: Wire) -> Wire {
     (some(left), some(right)) => return @constant(operator.apply(left, right, @mask))
     (some(known), none) => if @shortcut(operator, known, y) is some(wire) { return wire }
     (none, some(known)) => if @shortcut(operator, known, x) is some(wire) { return wire }
-    (none, none) => {}
+    (none, none) => if operator is :equal and @are_apart(x, y) { return @constant(0) }
   }
 
   @add(:binary(operator, x, y))
+}
+
+// True if the wires are a fixed distance apart, as the addresses `a + 1` and `a + 2` are. Without
+// this, an instruction that uses n such words would compare n² pairs of them in every case.
+fn Circuit.are_apart(self, x: Wire, y: Wire) -> Bool {
+  claim every run: Run {
+    if @follows(run) and result { run.on(x) != run.on(y) }
+  }
+
+  (left, right) = (@as_sum(x), @as_sum(y))
+  left.root == right.root and left.offset != right.offset
+}
+
+data Sum { root: Wire, offset: u64 }
+
+// Splits a wire into an earlier one and the constants that were added to it.
+fn Circuit.as_sum(self, wire: Wire) -> Sum {
+  claim result.offset <= @mask
+  claim every run: Run {
+    if @follows(run) {
+      run.on(wire) == (run.on(result.root) +% result.offset) & @mask
+    }
+  }
+
+  var sum = Sum { root: wire, offset: 0 }
+  prove every run: Run {
+    if @follows(run) { (run.on(wire) +% 0) & @mask == run.on(wire) }
+  } by {
+    prove run.on(wire) <= @mask
+    word.results_wrap_once(run.on(wire), 0, @mask)
+  }
+
+  while @gates[sum.root] is :binary(operator, x, y) {
+    invariant sum.offset <= @mask
+    invariant every run: Run {
+      if @follows(run) { run.on(wire) == (run.on(sum.root) +% sum.offset) & @mask }
+    }
+
+    (root, step) = match (operator, @known_value(x), @known_value(y)) {
+      (:add | :subtract, _, some(known)) => (x, known)
+      (:add, some(known), _) => (y, known)
+      else => break
+    }
+
+    prove every run: Run {
+      if @follows(run) {
+        run.on(wire) == (run.on(root) +% operator.apply(sum.offset, step, @mask)) & @mask
+      }
+    } by {
+      prove run.on(sum.root) == operator.apply(run.on(root), step, @mask)
+      offsets_add_up(operator, run.on(root), step, sum.offset, @mask)
+    }
+
+    sum = Sum { root, offset: operator.apply(sum.offset, step, @mask) }
+  }
+
+  sum
 }
 
 // Simplifies an operator that has one known operand, on either side.

@@ -336,11 +336,6 @@ proof fn native_is_mirrored(at: Situation) {
   }
 }
 
-proof fn sum_wraps(x: u64, y: u64, mask: u64) {
-  require word.is_mask(mask), x <= mask, y <= mask
-  claim (x +% y) & mask == if x + y <= mask { x + y } else { x + y - mask - 1 }
-}
-
 proof fn guest_is_mirrored(at: Situation) {
   require at.is_real(), real_registers(at.processor, at.layout, at.state.registers) returns _
 
@@ -353,7 +348,7 @@ proof fn guest_is_mirrored(at: Situation) {
   values_fit(at, at.state.registers)
   values_fit(at, real)
   world_is_covered(at)
-  sum_wraps(at.state.registers[base], at.layout.origin, at.processor.mask())
+  word.results_wrap_once(at.state.registers[base], at.layout.origin, at.processor.mask())
   prove real[base] == trace.first_value(at.processor, at.whole_world(), :any_host, base)
   prove real[bound] == trace.reach(at.whole_world())
   it = at.execution(:any_host, real)

@@ -73,6 +73,12 @@ pub proof fn operators_are_exact(bits: Bits, x: u64, y: u64) {
   claim Operator.shift_right.apply(x, y, mask) == if y < bits { x / (1 << Int(y)) } else { 0 }
 }
 
+pub proof fn results_wrap_once(x: u64, y: u64, mask: u64) {
+  require is_mask(mask), x <= mask, y <= mask
+  claim (x +% y) & mask == if x + y <= mask { x + y } else { x + y - mask - 1 }
+  claim (x -% y) & mask == if y <= x { x - y } else { x - y + mask + 1 }
+}
+
 test largest {
   1  => 1
   12 => 4095

@@ -31,6 +31,19 @@ proof fn cut_keeps_every_case(cut: Circuit, whole: Circuit, kept: [Wire]) {
   }
 }
 
+// A constant can move from the root of a sum to its offset.
+proof fn offsets_add_up(operator: Operator, root: u64, step: u64, offset: u64, mask: u64) {
+  require is_mask(mask), operator is :add | :subtract
+  require root <= mask, step <= mask, offset <= mask
+  claim (operator.apply(root, step, mask) +% offset) & mask
+    == (root +% operator.apply(offset, step, mask)) & mask
+
+  word.results_wrap_once(root, step, mask)
+  word.results_wrap_once(offset, step, mask)
+  word.results_wrap_once(operator.apply(root, step, mask), offset, mask)
+  word.results_wrap_once(root, operator.apply(offset, step, mask), mask)
+}
+
 // The signals on the first `count` wires, worked out in order.
 spec fn first_signals(circuit: Circuit, world: World, count: Int) -> Signals {
   decreases count
