@@ -187,6 +187,14 @@ test "the report says how many cases there were, however few or many" with scena
   })
 }
 
+test "samples aren't reported as more cases than there are" with scenarios {
+  with_tool(() => {
+    write_file("t", small)
+    expect run_command("probe t --complete-bits 0 --samples 100").stdout
+      .contains("INC    only sampled       passed 100 samples from 16 cases\n")
+  })
+}
+
 test "a seed chooses the samples, and one that misses a fault never clears it" with scenarios {
   with_tool(() => {
     write_file("t", small + "X | never | a = a & supervisor")
