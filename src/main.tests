@@ -115,7 +115,7 @@ test "probe clears a processor only if every instruction was tested completely" 
       Small: 4-bit words, 3 instructions
 
         INC    tested completely  passed all 16 cases
-        LOAD   only sampled       passed 1,000 of 4,096 cases
+        LOAD   only sampled       passed 1,000 samples from 4,096 cases
         LEVEL  tested completely  always traps when a guest runs it
 
       Maybe. Nothing is accused, but Small isn't cleared. Instructions: 1 only sampled, 2 tested completely.
@@ -176,8 +176,8 @@ test "the report says how many cases there were, however few or many" with scena
       P: 30-bit words, 3 instructions
 
         NOP  tested completely  passed its only case
-        A    only sampled       passed 10 of 2^30 cases
-        B    only sampled       passed 10 of 536,870,912 cases
+        A    only sampled       passed 10 samples from 2^30 cases
+        B    only sampled       passed 10 samples from 536,870,912 cases
 
       Maybe. Nothing is accused, but P isn't cleared. Instructions: 2 only sampled, 1 tested completely.
 

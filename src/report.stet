@@ -56,7 +56,7 @@ fn summary(processor: Processor, instruction: Instruction, verdict: Verdict) -> 
     :passed(:complete(0)) => ("tested completely", "passed its only case")
     :passed(:complete(bits)) => ("tested completely", "passed all {case_count(bits)} cases")
     :passed(:sampled(samples, bits)) =>
-      ("only sampled", "passed {samples.with_commas()} of {case_count(bits)} cases")
+      ("only sampled", "passed {samples.with_noun("sample")} from {case_count(bits)} cases")
     :suspected =>
       ("suspected", "can reach the host's own state, but no program was found that shows it")
     :accused(_, diagnosis) => ("ACCUSED", charge(processor, instruction, diagnosis))
