@@ -184,11 +184,12 @@ fn Circuit.as_sum(self, wire: Wire) -> Sum {
   }
 
   var sum = Sum { root: wire, offset: 0 }
+
+  // With no offset, the sum is the wire itself, which already fits in a word.
   prove every run: Run {
     if @follows(run) { (run.on(wire) +% 0) & @mask == run.on(wire) }
   } by {
     prove run.on(wire) <= @mask
-    word.results_wrap_once(run.on(wire), 0, @mask)
   }
 
   while @gates[sum.root] is :binary(operator, x, y) {

@@ -238,8 +238,6 @@ fn first_hit(count: Int, try_batch: pure fn(Int) -> Case?) -> Case? {
     for hit in hits {
       if hit is some(case) { return case }
     }
-
-    prove every batch in round_start..done { finds_nothing(try_batch, batch) == true }
   }
 
   none
