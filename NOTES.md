@@ -4,9 +4,15 @@
 - **Is there more privileged state than the mode and the mapping?** The spec pairs states that differ
   "only in mode or memory mapping", but asks about "privileged state". A table may declare control
   registers, such as an interrupt switch. If it does, the two states of a pair differ in those too.
-- **What about an instruction that harms the host, when no program can see that?** It can't be
+- **What about an instruction that harms the host, when one call of it shows nothing?** It can't be
   accused, since an accusation needs a program. It's listed as suspected, and the processor isn't
-  cleared.
+  cleared. A longer program may show it, as when one instruction writes to the monitor's memory and
+  another's trap rule reads that. `probe` doesn't look for those, since it would have to choose which
+  instruction to blame.
+- **May reasoning count as testing completely?** The spec says that instructions are executed, so
+  they are. Then `a = a + b` is only sampled on words of more than 16 bits, and a realistic 32-bit
+  processor is never cleared. The alternative is to clear at once any instruction that's plainly the
+  same calculation in both states. That would also save most of the waiting.
 - **What is a program made of?** A table needn't have instructions that load or print anything, so
   programs also have `.set` and `.show`, which stand for the operator's console.
 

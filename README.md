@@ -37,8 +37,11 @@ relocated, and has the monitor's control registers.
 | suspected | It can reach the host's own state, but no program was found that shows a difference. |
 | ACCUSED | The program below it gives different results as a guest. |
 
-Every case is tried if the values have at most `--complete-bits` in all (32, or about a second).
-Otherwise `--samples` cases (a million) are drawn, by `--seed` (0).
+Every case is tried if the values have at most `--complete-bits` in all (32). Otherwise `--samples`
+cases (a million) are drawn, by `--seed` (0), and some of them may repeat.
+
+On four cores, 32 bits take about a second for a simple instruction, and 10 to 20 for one that divides
+or uses many words of memory. Each bit fewer halves that.
 
 The exit code is 0 if the processor can host a guest, 1 if it can't, 3 if that isn't settled, and 2
 for bad input. `run` exits with 0 if the runs agree, and 1 if they differ.
@@ -105,9 +108,11 @@ Only tested:
 - That a harmless instruction is cleared, and that a faulty one is accused and not just suspected.
   Verdicts on random 2-bit instructions are compared with a separate model that tries every state,
   and random programs are run on processors that were cleared. At other word sizes, the fast search
-  is compared with the plain machine on random cases.
+  is compared with the plain machine on random cases. Where cases are sampled, a faulty instruction
+  can still be "suspected" or "only sampled".
 - Reading a table, and what its rows do. Random rows with every operator are compared with the
   model at word sizes from 2 to 62, and rows with slips have to be refused with their line.
 - Reading and printing programs. Those printed for random accusations are read back and run.
-- How samples are drawn, the counts of cases, the reason beside each label, the explanations, and
-  the rest of the printed report.
+- The charge beside "ACCUSED", and the states that explain it. On random rows and states, they're
+  compared with what the guest really did.
+- How samples are drawn, the counts of cases, and the rest of the printed report.
