@@ -1,32 +1,35 @@
 # Notes
 
 ## Open questions about the spec
-- **Is there more privileged state than the mode and the mapping?** The spec pairs states that differ
-  "only in mode or memory mapping", but asks about "privileged state". A table may declare control
-  registers, such as an interrupt switch. If it does, the two states of a pair differ in those too.
-- **What about an instruction that harms the host, when one call of it shows nothing?** It can't be
-  accused, since an accusation needs a program. It's listed as suspected, and the processor isn't
-  cleared. A longer program may show it, as when one instruction writes to the monitor's memory and
-  another's trap rule reads that. `probe` doesn't look for those, since it would have to choose which
-  instruction to blame.
-- **May reasoning count as testing completely?** The spec says that instructions are executed, so
-  they are. Then `a = a + b` is only sampled on words of more than 16 bits, and a realistic 32-bit
-  processor is never cleared. The alternative is to clear at once any instruction that's plainly the
-  same calculation in both states. That would also save most of the waiting.
-- **What is a program made of?** A table needn't have instructions that load or print anything, so
-  programs also have `.set` and `.show`, which stand for the operator's console.
+None. The owner has settled these:
+- **Privileged state includes control registers,** such as an interrupt switch. If a table declares
+  them, the two states of a pair differ in those too.
+- **An instruction that harms the host, when one call of it shows nothing, is suspected,** and the
+  processor isn't cleared. `probe` doesn't look for programs of several instructions, so the answer
+  is "Maybe" even if a longer program would show a difference.
+- **Reasoning may clear an instruction, but it isn't a test.** It has its own verdict, "safe by
+  reasoning".
+- **Programs have `.set` and `.show`,** which stand for the operator's console, since a table needn't
+  have instructions that load or print anything.
 
 ## Rules that must always hold
 1. Every accusation comes with a program whose visible results really differ between its native run
    and its guest run.
 2. An instruction that always traps in user mode is never accused.
-3. An instruction is only called "tested completely" if no state at all makes it misbehave. One that
-   was only sampled is reported as that, and keeps the processor from being cleared.
+3. An instruction is only called "tested completely" or "safe by reasoning" if no state at all makes
+   it misbehave, wherever the guest is loaded. Reasoning is never reported as a test. One that was
+   only sampled is reported as that, and keeps the processor from being cleared.
 4. The monitor is fair: it's never to blame for a difference. It runs the guest in user mode, maps
    exactly the memory that the native machine would, and imitates every trapped instruction exactly.
 5. A mistake in a table or a program is refused with its line, and is never guessed at.
 
 ## Other rules
+- A row is plain if it names no privileged state. One that can be tested completely still is. Every
+  other plain row is "safe by reasoning" and isn't sampled, and no other row gets that verdict.
+- An operand or a `let` doesn't name a control register that's declared below its row, even if
+  they're spelled alike.
+- The closing line counts accused, suspected, only sampled, safe by reasoning and tested completely,
+  in that order, and leaves out a count of 0.
 - A verdict holds wherever the guest is loaded, but only for the values that the table gives the
   monitor's control registers. So a trap that a control register switches on counts as a trap.
 - The native machine has as much memory as the guest. The monitor cuts a guest's bound off at the end
