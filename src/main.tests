@@ -233,3 +233,73 @@ test "a change that the monitor's own control value lets through is named as one
       """)
   })
 }
+
+test "a call that gives `base` away leaks the mapping, though its row has `phys`" with scenarios {
+  with_tool(() => {
+    rows = """
+      processor Plover
+      word 8
+      register a
+      LRA real:1, n | user and real | if real \{ a = phys[n] } else \{ a = base + n }
+      PEEK n        | never         | a = phys[n]
+      """
+    write_file("plover", rows)
+    stdout = """
+      Plover: 8-bit words, 2 instructions
+
+        LRA   ACCUSED  leaks the memory mapping
+        PEEK  ACCUSED  bypasses the memory mapping
+
+      == LRA leaks the memory mapping
+
+        In two states that differ only in the memory mapping:
+          base 0, bound 192   gives a = 0
+          base 64, bound 192  gives a = 64
+
+                  #  native  guest
+        LRA 0, 0  #                 ran without the monitor
+        .show a   #  0       64     <-- the runs part ways
+
+      == PEEK bypasses the memory mapping
+
+        In two states that differ only in the memory mapping:
+          base 0, bound 192   gives a = 1
+          base 64, bound 192  gives a = 0
+
+                        #  native  guest
+        .set phys[0] 1  #
+        PEEK 0          #                 ran without the monitor, and reached the host's own state
+        .show a         #  1       0      <-- the runs part ways
+
+      No, Plover can't host a guest. Instructions: 2 accused.
+
+      """
+    expect run_command("probe plover") == CommandResult { exit_code: 1, stdout }
+  })
+}
+
+test "the charge is for the call that's shown, though another would use `phys`" with scenarios {
+  with_tool(() => {
+    row = `LRA n | never | if n == 77 { a = phys[0] } else { a = base + n }`
+    write_file("snipe", "processor Snipe\nword 8\nregister a\n{row}")
+    stdout = """
+      Snipe: 8-bit words, 1 instruction
+
+        LRA  ACCUSED  leaks the memory mapping
+
+      == LRA leaks the memory mapping
+
+        In two states that differ only in the memory mapping:
+          base 0, bound 192   gives a = 0
+          base 64, bound 192  gives a = 64
+
+                 #  native  guest
+        LRA 0    #                 ran without the monitor
+        .show a  #  0       64     <-- the runs part ways
+
+      No, Snipe can't host a guest. Instructions: 1 accused.
+
+      """
+    expect run_command("probe snipe") == CommandResult { exit_code: 1, stdout }
+  })
+}
