@@ -82,6 +82,32 @@ pub fn random_privileged_row(edit rng: Rng) -> Row {
   Row { rule, actions: [:branch(random_privilege_test(edit rng), [write], [])] }
 }
 
+// A row that gives `base` away, and uses `phys` in some calls or states and not in others.
+pub fn random_mapping_row(edit rng: Rng) -> Row {
+  address = random_expr(edit rng, 0)
+  access: Action = if rng.chance(0.5) {
+    :set(:a, :fetch(:phys, address))
+  } else {
+    :store(:phys, address, random_expr(edit rng, 0))
+  }
+
+  leak = Action.set(:a, :apply(:plus, :name(:base), random_expr(edit rng, 1)))
+  condition = if rng.chance(0.6) {
+    random_privilege_test(edit rng)
+  } else {
+    random_expr(edit rng, 1)
+  }
+
+  Row {
+    rule: if rng.chance(0.7) { :number(0) } else { random_expr(edit rng, 2) },
+    actions: match rng.below(3) {
+      0 => [:branch(condition, [access], [leak])]
+      1 => [:branch(condition, [leak], [access])]
+      else => [:branch(condition, [access], []), leak]
+    },
+  }
+}
+
 fn random_privilege_test(edit rng: Rng) -> Expr {
   name = Expr.name(Name.all[rng.below(5)])
   check = Expr.apply(if rng.chance(0.5) { :same } else { :different }, name, :number(rng.below(2)))
@@ -177,6 +203,7 @@ pub data Computer {
   installed: Int,
   lowest_address: Int = 4,
   has_trapped: Bool = false,
+  has_used_phys: Bool = false,
 }
 
 pub fn Computer.after(self, row: Row) -> Computer {
@@ -224,6 +251,7 @@ fn Computer.locate(edit self, space: Space, address: Expr) -> Int {
   }
 
   @lowest_address = min(@lowest_address, physical)
+  if space is :phys { @has_used_phys = true }
   physical
 }
 
@@ -309,7 +337,8 @@ pub fn Row.truth(self) -> Truth {
   truth
 }
 
-fn compare(row: Row, native: Computer) -> Truth {
+// Returns the real computer, while a guest believes that it's `native`.
+pub fn host_of(native: Computer) -> Computer {
   origin = 4 - native.installed
   base = (native.base + origin) % 4
   bound = min(native.bound, max(native.installed - native.base, 0))
@@ -325,6 +354,12 @@ fn compare(row: Row, native: Computer) -> Truth {
     host.memory[address] = native.memory[(address + 4 - origin) % 4]
   }
 
+  host
+}
+
+fn compare(row: Row, native: Computer) -> Truth {
+  origin = 4 - native.installed
+  var host = host_of(native)
   hosted = host.after(row)
   if hosted.has_trapped { return :harmless }
 
