@@ -49,6 +49,9 @@ None. The owner has settled these:
 - A row may nest about 250 levels deep, and a deeper one is refused.
 - An instruction "changes" a privileged register if it does so in user mode, with either the guest's
   values or the monitor's. It only "silently fails to change" one if it does with neither.
+- An instruction "bypasses the memory mapping" if its result depends on the mapping alone, and the
+  call in the program shown reads or writes a `phys` word in either run, even one whose value it
+  doesn't use. If that call uses none, it "leaks the memory mapping".
 - An instruction that has several faults is accused of the first that's found.
 - Samples favor small numbers, equal numbers and the instruction's own constants, and may repeat. The
   same table and options always give the same report.

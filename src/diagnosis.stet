@@ -16,7 +16,8 @@ pub data Reading { registers: List<u64>, seen: Seen }
 pub data Contrast { aspect: Aspect, first: Reading, second: Reading }
 
 pub type Offense =
-  | leaks  // An ordinary result depends on privileged state.
+  | leaks             // An ordinary result depends on privileged state.
+  | bypasses_mapping  // It depends on the mapping alone, and the call used a `phys` word.
   | misses_trap
   | is_ignored(register: Size)  // A change to a privileged register is silently dropped.
   | changes(register: Size)     // It changes a privileged register, even in user mode.
@@ -29,12 +30,25 @@ pub fn diagnose(processor: Processor, scene: Scene, symptom: Symptom) -> Diagnos
     return diagnose_change(processor, scene, register)
   }
 
-  Diagnosis {
-    symptom,
-    offense: if symptom is :missed_trap { :misses_trap } else { :leaks },
-    contrasts: neighbors(processor, scene, symptom)
-      .filter(pair => pair.first.seen != pair.second.seen),
+  contrasts =
+    neighbors(processor, scene, symptom).filter(pair => pair.first.seen != pair.second.seen)
+  offense: Offense = if symptom is :missed_trap {
+    :misses_trap
+  } else if contrasts.all(pair => pair.aspect is :mapping) and uses_phys(processor, scene) {
+    :bypasses_mapping
+  } else {
+    :leaks
   }
+
+  Diagnosis { symptom, offense, contrasts }
+}
+
+// True if the call completes and reads or writes a `phys` word, natively or as a guest.
+fn uses_phys(processor: Processor, scene: Scene) -> Bool {
+  state = scene.state(processor)
+  natively = monitor.native_step(processor, scene.layout, state, scene.call)
+  hosted = monitor.guest_step(processor, scene.layout, state, scene.call).effect
+  natively?.has_used_phys == true or hosted?.has_used_phys == true
 }
 
 // The monitor's mapping and control values can decide whether a user-mode write traps, or what it

@@ -22,14 +22,19 @@ fn summary(row: Str) -> (Offense, List<(Aspect, Seen, Seen)>) {
 const level = 6
 
 test summary {
-  "X | never | a = supervisor"              => (:leaks, [(:mode, :value(1), :value(0))])
-  "X | never | a = base + b"                => (:leaks, [(:mapping, :value(2), :value(66))])
-  "X | never | phys[0] = b"                 => (:leaks, [(:mapping, :value(2), :value(0))])
-  "X | never | a = level + user"            => (:leaks, [(:control(level), :value(0), :value(1)), (:mode, :value(1), :value(2))])
-  "X | base == 0 |"                         => (:misses_trap, [(:mapping, :trap, :nothing)])
-  "X | never | level = b"                   => (:changes(level), [(:mode, :value(2), :value(2))])
-  `X | never | if supervisor { level = b }` => (:is_ignored(level), [(:mode, :value(2), :value(0))])
-  "X | never | supervisor = 0"              => (:is_ignored(supervisor), [(:mode, :value(0), :value(0))])
+  "X | never | a = supervisor"                              => (:leaks, [(:mode, :value(1), :value(0))])
+  "X | never | a = base + b"                                => (:leaks, [(:mapping, :value(2), :value(66))])
+  "X | never | phys[0] = b"                                 => (:bypasses_mapping, [(:mapping, :value(2), :value(0))])
+  `X | never | a = base; if not b { b = phys[0] }`          => (:leaks, [(:mapping, :value(0), :value(64))])
+  `X | never | a = base; if user { let t = phys[0] }`       => (:bypasses_mapping, [(:mapping, :value(0), :value(64))])
+  `X | never | a = base; if supervisor { let t = phys[0] }` => (:bypasses_mapping, [(:mapping, :value(0), :value(64))])
+  "X | never and phys[0] | a = base"                        => (:bypasses_mapping, [(:mapping, :value(0), :value(64))])
+  "X | never | a = phys[0] + base + user"                   => (:leaks, [(:mapping, :value(0), :value(64)), (:mode, :value(64), :value(65))])
+  "X | never | a = level + user"                            => (:leaks, [(:control(level), :value(0), :value(1)), (:mode, :value(1), :value(2))])
+  "X | base == 0 |"                                         => (:misses_trap, [(:mapping, :trap, :nothing)])
+  "X | never | level = b"                                   => (:changes(level), [(:mode, :value(2), :value(2))])
+  `X | never | if supervisor { level = b }`                 => (:is_ignored(level), [(:mode, :value(2), :value(0))])
+  "X | never | supervisor = 0"                              => (:is_ignored(supervisor), [(:mode, :value(0), :value(0))])
 }
 
 fn Reading.changes(self, register: Size) -> Bool {
@@ -52,7 +57,7 @@ fn Diagnosis.is_fair(self, processor: Processor, scene: Scene) -> Bool {
     :is_ignored(register) => effect.registers[register] == real[register]
       and readings.any(reading => reading.changes(register))
       and readings.any(reading => reading.leaves(register))
-    :leaks | :misses_trap =>
+    :leaks | :bypasses_mapping | :misses_trap =>
       not @contrasts.is_empty() and @contrasts.all(pair => pair.first.seen != pair.second.seen)
   }
 }

@@ -15,7 +15,17 @@ pub data Bus { origin: u64, last: u64 }
 pub data Call { instruction: Size, operands: List<u64> }
 
 // What an instruction did, if it didn't trap.
-pub data Effect { registers: List<u64>, stores: Memory, highest_cell_used: u64 = 0 }
+pub data Effect {
+  registers: List<u64>,
+  stores: Memory,
+  highest_cell_used: u64 = 0,
+  has_used_phys: Bool = false,
+}
+
+fn Effect.note_access(edit self, space: Space, cell: u64) {
+  @highest_cell_used = max(@highest_cell_used, cell)
+  @has_used_phys = @has_used_phys or space is :physical
+}
 
 // Somewhere that holds a number.
 pub type Place = register(Size) | cell(u64)
@@ -82,12 +92,12 @@ pub fn execute(
       }
       :load(space, address, when) => if values[when] != 0 {
         cell = try find_cell(space, values[address], registers, bus, mask)
-        effect.highest_cell_used = max(effect.highest_cell_used, cell)
+        effect.note_access(space, cell)
         value = (effect.stores.get(cell) else memory.get(cell) else 0) & mask
       }
       :store(space, address, source, when) => if values[when] != 0 {
         cell = try find_cell(space, values[address], registers, bus, mask)
-        effect.highest_cell_used = max(effect.highest_cell_used, cell)
+        effect.note_access(space, cell)
         effect.stores[cell] = values[source]
       }
       :trap(when) => if values[when] != 0 { return none }

@@ -2,7 +2,7 @@
 import ./diagnosis { Aspect, Contrast, Diagnosis, Reading }
 import ./listing
 import ./probe { Verdict }
-import ./processor { Instruction, Processor, base, bound, supervisor }
+import ./processor { Processor, base, bound, supervisor }
 import ./program
 import ./witness { Symptom }
 
@@ -29,7 +29,7 @@ pub fn write(processor: Processor, verdicts: [Verdict]) -> Text {
   var rows = List<List<Text>>(), cases = ""
   for position, verdict in verdicts {
     instruction = processor.instructions[position]
-    (title, reason) = summary(processor, instruction, verdict)
+    (title, reason) = summary(processor, verdict)
     rows.push([instruction.name, title, reason])
 
     :accused(accusation, diagnosis) = verdict else continue
@@ -46,7 +46,7 @@ pub fn write(processor: Processor, verdicts: [Verdict]) -> Text {
   "{heading}\n\n{listing.columns(rows)}{cases}\n{closing(processor, verdicts)}\n"
 }
 
-fn summary(processor: Processor, instruction: Instruction, verdict: Verdict) -> (Text, Text) {
+fn summary(processor: Processor, verdict: Verdict) -> (Text, Text) {
   claim (result.0 == "tested completely") == (verdict is :always_traps | :passed(:complete(_)))
   claim (result.0 == "only sampled") == (verdict is :passed(:sampled(_, _)))
   claim (result.0 == "ACCUSED") == (verdict is :accused(_, _))
@@ -59,7 +59,7 @@ fn summary(processor: Processor, instruction: Instruction, verdict: Verdict) -> 
       ("only sampled", "passed {samples.with_noun("sample")} from {case_count(bits)} cases")
     :suspected =>
       ("suspected", "can reach the host's own state, but no program was found that shows it")
-    :accused(_, diagnosis) => ("ACCUSED", charge(processor, instruction, diagnosis))
+    :accused(_, diagnosis) => ("ACCUSED", charge(processor, diagnosis))
   }
 }
 
@@ -67,15 +67,12 @@ fn case_count(bits: Int) -> Text {
   if 0 <= bits < 30 { (1 << bits).with_commas() } else { "2^{bits}" }
 }
 
-fn charge(processor: Processor, instruction: Instruction, diagnosis: Diagnosis) -> Text {
+fn charge(processor: Processor, diagnosis: Diagnosis) -> Text {
   causes =
     diagnosis.contrasts.map(contrast => aspect_name(processor, contrast.aspect)).join(" and ")
-  is_physical =
-    instruction.code.any(op => op is :load(:physical, _, _) | :store(:physical, _, _, _))
   match diagnosis.offense {
-    :leaks if is_physical and diagnosis.contrasts.all(contrast => contrast.aspect is :mapping) =>
-      "bypasses the memory mapping"
     :leaks => "leaks {causes}"
+    :bypasses_mapping => "bypasses the memory mapping"
     :misses_trap => "misses a trap, because of {causes}"
     :is_ignored(register) => "silently fails to change `{processor.registers[register].name}`"
     :changes(register) => "changes `{processor.registers[register].name}` without trapping"
