@@ -160,6 +160,14 @@ pub fn Row.source(self, name: Str) -> Text {
   "{name} n:1 | {if rule.has('|') { "({rule})" } else { rule }} | {actions_source(@actions)}\n"
 }
 
+// True if the row's text has none of the words for privileged state.
+pub fn Row.is_plain(self) -> Bool {
+  words = @source("X").split_in(not_letters).list()
+  not ["supervisor", "user", "base", "bound", "phys", "level"].any(name => words.has(name))
+}
+
+const not_letters = ascii_set_where(c => c is not 'a'..='z')
+
 fn actions_source(actions: [Action]) -> Text {
   actions
     .map(action => match action {

@@ -70,6 +70,19 @@ pub fn Op.sees_mapping(self) -> Bool {
   }
 }
 
+// True if the instruction's row names no privileged state, even in a branch that can't be taken.
+pub fn Processor.is_plain(self, instruction: Instruction) -> Bool {
+  not instruction.code.any(op => @names_privileged_state(op))
+}
+
+pub fn Processor.names_privileged_state(self, op: Op) -> Bool {
+  match op {
+    :read(register) | :write(register, _, _) => @registers[register].is_privileged()
+    :load(space, _, _) | :store(space, _, _, _) => space is :physical
+    :number(_) | :operand(_) | :binary(_, _, _) | :trap(_) => false
+  }
+}
+
 // True if the built-in registers are there, and nothing that the instruction can read is wider
 // than a word.
 pub fn Processor.can_run(self, instruction: Instruction) -> Bool {
