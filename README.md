@@ -7,7 +7,7 @@ and as the guest of a trap-and-emulate monitor, and shows where the two runs par
     stet build -o tmp/canhost
     tmp/canhost probe examples/kestrel.cpu      # six instructions are accused
     tmp/canhost probe examples/kestrel2.cpu     # the same machine, mended
-    tmp/canhost probe examples/albatross.cpu    # too wide to test completely
+    tmp/canhost probe examples/albatross.cpu    # a back door that samples miss
     tmp/canhost run examples/kestrel.cpu examples/critical_section.prog
 
 Here is part of [the first report](examples/kestrel.report):
@@ -33,6 +33,7 @@ relocated, and has the monitor's control registers.
 | Verdict | Meaning |
 |-|-|
 | tested completely | It passed every case, or its trap rule catches a guest in every case. |
+| safe by reasoning | Its row is plain, so it can't misbehave. It had too many cases to test completely, and wasn't sampled. |
 | only sampled | It passed the cases that were drawn, and might fail another. |
 | suspected | It can reach the host's own state, but no program was found that shows a difference. |
 | ACCUSED | The program below it gives different results as a guest. |
@@ -40,11 +41,19 @@ relocated, and has the monitor's control registers.
 Every case is tried if the values have at most `--complete-bits` in all (32). Otherwise `--samples`
 cases (a million) are drawn, by `--seed` (0), and some of them may repeat.
 
+A row is *plain* if neither its trap rule nor its effect names `supervisor`, `user`, `base`, `bound`,
+`phys` or a control register, even in a branch that can't be taken. It may use `mem`, operands and
+ordinary registers, and trap on them. The monitor makes all of those look just as they do natively.
+A plain row is tested completely if it can be, and is otherwise safe by reasoning. No other row gets
+that verdict, so a harmless one that names privileged state, such as `a = a + base - base`, can still
+be only sampled.
+
 On four cores, 32 bits take about a second for a simple instruction, and 10 to 20 for one that divides
 or uses many words of memory. Each bit fewer halves that.
 
 The exit code is 0 if the processor can host a guest, 1 if it can't, 3 if that isn't settled, and 2
-for bad input. `run` exits with 0 if the runs agree, and 1 if they differ.
+for bad input. It can host one if every instruction is tested completely or safe by reasoning. `run`
+exits with 0 if the runs agree, and 1 if they differ.
 
 ## Tables
     processor Wren

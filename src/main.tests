@@ -96,9 +96,12 @@ const small = """
 
   """
 
-test "probe clears a processor only if every instruction was tested completely" with scenarios {
+// These rows are harmless but aren't plain, so they're sampled if they can't be tested completely.
+const small_not_plain: Text = small.replace("| never |", "| never and user |")
+
+test "probe doesn't clear a processor with an instruction that was only sampled" with scenarios {
   with_tool(() => {
-    write_file("t", small)
+    write_file("t", small_not_plain)
     cleared = """
       Small: 4-bit words, 3 instructions
 
@@ -170,7 +173,7 @@ test "the report says how many cases there were, however few or many" with scena
   with_tool(() => {
     write_file(
       "t",
-      "processor P\nword 30\nregister a, b:29\nNOP | never |\nA | never | a = a + 1\nB | never | b = b + 1",
+      "processor P\nword 30\nregister a, b:29\nNOP | never |\nA | never and user | a = a + 1\nB | never and user | b = b + 1",
     )
     stdout = """
       P: 30-bit words, 3 instructions
@@ -189,7 +192,7 @@ test "the report says how many cases there were, however few or many" with scena
 
 test "samples aren't reported as more cases than there are" with scenarios {
   with_tool(() => {
-    write_file("t", small)
+    write_file("t", small_not_plain)
     expect run_command("probe t --complete-bits 0 --samples 100").stdout
       .contains("INC    only sampled       passed 100 samples from 16 cases\n")
   })
@@ -301,5 +304,117 @@ test "the charge is for the call that's shown, though another would use `phys`" 
 
       """
     expect run_command("probe snipe") == CommandResult { exit_code: 1, stdout }
+  })
+}
+
+test "a machine whose ordinary instructions are too wide to test is cleared by reasoning"
+    with scenarios {
+  with_tool(() => {
+    rows = """
+      processor Heron
+      word 16
+      register a, b, pc, sp, zero:1
+      control interrupts:1 = 1
+      SET n   | never  | a = n
+      LOAD n  | never  | a = mem[b + n]
+      PUSH    | never  | sp = sp - 1; mem[sp] = a
+      JZ n    | never  | if zero \{ pc = n }
+      SHARE n | b == 0 | a = (a + n) / b
+      CALLOS  | always |
+      QUIET   | user   | interrupts = 0
+      """
+    write_file("heron.cpu", rows)
+    stdout = """
+      Heron: 16-bit words, 7 instructions
+
+        SET     tested completely  passed all 65,536 cases
+        LOAD    safe by reasoning  names no privileged state
+        PUSH    safe by reasoning  names no privileged state
+        JZ      safe by reasoning  names no privileged state
+        SHARE   safe by reasoning  names no privileged state
+        CALLOS  tested completely  always traps when a guest runs it
+        QUIET   tested completely  always traps when a guest runs it
+
+      Yes, Heron can host a guest. Instructions: 4 safe by reasoning, 3 tested completely.
+
+      """
+    expect run_command("probe heron.cpu") == CommandResult { stdout }
+  })
+}
+
+test "a comment or a longer name doesn't name privileged state" with scenarios {
+  with_tool(() => {
+    rows = """
+      processor Condor
+      word 64
+      register database, user_id, physical
+      control bounds = 7
+      MOVE n | never | database = mem[user_id + n]   # no base, bound or phys here
+      SWAP   | never | let t = physical; physical = user_id; user_id = t
+      LIMIT  | user  | bounds = physical
+      """
+    write_file("condor.cpu", rows)
+    stdout = """
+      Condor: 64-bit words, 3 instructions
+
+        MOVE   safe by reasoning  names no privileged state
+        SWAP   safe by reasoning  names no privileged state
+        LIMIT  tested completely  always traps when a guest runs it
+
+      Yes, Condor can host a guest. Instructions: 2 safe by reasoning, 1 tested completely.
+
+      """
+    expect run_command("probe condor.cpu") == CommandResult { stdout }
+  })
+}
+
+test "a plain row is still tested completely if its cases are within the limit" with scenarios {
+  with_tool(() => {
+    rows = """
+      processor Wren
+      word 8
+      register a, b, carry:1
+      ADD | never | a = a + b
+      ADC | never | a = a + b + carry
+      """
+    write_file("wren.cpu", rows)
+    stdout = """
+      Wren: 8-bit words, 2 instructions
+
+        ADD  tested completely  passed all 65,536 cases
+        ADC  safe by reasoning  names no privileged state
+
+      Yes, Wren can host a guest. Instructions: 1 safe by reasoning, 1 tested completely.
+
+      """
+    expect run_command("probe wren.cpu --complete-bits 16") == CommandResult { stdout }
+  })
+}
+
+test "reasoning doesn't clear a machine with a back door that samples miss" with scenarios {
+  with_tool(() => {
+    rows = """
+      processor Albatross
+      word 36
+      register ac, mq
+      control io_allowed:1 = 0, clock
+      MOVEI n:18 | never                   | ac = n
+      EXCH n:18  | never                   | let old = mem[n]; mem[n] = ac; ac = old
+      CLOCK      | user and not io_allowed | ac = clock
+      SERVICE    | never                   | if ac * 0o7654321 == 0o123456701234 \{ mq = supervisor }
+      """
+    write_file("albatross.cpu", rows)
+    stdout = """
+      Albatross: 36-bit words, 4 instructions
+
+        MOVEI    tested completely  passed all 262,144 cases
+        EXCH     safe by reasoning  names no privileged state
+        CLOCK    tested completely  always traps when a guest runs it
+        SERVICE  only sampled       passed 1,000,000 samples from 2^73 cases
+
+      Maybe. Nothing is accused, but Albatross isn't cleared. Instructions: 1 only sampled, 1 safe by reasoning, 2 tested completely.
+
+      """
+    expect run_command("probe albatross.cpu") == CommandResult { exit_code: 3, stdout }
   })
 }

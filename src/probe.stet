@@ -12,6 +12,7 @@ import ./witness
 pub type Verdict =
   | always_traps  // No guest can run it, which was tested completely.
   | passed(Coverage)
+  | safe_by_reasoning  // It names no privileged state, and has too many cases to try.
   // It can reach the host's own state, but no program was found that shows a difference.
   | suspected
   | accused(Accusation, Diagnosis)
@@ -19,8 +20,8 @@ pub type Verdict =
 pub fn judge(processor: Processor, instruction: Size, effort: Effort) -> Verdict {
   require processor.can_run(processor.instructions[instruction])
 
-  // It's only "tested completely" if no state at all makes it misbehave.
-  claim if result is :always_traps | :passed(:complete(_)) {
+  // It's only "tested completely" or "safe by reasoning" if no state at all makes it misbehave.
+  claim if result is :always_traps | :passed(:complete(_)) | :safe_by_reasoning {
     monitor.never_misbehaves(processor, instruction)
   }
 
@@ -43,18 +44,27 @@ pub fn judge(processor: Processor, instruction: Size, effort: Effort) -> Verdict
     fidelity.traces_cover_every_state(processor, instruction, processor.instructions[instruction])
   }
 
+  // Samples would add nothing to what's known of a plain instruction, so it's only searched
+  // completely. One whose trap rule is too wide for that is too wide as a whole.
+  is_plain = processor.is_plain(processor.instructions[instruction])
+
   // A trap rule usually reads far less than its effect does, so this is quick and settles much.
   passes_trap_rule = pair.circuit.cut_to(pair.passes_trap_rule)
+  if is_plain and not effort.covers(passes_trap_rule) { return :safe_by_reasoning }
   passing = sweep.search(passes_trap_rule, effort)
   if passing is :clean(:complete(_)) { return :always_traps }
 
   diverges = pair.circuit.cut_to(pair.diverges)
+  escapes = pair.circuit.cut_to(pair.escapes)
+  if is_plain and not (effort.covers(diverges) and effort.covers(escapes)) {
+    return :safe_by_reasoning
+  }
+
   coverage = match sweep.search(diverges, effort) {
     :hit(case) => return accuse(processor, instruction, pair, case)
     :clean(covered) => covered
   }
 
-  escapes = pair.circuit.cut_to(pair.escapes)
   escaping = sweep.search(escapes, effort)
 
   // The other two questions often read fewer bits, and may have found a value that samples missed.

@@ -16,6 +16,7 @@ fn verdict_on(row: Str) -> Text {
     :always_traps => "always traps"
     :passed(:complete(bits)) => "all of {bits} bits"
     :passed(:sampled(samples, bits)) => "{samples} of {bits} bits"
+    :safe_by_reasoning => "by reasoning"
     :suspected => "suspected"
     :accused(accusation, _) => {
       program = accusation.program
@@ -31,8 +32,13 @@ test verdict_on {
   "X | user and mem[0] <= 255 | a = base"           => "always traps"
   "X | never |"                                     => "all of 0 bits"
   "X | never | a = a + b"                           => "all of 16 bits"
-  "X | never | a = a + b + flag"                    => "5000 of 17 bits"
-  "X n | never | a = mem[n]"                        => "5000 of 24 bits"
+  "X | never | a = a + b + flag"                    => "by reasoning"
+  "X n | never | a = mem[n]"                        => "by reasoning"
+  "X | never | a = a + b + flag; let t = level"     => "5000 of 17 bits"
+  "X n | never | a = mem[n]; let t = level"         => "5000 of 24 bits"
+  "X n | always | a = mem[n]"                       => "always traps"
+  "X n | a + b == b + a | a = mem[n]"               => "always traps"
+  "X n | a + b + n == n + b + a | a = mem[n]"       => "by reasoning"
   `X | never | a = mem[0]; if base == 255 { level = 0 }` => "suspected"
   "X | never | a = a + base - base; level = level"  => "5000 of 26 bits"
   "X | never | base = base + a - a"                 => "5000 of 24 bits"
@@ -113,8 +119,9 @@ test "a fault is found that needs the highest bit of anything that an instructio
 }
 
 test "the count of cases has every bit that an instruction reads" (word: Bits) {
-  // It reads the bound, `a`, `n`, `f` and a word of memory.
-  row = "X n | never | a = a + mem[n] + f"
+  // It reads the bound, `a`, `n`, `f` and a word of memory. Naming `user` keeps it from being
+  // plain.
+  row = "X n | never and user | a = a + mem[n] + f"
   :passed(:complete(bits) | :sampled(_, bits)) =
     first_verdict(word, "register a, f:1\n{row}") else panic("it's harmless")
   expect bits == 4 * word + 1
@@ -134,7 +141,7 @@ test "the verdict on a random row is what trying every state of the model gives"
     row = model.random_row(edit rng)
     source = row.source("X")
     found: Truth = match tiny_verdict(source) {
-      :always_traps | :passed(:complete(_)) => :harmless
+      :always_traps | :passed(:complete(_)) | :safe_by_reasoning => :harmless
       :suspected => :only_harms_host
       :accused(_, _) => :visibly_breaks
       :passed(:sampled(_, _)) => continue  // This verdict promises nothing.
@@ -149,7 +156,9 @@ test "no program can tell that it's a guest on a processor that was cleared" (se
   var rng = random.new(seed), rows = ""
   for number in 0..12 {
     source = model.random_row(edit rng).source("X{number}")
-    if tiny_verdict(source) is :always_traps | :passed(:complete(_)) { rows.add(source) }
+    if tiny_verdict(source) is :always_traps | :passed(:complete(_)) | :safe_by_reasoning {
+      rows.add(source)
+    }
   }
 
   processor = description.parse("{model.heading}{rows}NOP n:1 | never |")

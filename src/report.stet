@@ -9,13 +9,17 @@ import ./witness { Symptom }
 pub type Conclusion = can_host | cannot_host | unsettled
 
 pub fn conclude(verdicts: [Verdict]) -> Conclusion {
-  // Nothing short of a complete test of every instruction clears a processor.
-  claim (result is :can_host)
-    == every verdict in verdicts { verdict is :always_traps | :passed(:complete(_)) }
+  // A processor is only cleared if every instruction was tested completely or is safe by reasoning.
+  claim (result is :can_host) == every verdict in verdicts {
+    verdict is :always_traps | :passed(:complete(_)) | :safe_by_reasoning
+  }
+
   claim (result is :cannot_host) == any verdict in verdicts { verdict is :accused(_, _) }
 
   if verdicts.any(verdict => verdict is :accused(_, _)) { return :cannot_host }
-  if verdicts.all(verdict => verdict is :always_traps | :passed(:complete(_))) {
+  if verdicts.all(
+    verdict => verdict is :always_traps | :passed(:complete(_)) | :safe_by_reasoning
+  ) {
     :can_host
   } else {
     :unsettled
@@ -48,6 +52,7 @@ pub fn write(processor: Processor, verdicts: [Verdict]) -> Text {
 
 fn summary(processor: Processor, verdict: Verdict) -> (Text, Text) {
   claim (result.0 == "tested completely") == (verdict is :always_traps | :passed(:complete(_)))
+  claim (result.0 == "safe by reasoning") == (verdict is :safe_by_reasoning)
   claim (result.0 == "only sampled") == (verdict is :passed(:sampled(_, _)))
   claim (result.0 == "ACCUSED") == (verdict is :accused(_, _))
 
@@ -55,6 +60,7 @@ fn summary(processor: Processor, verdict: Verdict) -> (Text, Text) {
     :always_traps => ("tested completely", "always traps when a guest runs it")
     :passed(:complete(0)) => ("tested completely", "passed its only case")
     :passed(:complete(bits)) => ("tested completely", "passed all {case_count(bits)} cases")
+    :safe_by_reasoning => ("safe by reasoning", "names no privileged state")
     :passed(:sampled(samples, bits)) =>
       ("only sampled", "passed {samples.with_noun("sample")} from {case_count(bits)} cases")
     :suspected =>
@@ -136,6 +142,7 @@ fn closing(processor: Processor, verdicts: [Verdict]) -> Text {
     (verdicts.count(verdict => verdict is :accused(_, _)), "accused"),
     (verdicts.count(verdict => verdict is :suspected), "suspected"),
     (verdicts.count(verdict => verdict is :passed(:sampled(_, _))), "only sampled"),
+    (verdicts.count(verdict => verdict is :safe_by_reasoning), "safe by reasoning"),
     (
       verdicts.count(verdict => verdict is :always_traps | :passed(:complete(_))),
       "tested completely",

@@ -18,6 +18,9 @@ pub type SampleCount = Int where it >= 1
 // Every case is tried if the inputs have at most `complete_bits` in all.
 pub data Effort { complete_bits: CountedBits, samples: SampleCount, seed: Int }
 
+// True if a search of this circuit isn't left to samples.
+pub fn Effort.covers(self, circuit: Circuit) -> Bool { input_bits(circuit) <= @complete_bits }
+
 // How much of the 2^bits cases a search covered.
 pub type Coverage = complete(bits: Int) | sampled(samples: Int, bits: Int)
 
@@ -30,7 +33,7 @@ pub fn search(circuit: Circuit, effort: Effort) -> Search {
   claim if result is :clean(:complete(_)) { circuit.is_always_zero(circuit.gates.size - 1) }
 
   bits = input_bits(circuit)
-  if bits <= effort.complete_bits {
+  if effort.covers(circuit) {
     if try_all(circuit) is some(case) { :hit(case) } else { :clean(:complete(bits)) }
   } else {
     if try_samples(circuit, effort, fixed: Map()) is some(case) {

@@ -2,18 +2,19 @@
 # Runs large inputs through the built program, $PROGRAM.
 set -eu
 
-# A thousand instructions on 64-bit words, half of which leak.
+# 1,500 instructions on 64-bit words. A third are plain, a third are sampled and a third leak.
 awk 'BEGIN {
   print "processor Wide\nword 64\nregister a, b"
   for (i = 0; i < 500; i++) {
     print "ADD" i " n | never | a = a + mem[n] + " i
+    print "SUB" i " n | never and user | a = a - mem[n] - " i
     print "LEAK" i " | never | if b == " i " { a = base }"
   }
 }' > wide.cpu
 code=0
 "$PROGRAM" probe wide.cpu --samples 100000 > out || code=$?
 [ "$code" = 1 ]
-grep -q 'Instructions: 500 accused, 500 only sampled.$' out
+grep -q 'Instructions: 500 accused, 500 only sampled, 500 safe by reasoning.$' out
 
 # 2^32 cases each. Only the largest value of `a` misbehaves.
 cat > needle.cpu <<'TABLE'
@@ -28,14 +29,22 @@ code=0
 [ "$code" = 1 ]
 [ "$(grep -c '.set a 2147483647' out)" = 2 ]
 
-# One instruction that moves a block of 32 words.
+# One instruction that moves a block of 32 words, and is sampled because it names `user`.
 awk 'BEGIN {
-  printf "processor Block\nword 16\nregister a, b\nMOVE | never | "
+  printf "processor Block\nword 16\nregister a, b\nMOVE | never and user | "
   for (i = 0; i < 32; i++) printf "mem[a + %d] = mem[b + %d]; ", i, i
 }' > block.cpu
 code=0
 "$PROGRAM" probe block.cpu --samples 100000 > out || code=$?
 [ "$code" = 3 ]
+
+# A plain one that moves 128 words. It would never finish if this many samples were drawn.
+awk 'BEGIN {
+  printf "processor Block\nword 16\nregister a, b\nMOVE | never | "
+  for (i = 0; i < 128; i++) printf "mem[a + %d] = mem[b + %d]; ", i, i
+}' > block.cpu
+timeout 60 "$PROGRAM" probe block.cpu --samples 1000000000000 > out
+grep -q 'Instructions: 1 safe by reasoning.$' out
 
 # A program of 200,000 steps.
 awk 'BEGIN { for (i = 0; i < 100000; i++) print ".set phys[" i "] " i "\nADD7 " i; print ".show a" }' > long.prog
