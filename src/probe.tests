@@ -130,8 +130,8 @@ test "the count of cases has every bit that an instruction reads" (word: Bits) {
 // Only a rare row, which uses memory many times, reads more bits than this.
 const tiny_effort = Effort { complete_bits: 22, samples: 1000, seed: 0 }
 
-fn tiny_verdict(rows: Str) -> Verdict {
-  judge(description.parse("{model.heading}{rows}"), 0, tiny_effort)
+fn tiny_verdict(rows: Str, effort: Effort = tiny_effort) -> Verdict {
+  judge(description.parse("{model.heading}{rows}"), 0, effort)
 }
 
 test "the verdict on a random row is what trying every state of the model gives" (seed: Int) {
@@ -147,7 +147,38 @@ test "the verdict on a random row is what trying every state of the model gives"
       :passed(:sampled(_, _)) => continue  // This verdict promises nothing.
     }
 
-    expect (source, found) == (source, row.truth())
+    truth = row.truth()
+    expect (source, found) == (source, truth)
+    if tiny_verdict(source, Effort { ..tiny_effort, complete_bits: 0 }) is :safe_by_reasoning {
+      expect (source, truth) == (source, :harmless)
+    }
+  }
+}
+
+test "only a plain row is safe by reasoning, and only if it can't be tested completely" (
+  seed: Int,
+) {
+  var rng = random.new(seed)
+  for _ in 0..10 {
+    row = model.random_row(edit rng)
+    source = row.source("X")
+    effort = Effort { complete_bits: rng.below(10), samples: 100, seed }
+    verdict = tiny_verdict(source, effort)
+    if not row.is_plain() {
+      expect (source, verdict is :safe_by_reasoning) == (source, false)
+      continue
+    }
+
+    // The same row is judged by tests alone if it also names `user`, to no effect.
+    twin = "{source.trim_end()}; let unused = user"
+    expected: Verdict = match tiny_verdict(twin, effort) {
+      :always_traps => :always_traps
+      :passed(:complete(bits)) => :passed(:complete(bits))
+      :passed(:sampled(_, _)) => :safe_by_reasoning
+      :safe_by_reasoning | :suspected | :accused(_, _) => panic("it's harmless, and isn't plain")
+    }
+
+    expect (source, verdict) == (source, expected)
   }
 }
 
