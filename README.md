@@ -96,9 +96,11 @@ Proved:
   native machine, and doesn't reach the host's own state. That's at every word size, with the
   monitor's control registers as the table gives them. It's about one instruction, so that a whole
   program then runs alike is only tested.
-- Each of the labels "tested completely", "only sampled" and "ACCUSED" is chosen for just its verdict.
-  The conclusion is yes, and `probe` chooses exit code 0, only if every instruction was tested
-  completely.
+- "Safe by reasoning" misses nothing either: all of that is just as true of an instruction that gets it.
+- A row that's found to be plain is never only sampled, and no other row is safe by reasoning.
+- Each of the labels "tested completely", "safe by reasoning", "only sampled" and "ACCUSED" is chosen
+  for just its verdict. The conclusion is yes, and `probe` chooses exit code 0, only if every
+  instruction was tested completely or is safe by reasoning, so that none misbehaves in any state.
 - An instruction that traps in every user state is never accused. A program made only of such
   instructions shows the same results both ways.
 - An accusation's program uses no instruction but the accused one, and never sets or shows the
@@ -111,7 +113,7 @@ Proved:
 Checked on every call:
 - An accusation's program has been run both ways, with different visible results. It's proved that
   this check can't be skipped. If it failed, `probe` would panic.
-- No register, operand or number in a table is wider than a word, which the first proof relies on.
+- No register, operand or number in a table is wider than a word, which the first two proofs rely on.
 
 Only tested:
 - That a harmless instruction is cleared, and that a faulty one is accused and not just suspected.
@@ -119,9 +121,12 @@ Only tested:
   and random programs are run on processors that were cleared. At other word sizes, the fast search
   is compared with the plain machine on random cases. Where cases are sampled, a faulty instruction
   can still be "suspected" or "only sampled".
+- That the rows found to be plain are just those whose text names no privileged state, and that one
+  is tested completely whenever it can be. Both are tried on random rows.
 - Reading a table, and what its rows do. Random rows with every operator are compared with the
   model at word sizes from 2 to 62, and rows with slips have to be refused with their line.
 - Reading and printing programs. Those printed for random accusations are read back and run.
 - The charge beside "ACCUSED", and the states that explain it. On random rows and states, they're
-  compared with what the guest really did.
+  compared with what the guest really did. The model replays random accusations, to check that the
+  mapping is only said to be bypassed if the call shown uses a `phys` word.
 - How samples are drawn, the counts of cases, and the rest of the printed report.

@@ -5,6 +5,7 @@ import ./fidelity
 import ./monitor
 import ./pairs { Pair }
 import ./processor { Processor }
+import ./reasoning
 import ./sweep { Case, Coverage, Effort }
 import ./trial
 import ./witness
@@ -23,6 +24,13 @@ pub fn judge(processor: Processor, instruction: Size, effort: Effort) -> Verdict
   // It's only "tested completely" or "safe by reasoning" if no state at all makes it misbehave.
   claim if result is :always_traps | :passed(:complete(_)) | :safe_by_reasoning {
     monitor.never_misbehaves(processor, instruction)
+  }
+
+  // Reasoning takes the place of samples for a plain instruction, and is used for no other.
+  claim if processor.is_plain(processor.instructions[instruction]) {
+    result is not :passed(:sampled(_, _))
+  } else {
+    result is not :safe_by_reasoning
   }
 
   // An accusation's program calls this instruction and no other, and its two runs really differ.
@@ -47,6 +55,10 @@ pub fn judge(processor: Processor, instruction: Size, effort: Effort) -> Verdict
   // Samples would add nothing to what's known of a plain instruction, so it's only searched
   // completely. One whose trap rule is too wide for that is too wide as a whole.
   is_plain = processor.is_plain(processor.instructions[instruction])
+  prove if is_plain { monitor.never_misbehaves(processor, instruction) } by {
+    reasoning.plain_is_harmless(processor, processor.instructions[instruction])
+    fidelity.traces_cover_every_state(processor, instruction, processor.instructions[instruction])
+  }
 
   // A trap rule usually reads far less than its effect does, so this is quick and settles much.
   passes_trap_rule = pair.circuit.cut_to(pair.passes_trap_rule)

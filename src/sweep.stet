@@ -31,6 +31,7 @@ const batches_in_round = 256
 
 pub fn search(circuit: Circuit, effort: Effort) -> Search {
   claim if result is :clean(:complete(_)) { circuit.is_always_zero(circuit.gates.size - 1) }
+  claim if effort.covers(circuit) { result is not :clean(:sampled(_, _)) }
 
   bits = input_bits(circuit)
   if effort.covers(circuit) {
