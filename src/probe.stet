@@ -56,6 +56,7 @@ pub fn judge(processor: Processor, instruction: Size, effort: Effort) -> Verdict
   // completely. One whose trap rule is too wide for that is too wide as a whole.
   is_plain = processor.is_plain(processor.instructions[instruction])
   prove if is_plain { monitor.never_misbehaves(processor, instruction) } by {
+    // Its traces are harmless, and from there the proof is the same as for a complete test.
     reasoning.plain_is_harmless(processor, processor.instructions[instruction])
     fidelity.traces_cover_every_state(processor, instruction, processor.instructions[instruction])
   }
