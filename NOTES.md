@@ -14,22 +14,36 @@ None. The owner has settled these:
 
 ## Rules that must always hold
 1. Every accusation comes with a program whose visible results really differ between its native run
-   and its guest run.
+   and its guest run, under the monitor that was asked for.
 2. An instruction that always traps in user mode is never accused.
 3. An instruction is only called "tested completely" or "safe by reasoning" if no state at all makes
-   it misbehave, wherever the guest is loaded. Reasoning is never reported as a test. One that was
-   only sampled is reported as that, and keeps the processor from being cleared.
-4. The monitor is fair: it's never to blame for a difference. It runs the guest in user mode, maps
-   exactly the memory that the native machine would, and imitates every trapped instruction exactly.
+   it misbehave under the monitor that was asked for, wherever the guest is loaded. Reasoning and
+   patching are never reported as a test. One that was only sampled is reported as that, and keeps
+   the processor from being cleared.
+4. The monitor is fair: it's never to blame for a difference. It runs the guest in user mode, and
+   maps exactly the memory that the native machine would. An instruction that traps to it, is patched
+   or is interpreted has exactly its native effect, or its native trap.
 5. A mistake in a table or a program is refused with its line, and is never guessed at.
+6. Under any options that get a "Yes", no state makes an instruction misbehave or reach the host's
+   own state, wherever the guest is loaded.
+7. A plan works: with its options and the same effort, `probe` says "Yes".
 
 ## Other rules
-- A row is plain if it names no privileged state. One that can be tested completely still is. Every
-  other plain row is "safe by reasoning" and isn't sampled, and no other row gets that verdict.
+- A row is plain if it names no privileged state. Unless it's patched, one that can be tested
+  completely still is. Every other plain row is "safe by reasoning" and isn't sampled, and no other
+  row gets that verdict.
 - An operand or a `let` doesn't name a control register that's declared below its row, even if
   they're spelled alike.
-- The closing line counts accused, suspected, only sampled, safe by reasoning and tested completely,
-  in that order, and leaves out a count of 0.
+- The closing line counts accused, suspected, only sampled, patched, safe by reasoning and tested
+  completely, in that order, and leaves out a count of 0.
+- A name after `--patch` has to be spelled just as in the table, so a space after a comma is refused.
+- A hybrid monitor goes by the mode that the guest believes it's in, even once the runs have parted.
+- When `--hybrid` judges an instruction in user mode, the mode isn't one of the values that it reads,
+  and nor is what only an `if supervisor` branch uses. They count toward neither `--complete-bits`
+  nor the cases reported. Its samples are drawn afresh, so they may find or miss another fault.
+- With `--hybrid`, a charge of changing a privileged register is still explained by a state in each
+  mode, although its program only runs in user mode.
+- `run`'s cost counts an instruction once each time that it's on a line, and writes no commas.
 - A verdict holds wherever the guest is loaded, but only for the values that the table gives the
   monitor's control registers. So a trap that a control register switches on counts as a trap.
 - The native machine has as much memory as the guest. The monitor cuts a guest's bound off at the end
