@@ -1,4 +1,5 @@
 // The only way to accuse an instruction is to run a program both ways and see the results differ.
+import ./monitor { Policy }
 import ./processor { Processor }
 import ./program { Program }
 import ./trial { Row }
@@ -8,11 +9,12 @@ pub type Accusation { pub readonly program: Program, pub readonly rows: List<Row
 
 pub fn confirm(processor: Processor, program: Program) -> Accusation? {
   claim if result is some(made) {
-    made.program == program and made.rows == trial.run_both(processor, program)
+    made.program == program and made.rows == trial.run_both(processor, Policy {}, program)
   }
 
-  claim (result is none) == trial.run_both(processor, program).all(row => row.native == row.guest)
+  claim (result is none)
+    == trial.run_both(processor, Policy {}, program).all(row => row.native == row.guest)
 
-  rows = trial.run_both(processor, program)
+  rows = trial.run_both(processor, Policy {}, program)
   if rows.any(row => row.differs()) { Accusation { program, rows } } else { none }
 }

@@ -24,6 +24,13 @@ pub fn side_by_side(processor: Processor, program: Program, rows: [Row]) -> Text
   columns(cells)
 }
 
+// Says how many of a program's instructions the monitor had to carry out.
+pub fn cost(rows: [Row]) -> Text {
+  routes = rows.filter_map(row => row.route)
+  count = routes.count(route => route.is_by_monitor)
+  "Instructions carried out by the monitor: {count} of {routes.size}."
+}
+
 // Lines up rows of cells, and indents them.
 pub fn columns(cells: [List<Text>]) -> Text {
   unicode.format_table(cells, []).lines().map(line => "  {line.trim_end()}\n").join("")
@@ -38,6 +45,7 @@ pub fn describe(seen: Seen) -> Text {
 }
 
 table describe_route(route: Route) -> Str {
+  :patched  => "patched, so the monitor imitated it"
   :imitated => "trapped to the monitor, which imitated it"
   :direct   => "ran without the monitor"
   :escaped  => "ran without the monitor, and reached the host's own state"

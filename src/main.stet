@@ -5,7 +5,7 @@ import system
 import ./description
 import ./line { Mistake }
 import ./listing
-import ./monitor
+import ./monitor { Policy }
 import ./probe
 import ./processor { Processor }
 import ./program
@@ -18,7 +18,7 @@ data Options { command: Command }
 
 type Command =
   | probe(table: cli.File, ProbeOptions)  // test each instruction, and demonstrate those that fail
-  | run(table: cli.File, program: cli.File)  // run a program natively and as a guest
+  | run(table: cli.File, program: cli.File, RunOptions)  // run a program natively and as a guest
 
 data ProbeOptions {
   complete_bits: CountedBits = 32,   // try every case if an instruction reads at most N bits
@@ -26,8 +26,13 @@ data ProbeOptions {
   seed: Int = 0,                     // another seed draws other samples
 }
 
+data RunOptions {
+  patch: List<Text>,  // make these instructions call the monitor
+}
+
 Options is cli.Cli { command as "COMMAND" }
 ProbeOptions is cli.Cli
+RunOptions is cli.Cli { patch as "--patch A,B" }
 
 table Status | exit_code: u8 {
   sound      | 0
@@ -49,6 +54,19 @@ fn load<T: Owned>(file: cli.File, parse: fn(Str) -> T fails Mistake) -> T fails 
 }
 
 fn load_processor(file: cli.File) -> Processor { load(file, text => description.parse(text)) }
+
+// Each of `lists` has the names that one `--patch` gave.
+fn find_patched(processor: Processor, lists: [Text]) -> Set<Size> {
+  var patched = Set<Size>()
+  for list in lists {
+    for name in list.split(',') {
+      patched.add(processor.find_instruction(name)
+        else fail Trouble { message: "--patch: {processor.name} has no instruction `{name}`" })
+    }
+  }
+
+  patched
+}
 
 fn probe_processor(table_file: cli.File, options: ProbeOptions) -> Answer {
   processor = load_processor(table_file)
@@ -77,22 +95,24 @@ fn examine(processor: Processor, effort: Effort) -> Answer {
   Answer { text: report.write(processor, verdicts), status }
 }
 
-fn run_program(table_file: cli.File, program_file: cli.File) -> Answer {
+fn run_program(table_file: cli.File, program_file: cli.File, options: RunOptions) -> Answer {
   processor = load_processor(table_file)
+  policy = Policy { patched: find_patched(processor, options.patch) }
   loaded = load(program_file, text => program.parse(processor, text))
-  rows = trial.run_both(processor, loaded)
+  rows = trial.run_both(processor, policy, loaded)
   text = listing.side_by_side(processor, loaded, rows)
+  cost = if policy.is_usual() { "" } else { "{listing.cost(rows)}\n" }
   if rows.any(row => row.differs()) {
-    Answer { text: "{text}\nThe runs differ.\n", status: :broken }
+    Answer { text: "{text}\nThe runs differ.\n{cost}", status: :broken }
   } else {
-    Answer { text: "{text}\nThe runs show the same results.\n", status: :sound }
+    Answer { text: "{text}\nThe runs show the same results.\n{cost}", status: :sound }
   }
 }
 
 fn perform(command: Command) -> Status {
   answer = match command {
     :probe(table_file, options) => probe_processor(table_file, options)
-    :run(table_file, program_file) => run_program(table_file, program_file)
+    :run(table_file, program_file, options) => run_program(table_file, program_file, options)
   }
 
   io.write_stdout(answer.text) catch e { fail Trouble { message: "the output is incomplete: {e}" } }

@@ -418,3 +418,93 @@ test "reasoning doesn't clear a machine with a back door that samples miss" with
     expect run_command("probe albatross.cpu") == CommandResult { exit_code: 3, stdout }
   })
 }
+
+const tern = """
+  processor Tern
+  word 8
+  register a, b, pc, carry:1
+  control interrupts:1 = 1, vector = 16
+  SET n    | never  | a = n
+  DIV      | b == 0 | a = a / b
+  SETVEC   | user   | vector = a
+  GETMODE  | never  | a = supervisor
+  GETVEC   | never  | a = vector
+  POPFLAGS | never  | carry = a; if supervisor \{ interrupts = a >> 1 }
+  RESUME n | never  | supervisor = 0; pc = n
+  PEEK n   | never  | a = phys[n]
+  """
+
+test "a patched instruction has its native effect or trap, and the lists add up" with scenarios {
+  with_tool(() => {
+    write_file("tern.cpu", tern)
+    lines = """
+      .origin 200
+      .set interrupts 1
+      SET 32
+      SETVEC
+      SET 0
+      POPFLAGS
+      .show interrupts
+      GETVEC
+      .show a
+      PEEK 56
+      DIV
+      .set supervisor 0
+      SETVEC
+      GETVEC
+      .show a
+      """
+    write_file("quiet.prog", lines)
+    stdout = """
+                           #  native  guest
+        .origin 200        #
+        .set interrupts 1  #
+        SET 32             #                 ran without the monitor
+        SETVEC             #                 patched, so the monitor imitated it
+        SET 0              #                 ran without the monitor
+        POPFLAGS           #                 patched, so the monitor imitated it
+        .show interrupts   #  0       0
+        GETVEC             #                 patched, so the monitor imitated it
+        .show a            #  32      32
+        PEEK 56            #  trap    trap   patched, so the monitor imitated it
+        DIV                #  trap    trap   trapped to the monitor, which imitated it
+        .set supervisor 0  #
+        SETVEC             #  trap    trap   patched, so the monitor imitated it
+        GETVEC             #                 patched, so the monitor imitated it
+        .show a            #  32      32
+
+      The runs show the same results.
+      Instructions carried out by the monitor: 7 of 9.
+
+      """
+    expect run_command("run tern.cpu quiet.prog --patch GETVEC,SETVEC --patch PEEK,GETVEC,POPFLAGS")
+      == CommandResult { stdout }
+  })
+}
+
+test "a patch for an instruction that isn't in the table is refused by name" with scenarios {
+  with_tool(() => {
+    (list, name) = each(
+      ("GETMODE,GETVEK", "GETVEK"),
+      ("getmode", "getmode"),
+      ("GETMODE, PEEK", " PEEK"),
+      ("", ""),
+      ("PEEK,", ""),
+      (",PEEK", ""),
+      ("PEEK,,SWAP", ""),
+    )
+
+    stderr = "canhost: --patch: Kestrel has no instruction `{name}`\n"
+    expect run_command("run kestrel critical --patch SET --patch '{list}'")
+      == CommandResult { exit_code: 2, stderr }
+  })
+}
+
+test "the cost is given even if the monitor has nothing to do" with scenarios {
+  with_tool(() => {
+    write_file("p", "SET 1\n.show a")
+    expect run_command("run kestrel p --patch PEEK").stdout.ends_with("monitor: 0 of 1.\n")
+    write_file("p", ".origin 3\n.set a 1")
+    expect run_command("run kestrel p --patch PEEK").stdout.ends_with("monitor: 0 of 0.\n")
+  })
+}

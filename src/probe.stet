@@ -2,7 +2,7 @@
 import ./accusation { Accusation }
 import ./diagnosis { Diagnosis }
 import ./fidelity
-import ./monitor
+import ./monitor { Policy }
 import ./pairs { Pair }
 import ./processor { Processor }
 import ./reasoning
@@ -35,7 +35,7 @@ pub fn judge(processor: Processor, instruction: Size, effort: Effort) -> Verdict
 
   // An accusation's program calls this instruction and no other, and its two runs really differ.
   claim if result is :accused(made, _) {
-    made.rows == trial.run_both(processor, made.program)
+    made.rows == trial.run_both(processor, Policy {}, made.program)
       and (any row in made.rows { row.native != row.guest })
       and (every step in made.program.steps {
         if step is :call(call) { call.instruction == instruction }

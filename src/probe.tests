@@ -208,7 +208,7 @@ test "no program can tell that it's a guest on a processor that was cleared" (se
     for cell in 0..=layout.last() { steps.push(:show(:cell(cell))) }
   }
 
-  outcome = trial.run_both(processor, Program { layout, steps })
+  outcome = trial.run_both(processor, Policy {}, Program { layout, steps })
   expect outcome.all(row => row.native == row.guest and row.route != :escaped)
 }
 
@@ -217,7 +217,7 @@ fn expect_replay(processor: Processor, made: Accusation) {
   printed = listing.side_by_side(processor, made.program, made.rows)
   reread = program.parse(processor, printed)
   expect reread == made.program
-  expect trial.run_both(processor, reread).any(row => row.native != row.guest)
+  expect trial.run_both(processor, Policy {}, reread).any(row => row.native != row.guest)
 }
 
 test "the program that's printed for a random row can be run, and differs" (seed: Int, word: Bits) {

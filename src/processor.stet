@@ -59,6 +59,10 @@ pub fn Processor.find_register(self, name: Str) -> Size? {
   @registers.find_where(register => register.name == name)
 }
 
+pub fn Processor.find_instruction(self, name: Str) -> Size? {
+  @instructions.find_where(instruction => instruction.name == name)
+}
+
 // False if the instruction only meets the mapping through `mem`.
 pub fn Instruction.sees_mapping(self) -> Bool { @code.any(op => op.sees_mapping()) }
 

@@ -56,7 +56,7 @@ pub fn parse(processor: Processor, text: Str) -> Program fails Mistake {
 
 fn parse_call(processor: Processor, edit line: Line) -> Call {
   name = line.name("an instruction")
-  instruction = processor.instructions.find_where(row => row.name == name)
+  instruction = processor.find_instruction(name)
     else fail line.mistake("{processor.name} has no instruction `{name}`")
   var operands = List<u64>()
   for operand in processor.instructions[instruction].operands {

@@ -1,6 +1,6 @@
 // Runs a program twice, natively and as a guest, and records what each run shows.
 import ./machine { Effect, State }
-import ./monitor { Layout, Route }
+import ./monitor { Layout, Policy, Route }
 import ./processor { Processor }
 import ./program { Program, Step }
 
@@ -18,7 +18,7 @@ pub spec fn is_imitated(processor: Processor, step: Step) -> Bool {
 }
 
 // Returns a row for each of the program's steps.
-pub fn run_both(processor: Processor, program: Program) -> List<Row> {
+pub fn run_both(processor: Processor, policy: Policy, program: Program) -> List<Row> {
   claim if every step in program.steps { is_imitated(processor, step) } {
     every row in result { row.native == row.guest }
   }
@@ -27,7 +27,7 @@ pub fn run_both(processor: Processor, program: Program) -> List<Row> {
   var guest = monitor.boot(processor, program.layout)
   var rows = List<Row>()
   for step in program.steps {
-    rows.push(step_both(processor, program.layout, step, edit native, edit guest))
+    rows.push(step_both(processor, policy, program.layout, step, edit native, edit guest))
   }
 
   rows
@@ -35,6 +35,7 @@ pub fn run_both(processor: Processor, program: Program) -> List<Row> {
 
 fn step_both(
   processor: Processor,
+  policy: Policy,
   layout: Layout,
   step: Step,
   edit native: State,
@@ -53,7 +54,7 @@ fn step_both(
     :show(place) => Row { native: :value(native.get(place)), guest: :value(guest.get(place)) }
     :call(call) => {
       natively = monitor.native_step(processor, layout, native, call)
-      hosted = monitor.guest_step(processor, layout, guest, call)
+      hosted = policy.step(processor, layout, guest, call)
       Row {
         native: finish(edit native, natively),
         guest: finish(edit guest, hosted.effect),
