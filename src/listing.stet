@@ -45,8 +45,9 @@ pub fn describe(seen: Seen) -> Text {
 }
 
 table describe_route(route: Route) -> Str {
-  :patched  => "patched, so the monitor imitated it"
-  :imitated => "trapped to the monitor, which imitated it"
-  :direct   => "ran without the monitor"
-  :escaped  => "ran without the monitor, and reached the host's own state"
+  :interpreted => "interpreted by the monitor"
+  :patched     => "patched, so the monitor imitated it"
+  :imitated    => "trapped to the monitor, which imitated it"
+  :direct      => "ran without the monitor"
+  :escaped     => "ran without the monitor, and reached the host's own state"
 }

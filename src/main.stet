@@ -28,6 +28,7 @@ data ProbeOptions {
 
 data RunOptions {
   patch: List<Text>,  // make these instructions call the monitor
+  hybrid: Bool,       // interpret what the guest runs in supervisor mode
 }
 
 Options is cli.Cli { command as "COMMAND" }
@@ -97,7 +98,7 @@ fn examine(processor: Processor, effort: Effort) -> Answer {
 
 fn run_program(table_file: cli.File, program_file: cli.File, options: RunOptions) -> Answer {
   processor = load_processor(table_file)
-  policy = Policy { patched: find_patched(processor, options.patch) }
+  policy = Policy { is_hybrid: options.hybrid, patched: find_patched(processor, options.patch) }
   loaded = load(program_file, text => program.parse(processor, text))
   rows = trial.run_both(processor, policy, loaded)
   text = listing.side_by_side(processor, loaded, rows)

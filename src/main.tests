@@ -508,3 +508,78 @@ test "the cost is given even if the monitor has nothing to do" with scenarios {
     expect run_command("run kestrel p --patch PEEK").stdout.ends_with("monitor: 0 of 0.\n")
   })
 }
+
+test "a hybrid monitor interprets the guest's kernel, patched or not" with scenarios {
+  with_tool(() => {
+    write_file("tern.cpu", tern)
+    lines = """
+      .set phys[3] 7
+      SET 32
+      SETVEC
+      GETMODE
+      .show a
+      PEEK 3
+      .show a
+      DIV
+      RESUME 9
+      GETMODE
+      .show a
+      PEEK 3
+      .show a
+      SETVEC
+      GETVEC
+      .show a
+      .set supervisor 1
+      GETVEC
+      .show a
+      """
+    write_file("boot.prog", lines)
+    stdout = """
+                           #  native  guest
+        .set phys[3] 7     #
+        SET 32             #                 interpreted by the monitor
+        SETVEC             #                 interpreted by the monitor
+        GETMODE            #                 interpreted by the monitor
+        .show a            #  1       1
+        PEEK 3             #                 interpreted by the monitor
+        .show a            #  7       7
+        DIV                #  trap    trap   interpreted by the monitor
+        RESUME 9           #                 interpreted by the monitor
+        GETMODE            #                 ran without the monitor
+        .show a            #  0       0
+        PEEK 3             #                 patched, so the monitor imitated it
+        .show a            #  7       7
+        SETVEC             #  trap    trap   trapped to the monitor, which imitated it
+        GETVEC             #                 ran without the monitor
+        .show a            #  32      16     <-- the runs part ways
+        .set supervisor 1  #
+        GETVEC             #                 interpreted by the monitor
+        .show a            #  32      32
+
+      The runs differ.
+      Instructions carried out by the monitor: 9 of 11.
+
+      """
+    expect run_command("run tern.cpu boot.prog --hybrid --patch PEEK")
+      == CommandResult { exit_code: 1, stdout }
+  })
+}
+
+test "a hybrid monitor goes by the guest's mode, even after the runs have parted" with scenarios {
+  with_tool(() => {
+    write_file("t", small + "RISE | never | supervisor = 1")
+    write_file("p", ".set supervisor 0\nRISE\nINC\n.show supervisor")
+    stdout = """
+                           #  native  guest
+        .set supervisor 0  #
+        RISE               #                 ran without the monitor, and reached the host's own state
+        INC                #                 ran without the monitor
+        .show supervisor   #  1       0      <-- the runs part ways
+
+      The runs differ.
+      Instructions carried out by the monitor: 0 of 2.
+
+      """
+    expect run_command("run t p --hybrid") == CommandResult { exit_code: 1, stdout }
+  })
+}

@@ -102,6 +102,7 @@ pub spec fn traps_in_user_mode(processor: Processor, instruction: Int) -> Bool {
 // How a guest's instruction was carried out. One that's imitated trapped to the monitor. One that
 // escaped ran directly, and changed a real privileged register or used the monitor's memory.
 pub table Route | is_by_monitor: Bool {
+  interpreted   | true
   patched       | true
   imitated      | true
   direct        | false
@@ -189,10 +190,11 @@ pub fn guest_step(processor: Processor, layout: Layout, state: State, call: Call
 
 // Which instructions the monitor carries out without waiting for a trap. The usual one has none.
 pub data Policy {
+  is_hybrid: Bool = false,     // It interprets whatever the guest runs in supervisor mode.
   patched: Set<Size> = Set(),  // Their positions in the table.
 }
 
-pub fn Policy.is_usual(self) -> Bool { @patched.is_empty() }
+pub fn Policy.is_usual(self) -> Bool { not @is_hybrid and @patched.is_empty() }
 
 pub fn Policy.step(
   self,
@@ -206,14 +208,23 @@ pub fn Policy.step(
     identical(result.effect, native_step(processor, layout, state, call))
   }
 
-  claim if @patched.has(call.instruction) {
+  claim if @is_hybrid and state.registers[supervisor] != 0 {
+    result.route is :interpreted
+  } else if @patched.has(call.instruction) {
     result.route is :patched
   } else {
     identical(result, guest_step(processor, layout, state, call))
   }
 
-  if not @patched.has(call.instruction) { return guest_step(processor, layout, state, call) }
-  GuestStep { effect: native_step(processor, layout, state, call), route: :patched }
+  route: Route = if @is_hybrid and state.registers[supervisor] != 0 {
+    :interpreted
+  } else if @patched.has(call.instruction) {
+    :patched
+  } else {
+    return guest_step(processor, layout, state, call)
+  }
+
+  GuestStep { effect: native_step(processor, layout, state, call), route }
 }
 
 // True if the processor could be in this state, with a guest that's loaded here making this call.
