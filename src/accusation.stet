@@ -7,14 +7,14 @@ import ./trial { Row }
 pub type Accusation { pub readonly program: Program, pub readonly rows: List<Row> }
   claim any row in @rows { row.native != row.guest }
 
-pub fn confirm(processor: Processor, program: Program) -> Accusation? {
+pub fn confirm(processor: Processor, policy: Policy, program: Program) -> Accusation? {
   claim if result is some(made) {
-    made.program == program and made.rows == trial.run_both(processor, Policy {}, program)
+    made.program == program and made.rows == trial.run_both(processor, policy, program)
   }
 
   claim (result is none)
-    == trial.run_both(processor, Policy {}, program).all(row => row.native == row.guest)
+    == trial.run_both(processor, policy, program).all(row => row.native == row.guest)
 
-  rows = trial.run_both(processor, Policy {}, program)
+  rows = trial.run_both(processor, policy, program)
   if rows.any(row => row.differs()) { Accusation { program, rows } } else { none }
 }

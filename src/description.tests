@@ -1,5 +1,6 @@
 import random
 import ./model
+import ./monitor { Policy }
 import ./probe
 import ./processor { Op }
 import ./sweep { Effort }
@@ -114,6 +115,6 @@ test "a row with a slip is refused with its line, or else can be judged" (seed: 
     }
 
     expect parsed.instructions.size == 2 and parsed.can_run(parsed.instructions[0])
-    _ = probe.judge(parsed, 0, Effort { complete_bits: 8, samples: 256, seed })
+    _ = probe.judge(parsed, Policy {}, 0, Effort { complete_bits: 8, samples: 256, seed })
   }
 }

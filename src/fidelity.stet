@@ -461,7 +461,7 @@ pub proof fn traces_cover_every_state(
 ) {
   require processor.instructions.get(position) == instruction, processor.can_run(instruction)
   require is_always_harmless(processor, instruction)
-  claim monitor.never_misbehaves(processor, position)
+  claim monitor.is_safe_to_try(processor, position)
 
   prove every layout: Layout, state: State, call: Call {
     if call.instruction == position

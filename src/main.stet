@@ -24,6 +24,7 @@ data ProbeOptions {
   complete_bits: CountedBits = 32,   // try every case if an instruction reads at most N bits
   samples: SampleCount = 1_000_000,  // otherwise, try N cases
   seed: Int = 0,                     // another seed draws other samples
+  patch: List<Text>,                 // make these instructions call the monitor
 }
 
 data RunOptions {
@@ -32,7 +33,7 @@ data RunOptions {
 }
 
 Options is cli.Cli { command as "COMMAND" }
-ProbeOptions is cli.Cli
+ProbeOptions is cli.Cli { patch as "--patch A,B" }
 RunOptions is cli.Cli { patch as "--patch A,B" }
 
 table Status | exit_code: u8 {
@@ -71,22 +72,24 @@ fn find_patched(processor: Processor, lists: [Text]) -> Set<Size> {
 
 fn probe_processor(table_file: cli.File, options: ProbeOptions) -> Answer {
   processor = load_processor(table_file)
+  policy = Policy { patched: find_patched(processor, options.patch) }
   effort = Effort {
     complete_bits: options.complete_bits,
     samples: options.samples,
     seed: options.seed,
   }
 
-  examine(processor, effort)
+  examine(processor, policy, effort)
 }
 
-fn examine(processor: Processor, effort: Effort) -> Answer {
-  // Exit code 0 means that no instruction misbehaves in any state.
+fn examine(processor: Processor, policy: Policy, effort: Effort) -> Answer {
+  // Exit code 0 means that no instruction misbehaves in any state, under this monitor.
   claim if result.status.exit_code == 0 {
-    every row in 0..processor.instructions.size { monitor.never_misbehaves(processor, row) }
+    every row in 0..processor.instructions.size { monitor.never_misbehaves(processor, policy, row) }
   }
 
-  verdicts = List.filled_by(processor.instructions.size, row => probe.judge(processor, row, effort))
+  verdicts =
+    List.filled_by(processor.instructions.size, row => probe.judge(processor, policy, row, effort))
   status: Status = match report.conclude(verdicts) {
     :can_host => :sound
     :cannot_host => :broken

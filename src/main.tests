@@ -495,7 +495,8 @@ test "a patch for an instruction that isn't in the table is refused by name" wit
     )
 
     stderr = "canhost: --patch: Kestrel has no instruction `{name}`\n"
-    expect run_command("run kestrel critical --patch SET --patch '{list}'")
+    command = each("probe kestrel", "run kestrel critical")
+    expect run_command("{command} --patch SET --patch '{list}'")
       == CommandResult { exit_code: 2, stderr }
   })
 }
@@ -581,5 +582,35 @@ test "a hybrid monitor goes by the guest's mode, even after the runs have parted
 
       """
     expect run_command("run t p --hybrid") == CommandResult { exit_code: 1, stdout }
+  })
+}
+
+test "a patched instruction isn't tested, even if it's harmless, and counts toward a yes"
+    with scenarios {
+  with_tool(() => {
+    write_file("t", small + "MODE | never | a = supervisor")
+    stdout = """
+      Small: 4-bit words, 4 instructions
+
+        INC    patched            the monitor imitates it
+        LOAD   safe by reasoning  names no privileged state
+        LEVEL  tested completely  always traps when a guest runs it
+        MODE   patched            the monitor imitates it
+
+      Yes, Small can host a guest. Instructions: 2 patched, 1 safe by reasoning, 1 tested completely.
+
+      """
+    expect run_command("probe t --complete-bits 4 --patch MODE,INC --patch MODE")
+      == CommandResult { stdout }
+  })
+}
+
+test "a patch does nothing for the other instructions" with scenarios {
+  with_tool(() => {
+    write_file("t", small_not_plain + "MODE | never | a = supervisor")
+    result = run_command("probe t --complete-bits 4 --samples 10 --patch LEVEL")
+    expect result.exit_code == 1
+    expect result.stdout.ends_with(": 1 accused, 1 only sampled, 1 patched, 1 tested completely.\n")
+    expect run_command("probe t --complete-bits 4 --samples 10 --patch MODE").exit_code == 3
   })
 }

@@ -244,9 +244,21 @@ pub spec fn end_alike(memory: Memory, natively: Effect?, hosted: Effect?) -> Boo
   }
 }
 
-// True if no state at all makes the instruction misbehave, wherever the guest is loaded: the guest
-// ends up as the native machine does, and never reaches the host's own state.
-pub spec fn never_misbehaves(processor: Processor, instruction: Int) -> Bool {
+// True if no state at all makes the instruction misbehave under this monitor, wherever the guest is
+// loaded: the guest ends up as the native machine does, and never reaches the host's own state.
+pub spec fn never_misbehaves(processor: Processor, policy: Policy, instruction: Int) -> Bool {
+  every layout: Layout, state: State, call: Call {
+    if call.instruction == instruction
+        and is_possible(processor, layout, state, call)
+        and native_step(processor, layout, state, call) returns natively
+        and policy.step(processor, layout, state, call) returns hosted {
+      hosted.route is not :escaped and end_alike(state.memory, natively, hosted.effect)
+    }
+  }
+}
+
+// True if the instruction is just as harmless whenever it's left to the real processor.
+pub spec fn is_safe_to_try(processor: Processor, instruction: Int) -> Bool {
   every layout: Layout, state: State, call: Call {
     if call.instruction == instruction
         and is_possible(processor, layout, state, call)

@@ -14,17 +14,21 @@ pub type Verdict =
   | always_traps  // No guest can run it, which was tested completely.
   | passed(Coverage)
   | safe_by_reasoning  // It names no privileged state, and has too many cases to try.
+  | patched            // The monitor imitates it, so it wasn't tested.
   // It can reach the host's own state, but no program was found that shows a difference.
   | suspected
   | accused(Accusation, Diagnosis)
 
-pub fn judge(processor: Processor, instruction: Size, effort: Effort) -> Verdict {
+pub fn judge(processor: Processor, policy: Policy, instruction: Size, effort: Effort) -> Verdict {
   require processor.can_run(processor.instructions[instruction])
 
-  // It's only "tested completely" or "safe by reasoning" if no state at all makes it misbehave.
-  claim if result is :always_traps | :passed(:complete(_)) | :safe_by_reasoning {
-    monitor.never_misbehaves(processor, instruction)
+  // It's only "tested completely", "safe by reasoning" or "patched" if no state at all makes it
+  // misbehave under this monitor.
+  claim if result is :always_traps | :passed(:complete(_)) | :safe_by_reasoning | :patched {
+    monitor.never_misbehaves(processor, policy, instruction)
   }
+
+  claim (result is :patched) == policy.patched.has(instruction)
 
   // Reasoning takes the place of samples for a plain instruction, and is used for no other.
   claim if processor.is_plain(processor.instructions[instruction]) {
@@ -35,7 +39,7 @@ pub fn judge(processor: Processor, instruction: Size, effort: Effort) -> Verdict
 
   // An accusation's program calls this instruction and no other, and its two runs really differ.
   claim if result is :accused(made, _) {
-    made.rows == trial.run_both(processor, Policy {}, made.program)
+    made.rows == trial.run_both(processor, policy, made.program)
       and (any row in made.rows { row.native != row.guest })
       and (every step in made.program.steps {
         if step is :call(call) { call.instruction == instruction }
@@ -47,15 +51,17 @@ pub fn judge(processor: Processor, instruction: Size, effort: Effort) -> Verdict
 
   claim if monitor.traps_in_user_mode(processor, instruction) { result is not :accused(_, _) }
 
+  if policy.patched.has(instruction) { return :patched }
+
   pair = pairs.build(processor, processor.instructions[instruction])
-  prove if pair.is_clean() { monitor.never_misbehaves(processor, instruction) } by {
+  prove if pair.is_clean() { monitor.is_safe_to_try(processor, instruction) } by {
     fidelity.traces_cover_every_state(processor, instruction, processor.instructions[instruction])
   }
 
   // Samples would add nothing to what's known of a plain instruction, so it's only searched
   // completely. One whose trap rule is too wide for that is too wide as a whole.
   is_plain = processor.is_plain(processor.instructions[instruction])
-  prove if is_plain { monitor.never_misbehaves(processor, instruction) } by {
+  prove if is_plain { monitor.is_safe_to_try(processor, instruction) } by {
     // Its traces are harmless, and from there the proof is the same as for a complete test.
     reasoning.plain_is_harmless(processor, processor.instructions[instruction])
     fidelity.traces_cover_every_state(processor, instruction, processor.instructions[instruction])
@@ -74,7 +80,7 @@ pub fn judge(processor: Processor, instruction: Size, effort: Effort) -> Verdict
   }
 
   coverage = match sweep.search(diverges, effort) {
-    :hit(case) => return accuse(processor, instruction, pair, case)
+    :hit(case) => return accuse(processor, policy, instruction, pair, case)
     :clean(covered) => covered
   }
 
@@ -83,12 +89,12 @@ pub fn judge(processor: Processor, instruction: Size, effort: Effort) -> Verdict
   // The other two questions often read fewer bits, and may have found a value that samples missed.
   if coverage is :sampled(_, _) {
     if escaping is :hit(lead) and sweep.search_near(diverges, escapes, lead, effort) is some(case) {
-      return accuse(processor, instruction, pair, case)
+      return accuse(processor, policy, instruction, pair, case)
     }
 
     if passing is :hit(lead)
         and sweep.search_near(diverges, passes_trap_rule, lead, effort) is some(case) {
-      return accuse(processor, instruction, pair, case)
+      return accuse(processor, policy, instruction, pair, case)
     }
   }
 
@@ -99,11 +105,17 @@ pub fn judge(processor: Processor, instruction: Size, effort: Effort) -> Verdict
 }
 
 // `case` is one in which the pair diverges.
-fn accuse(processor: Processor, instruction: Size, pair: Pair, case: Case) -> Verdict {
+fn accuse(
+  processor: Processor,
+  policy: Policy,
+  instruction: Size,
+  pair: Pair,
+  case: Case,
+) -> Verdict {
   scene = witness.simplify(processor, witness.scene_of(processor, instruction, pair, case))
   symptom = scene.symptom(processor) else panic("the circuit agrees with the machine")
   confirmed =
-    accusation.confirm(processor, scene.program(symptom)) else panic("a symptom is visible")
+    accusation.confirm(processor, policy, scene.program(symptom)) else panic("a symptom is visible")
   :accused(confirmed, diagnosis.diagnose(processor, scene, symptom))
 }
 

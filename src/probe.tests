@@ -12,11 +12,12 @@ import ./word { Bits, largest }
 // Returns the verdict on a row, or the program that accuses it.
 fn verdict_on(row: Str) -> Text {
   processor = with_rows(row)
-  match judge(processor, 0, Effort { complete_bits: 16, samples: 5000, seed: 0 }) {
+  match judge(processor, Policy {}, 0, Effort { complete_bits: 16, samples: 5000, seed: 0 }) {
     :always_traps => "always traps"
     :passed(:complete(bits)) => "all of {bits} bits"
     :passed(:sampled(samples, bits)) => "{samples} of {bits} bits"
     :safe_by_reasoning => "by reasoning"
+    :patched => "patched"
     :suspected => "suspected"
     :accused(accusation, _) => {
       program = accusation.program
@@ -67,7 +68,7 @@ const quick_effort = Effort { complete_bits: 16, samples: 20_000, seed: 0 }
 
 // `declarations` are a table's lines after its word size.
 fn first_verdict(word: Bits, declarations: Str) -> Verdict {
-  judge(description.parse("processor P\nword {word}\n{declarations}"), 0, quick_effort)
+  judge(description.parse("processor P\nword {word}\n{declarations}"), Policy {}, 0, quick_effort)
 }
 
 test "a trap rule that trapped every sample may still let a guest through" {
@@ -82,7 +83,8 @@ test "a back door that one search found is used to accuse the instruction" {
   )
 
   processor = description.parse("processor P\nword 22\nregister a, b, c\ncontrol io:1 = 1\n{row}")
-  expect judge(processor, 0, Effort { ..quick_effort, complete_bits: 22 }) is :accused(_, _)
+  expect judge(processor, Policy {}, 0, Effort { ..quick_effort, complete_bits: 22 })
+    is :accused(_, _)
 }
 
 test "unrelated work doesn't hide a fault that a narrow trap rule or escape gives away" (key: u16) {
@@ -99,7 +101,7 @@ test "unrelated work doesn't hide a fault that a narrow trap rule or escape give
     ] {
       processor =
         description.parse("processor P\nword 16\nregister a, b, c\ncontrol io:1 = 1\n{row}")
-      verdict = judge(processor, 0, Effort { complete_bits: 16, samples: 500, seed: 0 })
+      verdict = judge(processor, Policy {}, 0, Effort { complete_bits: 16, samples: 500, seed: 0 })
       expect (row, verdict is :accused(_, _)) == (row, true)
     }
   }
@@ -131,7 +133,7 @@ test "the count of cases has every bit that an instruction reads" (word: Bits) {
 const tiny_effort = Effort { complete_bits: 22, samples: 1000, seed: 0 }
 
 fn tiny_verdict(rows: Str, effort: Effort = tiny_effort) -> Verdict {
-  judge(description.parse("{model.heading}{rows}"), 0, effort)
+  judge(description.parse("{model.heading}{rows}"), Policy {}, 0, effort)
 }
 
 test "the verdict on a random row is what trying every state of the model gives" (seed: Int) {
@@ -145,6 +147,7 @@ test "the verdict on a random row is what trying every state of the model gives"
       :suspected => :only_harms_host
       :accused(_, _) => :visibly_breaks
       :passed(:sampled(_, _)) => continue  // This verdict promises nothing.
+      :patched => panic("nothing is patched")
     }
 
     truth = row.truth()
@@ -175,7 +178,8 @@ test "only a plain row is safe by reasoning, and only if it can't be tested comp
       :always_traps => :always_traps
       :passed(:complete(bits)) => :passed(:complete(bits))
       :passed(:sampled(_, _)) => :safe_by_reasoning
-      :safe_by_reasoning | :suspected | :accused(_, _) => panic("it's harmless, and isn't plain")
+      :safe_by_reasoning | :patched | :suspected | :accused(_, _) =>
+        panic("it's harmless, and isn't plain")
     }
 
     expect (source, verdict) == (source, expected)
@@ -225,7 +229,7 @@ test "the program that's printed for a random row can be run, and differs" (seed
   heading = model.heading.replace("word 2", "word {max(word, 2)}")
   for _ in 0..5 {
     processor = description.parse("{heading}{model.random_row(edit rng).source("X")}")
-    verdict = judge(processor, 0, Effort { complete_bits: 10, samples: 500, seed })
+    verdict = judge(processor, Policy {}, 0, Effort { complete_bits: 10, samples: 500, seed })
     if verdict is :accused(made, _) { expect_replay(processor, made) }
   }
 }
@@ -238,7 +242,7 @@ test "so can one that needs an unusual origin, or the far end of memory" {
   )
 
   processor = description.parse("processor P\nword 16\nregister a\n{row}")
-  :accused(made, _) = judge(processor, 0, quick_effort) else panic("it leaks the mode")
+  :accused(made, _) = judge(processor, Policy {}, 0, quick_effort) else panic("it leaks the mode")
   expect made.program.layout != Layout.usual(processor)
   expect_replay(processor, made)
 }

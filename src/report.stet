@@ -9,16 +9,16 @@ import ./witness { Symptom }
 pub type Conclusion = can_host | cannot_host | unsettled
 
 pub fn conclude(verdicts: [Verdict]) -> Conclusion {
-  // A processor is only cleared if every instruction was tested completely or is safe by reasoning.
+  // It's only a yes if every instruction was tested completely, is safe by reasoning or is patched.
   claim (result is :can_host) == every verdict in verdicts {
-    verdict is :always_traps | :passed(:complete(_)) | :safe_by_reasoning
+    verdict is :always_traps | :passed(:complete(_)) | :safe_by_reasoning | :patched
   }
 
   claim (result is :cannot_host) == any verdict in verdicts { verdict is :accused(_, _) }
 
   if verdicts.any(verdict => verdict is :accused(_, _)) { return :cannot_host }
   if verdicts.all(
-    verdict => verdict is :always_traps | :passed(:complete(_)) | :safe_by_reasoning
+    verdict => verdict is :always_traps | :passed(:complete(_)) | :safe_by_reasoning | :patched
   ) {
     :can_host
   } else {
@@ -53,6 +53,7 @@ pub fn write(processor: Processor, verdicts: [Verdict]) -> Text {
 fn summary(processor: Processor, verdict: Verdict) -> (Text, Text) {
   claim (result.0 == "tested completely") == (verdict is :always_traps | :passed(:complete(_)))
   claim (result.0 == "safe by reasoning") == (verdict is :safe_by_reasoning)
+  claim (result.0 == "patched") == (verdict is :patched)
   claim (result.0 == "only sampled") == (verdict is :passed(:sampled(_, _)))
   claim (result.0 == "ACCUSED") == (verdict is :accused(_, _))
 
@@ -61,6 +62,7 @@ fn summary(processor: Processor, verdict: Verdict) -> (Text, Text) {
     :passed(:complete(0)) => ("tested completely", "passed its only case")
     :passed(:complete(bits)) => ("tested completely", "passed all {case_count(bits)} cases")
     :safe_by_reasoning => ("safe by reasoning", "names no privileged state")
+    :patched => ("patched", "the monitor imitates it")
     :passed(:sampled(samples, bits)) =>
       ("only sampled", "passed {samples.with_noun("sample")} from {case_count(bits)} cases")
     :suspected =>
@@ -142,6 +144,7 @@ fn closing(processor: Processor, verdicts: [Verdict]) -> Text {
     (verdicts.count(verdict => verdict is :accused(_, _)), "accused"),
     (verdicts.count(verdict => verdict is :suspected), "suspected"),
     (verdicts.count(verdict => verdict is :passed(:sampled(_, _))), "only sampled"),
+    (verdicts.count(verdict => verdict is :patched), "patched"),
     (verdicts.count(verdict => verdict is :safe_by_reasoning), "safe by reasoning"),
     (
       verdicts.count(verdict => verdict is :always_traps | :passed(:complete(_))),

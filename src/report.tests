@@ -2,6 +2,7 @@ import random
 import ./description
 import ./helpers { with_rows }
 import ./model { Computer }
+import ./monitor { Policy }
 import ./program { Program }
 import ./sweep { CountedBits, Effort, SampleCount }
 
@@ -39,7 +40,7 @@ test "a leak of the mapping alone is a bypass just if the call shown uses `phys`
     row = model.random_mapping_row(edit rng)
     source = row.source("X")
     processor = description.parse("{model.heading}{source}")
-    verdict = probe.judge(processor, 0, Effort { complete_bits: 12, samples: 500, seed })
+    verdict = probe.judge(processor, Policy {}, 0, Effort { complete_bits: 12, samples: 500, seed })
     :accused(made, diagnosis) = verdict else continue
 
     native = at_call(made.program)
