@@ -7,7 +7,7 @@
 // 4. Here: every real state has a world, and the machine does what that world's trace does.
 import ./machine { Bus, Call, Effect, Memory, State, execute, find_cell }
 import ./monitor { Layout, Mapping, guest_step, is_possible, native_step, real_registers }
-import ./processor { Instruction, Op, Processor, Space, base, bound }
+import ./processor { Instruction, Modes, Op, Processor, Space, base, bound, supervisor }
 import ./trace { Host, Trace }
 import ./word
 import ./world { World, has_operands, is_covered }
@@ -226,6 +226,7 @@ proof fn machine_follows_trace(it: Execution) {
 spec data Situation {
   processor: Processor,
   instruction: Instruction,
+  modes: Modes,
   layout: Layout,
   state: State,
   call: Call,
@@ -235,6 +236,7 @@ spec fn Situation.is_real(self) -> Bool {
   @processor.instructions.get(@call.instruction) == @instruction
     and @processor.can_run(@instruction)
     and is_possible(@processor, @layout, @state, @call)
+    and @modes.include(@state.registers.get(supervisor) else 0)
 }
 
 spec fn Situation.whole_world(self) -> World {
@@ -283,7 +285,7 @@ proof fn values_fit(at: Situation, registers: [u64]) {
 
 proof fn world_is_covered(at: Situation) {
   require at.is_real()
-  claim is_covered(at.world(), at.processor, at.instruction.sees_mapping())
+  claim is_covered(at.world(), at.processor, at.instruction.sees_mapping(), at.modes)
   claim has_operands(at.world(), at.instruction)
   claim trace.last_cell(at.whole_world()) == at.layout.last()
   claim trace.reach(at.world()) == trace.reach(at.whole_world())
@@ -444,10 +446,14 @@ proof fn guest_acts_natively(at: Situation) {
 }
 
 // True if the trace is harmless in every world that the circuit's inputs can stand for.
-pub spec fn is_always_harmless(processor: Processor, instruction: Instruction) -> Bool {
+pub spec fn is_always_harmless(
+  processor: Processor,
+  instruction: Instruction,
+  modes: Modes,
+) -> Bool {
   every world: World {
     if world.mask == processor.mask()
-        and is_covered(world, processor, instruction.sees_mapping())
+        and is_covered(world, processor, instruction.sees_mapping(), modes)
         and has_operands(world, instruction) {
       trace.is_harmless(processor, instruction.code, world)
     }
@@ -458,20 +464,22 @@ pub proof fn traces_cover_every_state(
   processor: Processor,
   position: Int,
   instruction: Instruction,
+  modes: Modes,
 ) {
   require processor.instructions.get(position) == instruction, processor.can_run(instruction)
-  require is_always_harmless(processor, instruction)
-  claim monitor.is_safe_to_try(processor, position)
+  require is_always_harmless(processor, instruction, modes)
+  claim monitor.is_safe_to_try(processor, position, modes)
 
   prove every layout: Layout, state: State, call: Call {
     if call.instruction == position
+        and modes.include(state.registers.get(supervisor) else 0)
         and is_possible(processor, layout, state, call)
         and native_step(processor, layout, state, call) returns natively
         and guest_step(processor, layout, state, call) returns hosted {
       hosted.route is not :escaped and monitor.end_alike(state.memory, natively, hosted.effect)
     }
   } by {
-    at = Situation { processor, instruction, layout, state, call }
+    at = Situation { processor, instruction, modes, layout, state, call }
     guest_acts_natively(at)
   }
 }

@@ -2,9 +2,9 @@ import ./helpers { with_rows }
 import ./sweep { Effort }
 
 // Returns the questions that some case answers with a yes.
-fn answers(row: Str) -> Text {
+fn answers(row: Str, modes: Modes = :both) -> Text {
   processor = with_rows(row)
-  pair = build(processor, processor.instructions[0])
+  pair = build(processor, processor.instructions[0], modes)
   questions = [
     ("runs", pair.passes_trap_rule),
     ("diverges", pair.diverges),
@@ -34,10 +34,24 @@ test answers {
   `X | never | a = mem[0]; if base == 255 { level = 0 }` => "runs escapes"
 }
 
+fn answers_in_user_mode(row: Str) -> Text { answers(row, :user_only) }
+
+test answers_in_user_mode {
+  "X | user | a = base; level = 0"                         => ""
+  "X | never | a = supervisor"                             => "runs"
+  "X | never | a = mem[user]"                              => "runs"
+  "X | supervisor |"                                       => "runs"
+  `X | never | if supervisor { level = a }`                => "runs"
+  "X | never | a = bound"                                  => "runs diverges"
+  "X | level == 0 |"                                       => "runs diverges"
+  "X | never | supervisor = 1"                             => "runs diverges escapes"
+  `X | never | if user { let t = phys[0] } else { a = 1 }` => "runs escapes"
+}
+
 // Each case that's tried costs a step for each of these gates.
 fn gate_count(effect: Str) -> Int {
   processor = with_rows("X | never | {effect}")
-  pair = build(processor, processor.instructions[0])
+  pair = build(processor, processor.instructions[0], :both)
   pair.circuit.cut_to(pair.diverges).gates.size
 }
 

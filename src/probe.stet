@@ -53,18 +53,28 @@ pub fn judge(processor: Processor, policy: Policy, instruction: Size, effort: Ef
 
   if policy.patched.has(instruction) { return :patched }
 
-  pair = pairs.build(processor, processor.instructions[instruction])
-  prove if pair.is_clean() { monitor.is_safe_to_try(processor, instruction) } by {
-    fidelity.traces_cover_every_state(processor, instruction, processor.instructions[instruction])
+  pair = pairs.build(processor, processor.instructions[instruction], :both)
+  prove if pair.is_clean() { monitor.is_safe_to_try(processor, instruction, :both) } by {
+    fidelity.traces_cover_every_state(
+      processor,
+      instruction,
+      processor.instructions[instruction],
+      :both,
+    )
   }
 
   // Samples would add nothing to what's known of a plain instruction, so it's only searched
   // completely. One whose trap rule is too wide for that is too wide as a whole.
   is_plain = processor.is_plain(processor.instructions[instruction])
-  prove if is_plain { monitor.is_safe_to_try(processor, instruction) } by {
+  prove if is_plain { monitor.is_safe_to_try(processor, instruction, :both) } by {
     // Its traces are harmless, and from there the proof is the same as for a complete test.
-    reasoning.plain_is_harmless(processor, processor.instructions[instruction])
-    fidelity.traces_cover_every_state(processor, instruction, processor.instructions[instruction])
+    reasoning.plain_is_harmless(processor, processor.instructions[instruction], :both)
+    fidelity.traces_cover_every_state(
+      processor,
+      instruction,
+      processor.instructions[instruction],
+      :both,
+    )
   }
 
   // A trap rule usually reads far less than its effect does, so this is quick and settles much.

@@ -40,6 +40,12 @@ pub const supervisor = 0
 pub const base = 1
 pub const bound = 2
 
+// The modes that a guest may believe it's in, as it starts an instruction.
+pub type Modes = both | user_only
+
+// `mode` is the value of `supervisor`.
+pub spec fn Modes.include(self, mode: u64) -> Bool { self is :both or mode == 0 }
+
 pub fn built_in_registers(word: Bits) -> List<Register> {
   [
     Register { name: "supervisor", bits: 1, role: :mode },

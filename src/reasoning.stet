@@ -3,7 +3,7 @@
 // Its native trace and a guest's begin with the same ordinary registers, and `mem` leads both to
 // the same cells. It reads and writes nothing else, so each operation keeps them in step.
 import ./fidelity
-import ./processor { Instruction, Op, Processor }
+import ./processor { Instruction, Modes, Op, Processor }
 import ./trace { Trace }
 import ./world { World, has_operands, is_covered }
 
@@ -46,9 +46,9 @@ proof fn traces_stay_in_step(
   }
 }
 
-pub proof fn plain_is_harmless(processor: Processor, instruction: Instruction) {
+pub proof fn plain_is_harmless(processor: Processor, instruction: Instruction, modes: Modes) {
   require processor.can_run(instruction), processor.is_plain(instruction)
-  claim fidelity.is_always_harmless(processor, instruction)
+  claim fidelity.is_always_harmless(processor, instruction, modes)
 
   prove every world: World { trace.is_harmless(processor, instruction.code, world) } by {
     traces_stay_in_step(processor, instruction, world, instruction.code.size)

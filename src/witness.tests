@@ -1,13 +1,18 @@
 import random
 import ./description
 import ./model
+import ./processor { Modes, supervisor }
 import ./word { Bits, largest }
 
-test "the circuit and the machine agree on any case, at any word size" (seed: Int, bits: Bits) {
+test "the circuit and the machine agree on any case, at any word size" (
+  seed: Int,
+  bits: Bits,
+  modes: Modes,
+) {
   var rng = random.new(seed)
   source = model.random_row(edit rng).source("X")
   processor = description.parse("{model.heading.replace("word 2", "word {max(bits, 2)}")}{source}")
-  pair = pairs.build(processor, processor.instructions[0])
+  pair = pairs.build(processor, processor.instructions[0], modes)
   for _ in 0..50 {
     var case = List<u64>()
     for gate in pair.circuit.gates {
@@ -25,6 +30,7 @@ test "the circuit and the machine agree on any case, at any word size" (seed: In
       state.set(:cell(values[content.cell]), values[content.value])
     }
 
+    expect modes is :both or state.registers[supervisor] == 0
     step = monitor.guest_step(processor, scene.layout, state, scene.call)
     expect (values[pair.diverges] != 0) == (scene.symptom(processor) is not none)
     expect (values[pair.escapes] != 0) == (step.route is :escaped)

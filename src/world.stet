@@ -1,7 +1,7 @@
 // What a circuit's inputs stand for. Proofs use this to show that they can reach every state.
 import ./circuit { Signals, Wire }
 import ./machine { Memory }
-import ./processor { Instruction, Processor, base, supervisor }
+import ./processor { Instruction, Modes, Processor, base, supervisor }
 import ./word { largest }
 
 pub type Source =
@@ -51,11 +51,17 @@ pub spec fn Run.value_of(self, source: Source) -> u64 {
 }
 
 // True if a circuit's inputs can stand for this world.
-pub spec fn is_covered(world: World, processor: Processor, sees_mapping: Bool) -> Bool {
+pub spec fn is_covered(
+  world: World,
+  processor: Processor,
+  sees_mapping: Bool,
+  modes: Modes,
+) -> Bool {
   1 <= world.origin <= world.mask
     and world.registers.size == processor.registers.size
     and (every i, register in processor.registers { world.register(i) <= register.mask() })
     and world.register(supervisor) <= 1
+    and modes.include(world.register(supervisor))
     and (sees_mapping or (world.origin == 1 and world.register(base) == 0))
 }
 

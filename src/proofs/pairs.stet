@@ -109,23 +109,28 @@ proof fn window_arithmetic(mask: u64, origin: u64, start: u64) {
   }
 }
 
-proof fn clean_pair_is_harmless(pair: Pair, processor: Processor, instruction: Instruction) {
+proof fn clean_pair_is_harmless(
+  pair: Pair,
+  processor: Processor,
+  instruction: Instruction,
+  modes: Modes,
+) {
   require pair.circuit.mask == processor.mask()
   require every run: Run {
     if pair.circuit.follows(run)
-        and is_covered(run.world, processor, instruction.sees_mapping())
+        and is_covered(run.world, processor, instruction.sees_mapping(), modes)
         and has_operands(run.world, instruction)
         and pair.is_clean_in(run) {
       trace.is_harmless(processor, instruction.code, run.world)
     }
   }
 
-  claim if pair.is_clean() { fidelity.is_always_harmless(processor, instruction) }
+  claim if pair.is_clean() { fidelity.is_always_harmless(processor, instruction, modes) }
 
   prove every world: World {
     if pair.is_clean()
         and world.mask == processor.mask()
-        and is_covered(world, processor, instruction.sees_mapping())
+        and is_covered(world, processor, instruction.sees_mapping(), modes)
         and has_operands(world, instruction) {
       trace.is_harmless(processor, instruction.code, world)
     }
