@@ -3,12 +3,12 @@ import ./accusation { Accusation }
 import ./diagnosis { Diagnosis }
 import ./fidelity
 import ./monitor { Policy }
-import ./pairs { Pair }
+import ./pairs
 import ./processor { Processor }
 import ./reasoning
-import ./sweep { Case, Coverage, Effort }
+import ./sweep { Coverage, Effort }
 import ./trial
-import ./witness
+import ./witness { Scene }
 
 pub type Verdict =
   | always_traps  // No guest can run it, which was tested completely.
@@ -53,6 +53,16 @@ pub fn judge(processor: Processor, policy: Policy, instruction: Size, effort: Ef
 
   if policy.patched.has(instruction) { return :patched }
 
+  match investigate(processor, instruction, effort) {
+    :settled(verdict) => verdict
+    :diverges(scene) => accuse(processor, policy, scene)
+  }
+}
+
+// What the searches found. They leave the instruction to the real processor, whatever the monitor.
+type Finding = settled(Verdict) | diverges(Scene)
+
+fn investigate(processor: Processor, instruction: Size, effort: Effort) -> Finding {
   pair = pairs.build(processor, processor.instructions[instruction], :both)
   prove if pair.is_clean() { monitor.is_safe_to_try(processor, instruction, :both) } by {
     fidelity.traces_cover_every_state(
@@ -79,18 +89,18 @@ pub fn judge(processor: Processor, policy: Policy, instruction: Size, effort: Ef
 
   // A trap rule usually reads far less than its effect does, so this is quick and settles much.
   passes_trap_rule = pair.circuit.cut_to(pair.passes_trap_rule)
-  if is_plain and not effort.covers(passes_trap_rule) { return :safe_by_reasoning }
+  if is_plain and not effort.covers(passes_trap_rule) { return :settled(:safe_by_reasoning) }
   passing = sweep.search(passes_trap_rule, effort)
-  if passing is :clean(:complete(_)) { return :always_traps }
+  if passing is :clean(:complete(_)) { return :settled(:always_traps) }
 
   diverges = pair.circuit.cut_to(pair.diverges)
   escapes = pair.circuit.cut_to(pair.escapes)
   if is_plain and not (effort.covers(diverges) and effort.covers(escapes)) {
-    return :safe_by_reasoning
+    return :settled(:safe_by_reasoning)
   }
 
   coverage = match sweep.search(diverges, effort) {
-    :hit(case) => return accuse(processor, policy, instruction, pair, case)
+    :hit(case) => return :diverges(witness.scene_of(processor, instruction, pair, case))
     :clean(covered) => covered
   }
 
@@ -99,30 +109,24 @@ pub fn judge(processor: Processor, policy: Policy, instruction: Size, effort: Ef
   // The other two questions often read fewer bits, and may have found a value that samples missed.
   if coverage is :sampled(_, _) {
     if escaping is :hit(lead) and sweep.search_near(diverges, escapes, lead, effort) is some(case) {
-      return accuse(processor, policy, instruction, pair, case)
+      return :diverges(witness.scene_of(processor, instruction, pair, case))
     }
 
     if passing is :hit(lead)
         and sweep.search_near(diverges, passes_trap_rule, lead, effort) is some(case) {
-      return accuse(processor, policy, instruction, pair, case)
+      return :diverges(witness.scene_of(processor, instruction, pair, case))
     }
   }
 
   match escaping {
-    :hit(_) => :suspected
-    :clean(escape_coverage) => :passed(weaker(coverage, escape_coverage))
+    :hit(_) => :settled(:suspected)
+    :clean(escape_coverage) => :settled(:passed(weaker(coverage, escape_coverage)))
   }
 }
 
-// `case` is one in which the pair diverges.
-fn accuse(
-  processor: Processor,
-  policy: Policy,
-  instruction: Size,
-  pair: Pair,
-  case: Case,
-) -> Verdict {
-  scene = witness.simplify(processor, witness.scene_of(processor, instruction, pair, case))
+// The guest and the native machine diverge in `found`.
+fn accuse(processor: Processor, policy: Policy, found: Scene) -> Verdict {
+  scene = witness.simplify(processor, found)
   symptom = scene.symptom(processor) else panic("the circuit agrees with the machine")
   confirmed =
     accusation.confirm(processor, policy, scene.program(symptom)) else panic("a symptom is visible")
