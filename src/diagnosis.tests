@@ -3,7 +3,7 @@ import ./description
 import ./helpers { with_rows }
 import ./machine { Call, Place }
 import ./model
-import ./monitor { Layout }
+import ./monitor { Layout, Policy }
 import ./witness { Setting }
 
 // Diagnoses a row's instruction, called with b = 2 on a machine that has just booted.
@@ -15,7 +15,8 @@ fn summary(row: Str) -> (Offense, List<(Aspect, Seen, Seen)>) {
     call: Call { instruction: 0, operands: [] },
   }
 
-  found = diagnose(processor, scene, scene.symptom(processor) else panic("the row misbehaves"))
+  found =
+    diagnose(processor, scene, scene.symptom(processor, Policy {}) else panic("the row misbehaves"))
   (found.offense, found.contrasts.map(pair => (pair.aspect, pair.first.seen, pair.second.seen)))
 }
 
@@ -83,7 +84,7 @@ test "an explanation fits what the guest did, and its states bear it out" (seed:
         call: Call { instruction: 0, operands: [rng.next() % 2] },
       }
 
-      found = diagnose(processor, scene, scene.symptom(processor) else continue)
+      found = diagnose(processor, scene, scene.symptom(processor, Policy {}) else continue)
       expect (source, found.is_fair(processor, scene)) == (source, true)
       expect found.contrasts.all(pair => pair.differs_only_in_its_aspect())
     }

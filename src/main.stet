@@ -25,6 +25,7 @@ data ProbeOptions {
   samples: SampleCount = 1_000_000,  // otherwise, try N cases
   seed: Int = 0,                     // another seed draws other samples
   patch: List<Text>,                 // make these instructions call the monitor
+  hybrid: Bool,                      // interpret what the guest runs in supervisor mode
 }
 
 data RunOptions {
@@ -72,7 +73,7 @@ fn find_patched(processor: Processor, lists: [Text]) -> Set<Size> {
 
 fn probe_processor(table_file: cli.File, options: ProbeOptions) -> Answer {
   processor = load_processor(table_file)
-  policy = Policy { patched: find_patched(processor, options.patch) }
+  policy = Policy { is_hybrid: options.hybrid, patched: find_patched(processor, options.patch) }
   effort = Effort {
     complete_bits: options.complete_bits,
     samples: options.samples,
@@ -96,7 +97,7 @@ fn examine(processor: Processor, policy: Policy, effort: Effort) -> Answer {
     :unsettled => :unsettled
   }
 
-  Answer { text: report.write(processor, verdicts), status }
+  Answer { text: report.write(processor, policy, verdicts), status }
 }
 
 fn run_program(table_file: cli.File, program_file: cli.File, options: RunOptions) -> Answer {

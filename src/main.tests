@@ -614,3 +614,133 @@ test "a patch does nothing for the other instructions" with scenarios {
     expect run_command("probe t --complete-bits 4 --samples 10 --patch MODE").exit_code == 3
   })
 }
+
+test "with a hybrid monitor, what isn't cleared is judged again in user mode" with scenarios {
+  with_tool(() => {
+    rows = """
+      processor Egret
+      word 8
+      register a, b, pc, carry:1
+      control interrupts:1 = 1, vector = 16
+      SET n    | never          | a = n
+      SETVEC   | user           | vector = a
+      GETMODE  | never          | a = supervisor
+      POPFLAGS | never          | carry = a; if supervisor \{ interrupts = a >> 1 }
+      RESUME n | never          | supervisor = 0; pc = n
+      GETVEC   | never          | a = vector
+      STATUS   | never          | a = supervisor; b = base
+      WAIT     | not interrupts |
+      SPY      | never          | if user \{ let t = phys[0] } else \{ a = 1 }
+      """
+    write_file("egret.cpu", rows)
+    stdout = """
+      Egret: 8-bit words, 9 instructions, hybrid monitor
+
+        SET       tested completely  passed all 256 cases
+        SETVEC    tested completely  always traps when a guest runs it
+        GETMODE   tested completely  passed every case in user mode
+        POPFLAGS  tested completely  passed every case in user mode
+        RESUME    tested completely  passed every case in user mode
+        GETVEC    ACCUSED            leaks `vector`
+        STATUS    ACCUSED            leaks the memory mapping
+        WAIT      ACCUSED            misses a trap, because of `interrupts`
+        SPY       suspected          can reach the host's own state, but no program was found that shows it
+
+      == GETVEC leaks `vector`
+
+        In two states that differ only in `vector`:
+          vector = 0   gives a = 0
+          vector = 16  gives a = 16
+
+                           #  native  guest
+        .set supervisor 0  #
+        GETVEC             #                 ran without the monitor
+        .show a            #  0       16     <-- the runs part ways
+
+      == STATUS leaks the memory mapping
+
+        In two states that differ only in the memory mapping:
+          base 0, bound 192   gives b = 0
+          base 64, bound 192  gives b = 64
+
+                           #  native  guest
+        .set supervisor 0  #
+        STATUS             #                 ran without the monitor
+        .show b            #  0       64     <-- the runs part ways
+
+      == WAIT misses a trap, because of `interrupts`
+
+        In two states that differ only in `interrupts`:
+          interrupts = 0  traps
+          interrupts = 1  doesn't trap
+
+                           #  native  guest
+        .set supervisor 0  #
+        WAIT               #  trap           ran without the monitor <-- the runs part ways
+
+      No, Egret can't host a guest. Instructions: 3 accused, 1 suspected, 5 tested completely.
+
+      """
+    expect run_command("probe egret.cpu --hybrid") == CommandResult { exit_code: 1, stdout }
+  })
+}
+
+test "patches and a hybrid monitor can clear a wide machine together" with scenarios {
+  with_tool(() => {
+    rows = """
+      processor Osprey
+      word 32
+      register a, b, pc
+      control vector = 16
+      NOP         | never |
+      ADD         | never | a = a + b
+      SETVEC      | user  | vector = a
+      GETMODE     | never | a = supervisor
+      RESUME n:16 | never | supervisor = 0; pc = n
+      SAVEVEC n   | never | mem[n] = vector
+      """
+    write_file("osprey.cpu", rows)
+    stdout = """
+      Osprey: 32-bit words, 6 instructions, hybrid monitor
+
+        NOP      patched            the monitor imitates it
+        ADD      safe by reasoning  names no privileged state
+        SETVEC   tested completely  always traps when a guest runs it
+        GETMODE  tested completely  passed every case in user mode
+        RESUME   tested completely  passed every case in user mode
+        SAVEVEC  patched            the monitor imitates it
+
+      Yes, Osprey can host a guest. Instructions: 2 patched, 1 safe by reasoning, 3 tested completely.
+
+      """
+    expect run_command("probe osprey.cpu --hybrid --patch SAVEVEC,NOP") == CommandResult { stdout }
+  })
+}
+
+test "the cases in user mode have no bit for the mode" with scenarios {
+  with_tool(() => {
+    write_file("t", small + "X | user and a == 0 | a = a + 1")
+    for (options, line) in [
+      ("--complete-bits 4", "only sampled       passed 9 samples from 32 cases"),
+      (
+        "--complete-bits 3 --hybrid",
+        "only sampled       passed 9 samples from 16 cases in user mode",
+      ),
+      ("--complete-bits 4 --hybrid", "tested completely  passed every case in user mode"),
+      ("--complete-bits 5 --hybrid", "tested completely  passed all 32 cases"),
+    ] {
+      expect run_command("probe t --samples 9 {options}").stdout.contains("  X      {line}\n")
+    }
+  })
+}
+
+test "a trap rule that can only be tested completely in user mode is reported as that"
+    with scenarios {
+  with_tool(() => {
+    write_file("t", small + "X | mem[user] <= 15 | a = base")
+    probe_x = "probe t --complete-bits 12 --samples 9 --patch INC,LOAD,LEVEL"
+    expect run_command(probe_x).stdout.contains("X      only sampled")
+    expect run_command("{probe_x} --hybrid").stdout
+      .contains("X      tested completely  passed every case in user mode\n")
+  })
+}

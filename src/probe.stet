@@ -4,7 +4,7 @@ import ./diagnosis { Diagnosis }
 import ./fidelity
 import ./monitor { Policy }
 import ./pairs
-import ./processor { Processor }
+import ./processor { Modes, Processor }
 import ./reasoning
 import ./sweep { Coverage, Effort }
 import ./trial
@@ -12,19 +12,24 @@ import ./witness { Scene }
 
 pub type Verdict =
   | always_traps  // No guest can run it, which was tested completely.
-  | passed(Coverage)
+  | passed(Coverage, Modes)
   | safe_by_reasoning  // It names no privileged state, and has too many cases to try.
   | patched            // The monitor imitates it, so it wasn't tested.
   // It can reach the host's own state, but no program was found that shows a difference.
   | suspected
   | accused(Accusation, Diagnosis)
 
+// True if it counts toward a yes: it was tested completely, is safe by reasoning or is patched.
+pub fn Verdict.allows_hosting(self) -> Bool {
+  self is :always_traps | :passed(:complete(_), _) | :safe_by_reasoning | :patched
+}
+
 pub fn judge(processor: Processor, policy: Policy, instruction: Size, effort: Effort) -> Verdict {
   require processor.can_run(processor.instructions[instruction])
 
   // It's only "tested completely", "safe by reasoning" or "patched" if no state at all makes it
   // misbehave under this monitor.
-  claim if result is :always_traps | :passed(:complete(_)) | :safe_by_reasoning | :patched {
+  claim if result is :always_traps | :passed(:complete(_), _) | :safe_by_reasoning | :patched {
     monitor.never_misbehaves(processor, policy, instruction)
   }
 
@@ -32,7 +37,7 @@ pub fn judge(processor: Processor, policy: Policy, instruction: Size, effort: Ef
 
   // Reasoning takes the place of samples for a plain instruction, and is used for no other.
   claim if processor.is_plain(processor.instructions[instruction]) {
-    result is not :passed(:sampled(_, _))
+    result is not :passed(:sampled(_, _), _)
   } else {
     result is not :safe_by_reasoning
   }
@@ -53,7 +58,15 @@ pub fn judge(processor: Processor, policy: Policy, instruction: Size, effort: Ef
 
   if policy.patched.has(instruction) { return :patched }
 
-  match investigate(processor, instruction, effort) {
+  // A hybrid monitor leaves only user mode to the real processor.
+  usual = investigate(processor, instruction, :both, effort)
+  finding = if policy.is_hybrid and not usual.is_cleared() {
+    investigate(processor, instruction, :user_only, effort)
+  } else {
+    usual
+  }
+
+  match finding {
     :settled(verdict) => verdict
     :diverges(scene) => accuse(processor, policy, scene)
   }
@@ -62,28 +75,30 @@ pub fn judge(processor: Processor, policy: Policy, instruction: Size, effort: Ef
 // What the searches found. They leave the instruction to the real processor, whatever the monitor.
 type Finding = settled(Verdict) | diverges(Scene)
 
-fn investigate(processor: Processor, instruction: Size, effort: Effort) -> Finding {
-  pair = pairs.build(processor, processor.instructions[instruction], :both)
-  prove if pair.is_clean() { monitor.is_safe_to_try(processor, instruction, :both) } by {
+fn Finding.is_cleared(self) -> Bool { self is :settled(verdict) and verdict.allows_hosting() }
+
+fn investigate(processor: Processor, instruction: Size, modes: Modes, effort: Effort) -> Finding {
+  pair = pairs.build(processor, processor.instructions[instruction], modes)
+  prove if pair.is_clean() { monitor.is_safe_to_try(processor, instruction, modes) } by {
     fidelity.traces_cover_every_state(
       processor,
       instruction,
       processor.instructions[instruction],
-      :both,
+      modes,
     )
   }
 
   // Samples would add nothing to what's known of a plain instruction, so it's only searched
   // completely. One whose trap rule is too wide for that is too wide as a whole.
   is_plain = processor.is_plain(processor.instructions[instruction])
-  prove if is_plain { monitor.is_safe_to_try(processor, instruction, :both) } by {
+  prove if is_plain { monitor.is_safe_to_try(processor, instruction, modes) } by {
     // Its traces are harmless, and from there the proof is the same as for a complete test.
-    reasoning.plain_is_harmless(processor, processor.instructions[instruction], :both)
+    reasoning.plain_is_harmless(processor, processor.instructions[instruction], modes)
     fidelity.traces_cover_every_state(
       processor,
       instruction,
       processor.instructions[instruction],
-      :both,
+      modes,
     )
   }
 
@@ -91,7 +106,9 @@ fn investigate(processor: Processor, instruction: Size, effort: Effort) -> Findi
   passes_trap_rule = pair.circuit.cut_to(pair.passes_trap_rule)
   if is_plain and not effort.covers(passes_trap_rule) { return :settled(:safe_by_reasoning) }
   passing = sweep.search(passes_trap_rule, effort)
-  if passing is :clean(:complete(_)) { return :settled(:always_traps) }
+  if passing is :clean(:complete(bits)) {
+    return :settled(if modes is :both { :always_traps } else { :passed(:complete(bits), modes) })
+  }
 
   diverges = pair.circuit.cut_to(pair.diverges)
   escapes = pair.circuit.cut_to(pair.escapes)
@@ -120,14 +137,14 @@ fn investigate(processor: Processor, instruction: Size, effort: Effort) -> Findi
 
   match escaping {
     :hit(_) => :settled(:suspected)
-    :clean(escape_coverage) => :settled(:passed(weaker(coverage, escape_coverage)))
+    :clean(escape_coverage) => :settled(:passed(weaker(coverage, escape_coverage), modes))
   }
 }
 
 // The guest and the native machine diverge in `found`.
 fn accuse(processor: Processor, policy: Policy, found: Scene) -> Verdict {
-  scene = witness.simplify(processor, found)
-  symptom = scene.symptom(processor) else panic("the circuit agrees with the machine")
+  scene = witness.simplify(processor, policy, found)
+  symptom = scene.symptom(processor, policy) else panic("the circuit agrees with the machine")
   confirmed =
     accusation.confirm(processor, policy, scene.program(symptom)) else panic("a symptom is visible")
   :accused(confirmed, diagnosis.diagnose(processor, scene, symptom))

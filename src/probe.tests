@@ -14,8 +14,8 @@ fn verdict_on(row: Str) -> Text {
   processor = with_rows(row)
   match judge(processor, Policy {}, 0, Effort { complete_bits: 16, samples: 5000, seed: 0 }) {
     :always_traps => "always traps"
-    :passed(:complete(bits)) => "all of {bits} bits"
-    :passed(:sampled(samples, bits)) => "{samples} of {bits} bits"
+    :passed(:complete(bits), _) => "all of {bits} bits"
+    :passed(:sampled(samples, bits), _) => "{samples} of {bits} bits"
     :safe_by_reasoning => "by reasoning"
     :patched => "patched"
     :suspected => "suspected"
@@ -73,7 +73,7 @@ fn first_verdict(word: Bits, declarations: Str) -> Verdict {
 
 test "a trap rule that trapped every sample may still let a guest through" {
   row = "X | user and a * 0o7654321 != 0o123456701234 | b = supervisor"
-  expect first_verdict(36, "register a, b\n{row}") is :passed(:sampled(20_000, _))
+  expect first_verdict(36, "register a, b\n{row}") is :passed(:sampled(20_000, _), _)
 }
 
 test "a back door that one search found is used to accuse the instruction" {
@@ -124,7 +124,7 @@ test "the count of cases has every bit that an instruction reads" (word: Bits) {
   // It reads the bound, `a`, `n`, `f` and a word of memory. Naming `user` keeps it from being
   // plain.
   row = "X n | never and user | a = a + mem[n] + f"
-  :passed(:complete(bits) | :sampled(_, bits)) =
+  :passed(:complete(bits) | :sampled(_, bits), _) =
     first_verdict(word, "register a, f:1\n{row}") else panic("it's harmless")
   expect bits == 4 * word + 1
 }
@@ -143,10 +143,10 @@ test "the verdict on a random row is what trying every state of the model gives"
     row = model.random_row(edit rng)
     source = row.source("X")
     found: Truth = match tiny_verdict(source) {
-      :always_traps | :passed(:complete(_)) | :safe_by_reasoning => :harmless
+      :always_traps | :passed(:complete(_), _) | :safe_by_reasoning => :harmless
       :suspected => :only_harms_host
       :accused(_, _) => :visibly_breaks
-      :passed(:sampled(_, _)) => continue  // This verdict promises nothing.
+      :passed(:sampled(_, _), _) => continue  // This verdict promises nothing.
       :patched => panic("nothing is patched")
     }
 
@@ -176,8 +176,8 @@ test "only a plain row is safe by reasoning, and only if it can't be tested comp
     twin = "{source.trim_end()}; let unused = user"
     expected: Verdict = match tiny_verdict(twin, effort) {
       :always_traps => :always_traps
-      :passed(:complete(bits)) => :passed(:complete(bits))
-      :passed(:sampled(_, _)) => :safe_by_reasoning
+      :passed(:complete(bits), modes) => :passed(:complete(bits), modes)
+      :passed(:sampled(_, _), _) => :safe_by_reasoning
       :safe_by_reasoning | :patched | :suspected | :accused(_, _) =>
         panic("it's harmless, and isn't plain")
     }
@@ -191,7 +191,7 @@ test "no program can tell that it's a guest on a processor that was cleared" (se
   var rng = random.new(seed), rows = ""
   for number in 0..12 {
     source = model.random_row(edit rng).source("X{number}")
-    if tiny_verdict(source) is :always_traps | :passed(:complete(_)) | :safe_by_reasoning {
+    if tiny_verdict(source) is :always_traps | :passed(:complete(_), _) | :safe_by_reasoning {
       rows.add(source)
     }
   }

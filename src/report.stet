@@ -1,6 +1,7 @@
 // Puts the verdicts into words.
 import ./diagnosis { Aspect, Contrast, Diagnosis, Reading }
 import ./listing
+import ./monitor { Policy }
 import ./probe { Verdict }
 import ./processor { Processor, base, bound, supervisor }
 import ./program
@@ -11,23 +12,17 @@ pub type Conclusion = can_host | cannot_host | unsettled
 pub fn conclude(verdicts: [Verdict]) -> Conclusion {
   // It's only a yes if every instruction was tested completely, is safe by reasoning or is patched.
   claim (result is :can_host) == every verdict in verdicts {
-    verdict is :always_traps | :passed(:complete(_)) | :safe_by_reasoning | :patched
+    verdict is :always_traps | :passed(:complete(_), _) | :safe_by_reasoning | :patched
   }
 
   claim (result is :cannot_host) == any verdict in verdicts { verdict is :accused(_, _) }
 
   if verdicts.any(verdict => verdict is :accused(_, _)) { return :cannot_host }
-  if verdicts.all(
-    verdict => verdict is :always_traps | :passed(:complete(_)) | :safe_by_reasoning | :patched
-  ) {
-    :can_host
-  } else {
-    :unsettled
-  }
+  if verdicts.all(verdict => verdict.allows_hosting()) { :can_host } else { :unsettled }
 }
 
 // There's a verdict for each instruction, in order.
-pub fn write(processor: Processor, verdicts: [Verdict]) -> Text {
+pub fn write(processor: Processor, policy: Policy, verdicts: [Verdict]) -> Text {
   require verdicts.size == processor.instructions.size
 
   var rows = List<List<Text>>(), cases = ""
@@ -47,24 +42,28 @@ pub fn write(processor: Processor, verdicts: [Verdict]) -> Text {
 
   size = verdicts.size.with_noun("instruction", "instructions")
   heading = "{processor.name}: {processor.word}-bit words, {size}"
-  "{heading}\n\n{listing.columns(rows)}{cases}\n{closing(processor, verdicts)}\n"
+  kind = if policy.is_hybrid { ", hybrid monitor" } else { "" }
+  "{heading}{kind}\n\n{listing.columns(rows)}{cases}\n{closing(processor, verdicts)}\n"
 }
 
 fn summary(processor: Processor, verdict: Verdict) -> (Text, Text) {
-  claim (result.0 == "tested completely") == (verdict is :always_traps | :passed(:complete(_)))
+  claim (result.0 == "tested completely") == (verdict is :always_traps | :passed(:complete(_), _))
   claim (result.0 == "safe by reasoning") == (verdict is :safe_by_reasoning)
   claim (result.0 == "patched") == (verdict is :patched)
-  claim (result.0 == "only sampled") == (verdict is :passed(:sampled(_, _)))
+  claim (result.0 == "only sampled") == (verdict is :passed(:sampled(_, _), _))
   claim (result.0 == "ACCUSED") == (verdict is :accused(_, _))
 
   match verdict {
     :always_traps => ("tested completely", "always traps when a guest runs it")
-    :passed(:complete(0)) => ("tested completely", "passed its only case")
-    :passed(:complete(bits)) => ("tested completely", "passed all {case_count(bits)} cases")
+    :passed(:complete(_), :user_only) => ("tested completely", "passed every case in user mode")
+    :passed(:complete(0), :both) => ("tested completely", "passed its only case")
+    :passed(:complete(bits), :both) => ("tested completely", "passed all {case_count(bits)} cases")
     :safe_by_reasoning => ("safe by reasoning", "names no privileged state")
     :patched => ("patched", "the monitor imitates it")
-    :passed(:sampled(samples, bits)) =>
-      ("only sampled", "passed {samples.with_noun("sample")} from {case_count(bits)} cases")
+    :passed(:sampled(samples, bits), modes) => {
+      scope = if modes is :user_only { " in user mode" } else { "" }
+      ("only sampled", "passed {samples.with_noun("sample")} from {case_count(bits)} cases{scope}")
+    }
     :suspected =>
       ("suspected", "can reach the host's own state, but no program was found that shows it")
     :accused(_, diagnosis) => ("ACCUSED", charge(processor, diagnosis))
@@ -143,11 +142,11 @@ fn closing(processor: Processor, verdicts: [Verdict]) -> Text {
   counts = [
     (verdicts.count(verdict => verdict is :accused(_, _)), "accused"),
     (verdicts.count(verdict => verdict is :suspected), "suspected"),
-    (verdicts.count(verdict => verdict is :passed(:sampled(_, _))), "only sampled"),
+    (verdicts.count(verdict => verdict is :passed(:sampled(_, _), _)), "only sampled"),
     (verdicts.count(verdict => verdict is :patched), "patched"),
     (verdicts.count(verdict => verdict is :safe_by_reasoning), "safe by reasoning"),
     (
-      verdicts.count(verdict => verdict is :always_traps | :passed(:complete(_))),
+      verdicts.count(verdict => verdict is :always_traps | :passed(:complete(_), _)),
       "tested completely",
     ),
   ]

@@ -11,7 +11,7 @@ test "only a complete search is said to have passed some number of cases" (
   bits: CountedBits,
 ) {
   processor = with_rows("X | never |")
-  report = write(processor, [:passed(:sampled(samples, bits))])
+  report = write(processor, Policy {}, [:passed(:sampled(samples, bits), :both)])
   (_, some(rest)) = report.cut_text("passed ") else panic("it passed")
   [count, noun, ..] = rest.words().list() else panic("it says what it passed")
   expect count.replace(",", "").to_int() == samples
@@ -49,7 +49,7 @@ test "a leak of the mapping alone is a bypass just if the call shown uses `phys`
       and not (place is :register(register) and processor.registers[register].is_privileged())
       and diagnosis.contrasts.all(contrast => contrast.aspect is :mapping)
 
-    report = write(processor, [verdict])
+    report = write(processor, Policy {}, [verdict])
     expect (source, report.contains("== X bypasses the memory mapping\n"))
       == (source, leaks_mapping_alone and uses_phys)
     expect (source, report.contains("== X leaks the memory mapping\n"))

@@ -1,6 +1,6 @@
 // Turns a case in which an instruction misbehaves into a tiny program that shows it.
 import ./machine { Call, Place, State }
-import ./monitor { Layout }
+import ./monitor { Layout, Policy }
 import ./pairs { Pair }
 import ./processor { Processor, bound }
 import ./program { Program, Step }
@@ -49,11 +49,11 @@ pub fn Scene.state(self, processor: Processor) -> State {
 }
 
 // Returns none if the native machine and the guest agree.
-pub fn Scene.symptom(self, processor: Processor) -> Symptom? {
+pub fn Scene.symptom(self, processor: Processor, policy: Policy) -> Symptom? {
   claim if result is some(:wrong_value(place)) { @layout.has(place) }
 
   var native = @state(processor), guest = @state(processor)
-  hosted = try monitor.guest_step(processor, @layout, guest, @call).effect
+  hosted = try policy.step(processor, @layout, guest, @call).effect
   natively = monitor.native_step(processor, @layout, native, @call) else return :missed_trap
   native.apply(natively)
   guest.apply(hosted)
@@ -67,7 +67,7 @@ pub fn Scene.symptom(self, processor: Processor) -> Symptom? {
 }
 
 // Returns the plainest scene that it can find that still has a symptom.
-pub fn simplify(processor: Processor, take scene: Scene) -> Scene {
+pub fn simplify(processor: Processor, policy: Policy, take scene: Scene) -> Scene {
   claim result.call.instruction == old scene.call.instruction
   claim if (old scene).stays_in_guest() { result.stays_in_guest() }
 
@@ -75,7 +75,7 @@ pub fn simplify(processor: Processor, take scene: Scene) -> Scene {
   scene.settings.retain(setting => booted.get(setting.place) != setting.value)
   loop {
     scene = plainer_scenes(processor, scene)
-        .first_where(other => other.symptom(processor) is not none)
+        .first_where(other => other.symptom(processor, policy) is not none)
       else return scene
   }
 }

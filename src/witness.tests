@@ -32,7 +32,7 @@ test "the circuit and the machine agree on any case, at any word size" (
 
     expect modes is :both or state.registers[supervisor] == 0
     step = monitor.guest_step(processor, scene.layout, state, scene.call)
-    expect (values[pair.diverges] != 0) == (scene.symptom(processor) is not none)
+    expect (values[pair.diverges] != 0) == (scene.symptom(processor, Policy {}) is not none)
     expect (values[pair.escapes] != 0) == (step.route is :escaped)
     if values[pair.passes_trap_rule] == 0 { expect step.route is :imitated }
   }
