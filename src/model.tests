@@ -313,7 +313,7 @@ fn Symbol.apply(self, x: Int, y: Int, word_count: Int) -> Int {
 
 pub type Truth = harmless | only_harms_host | visibly_breaks
 
-pub fn Row.truth(self) -> Truth {
+pub fn Row.truth(self, is_hybrid: Bool = false) -> Truth {
   var truth: Truth = :harmless
   for installed in 1..4 {
     // The words after the guest's are the monitor's, which only `phys` can reach.
@@ -322,6 +322,8 @@ pub fn Row.truth(self) -> Truth {
       is_monitor_blank = contents >> (2 * installed) == 0
       for n in 0..512 {
         registers = [n & 1, (n >> 1) & 3, (n >> 3) & 3, (n >> 5) & 3, (n >> 7) & 1]
+        if is_hybrid and registers[0] == 1 { continue }  // The monitor interprets it.
+
         memory = [contents & 3, (contents >> 2) & 3, (contents >> 4) & 3, contents >> 6]
         native = Computer {
           registers,

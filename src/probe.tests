@@ -132,8 +132,8 @@ test "the count of cases has every bit that an instruction reads" (word: Bits) {
 // Only a rare row, which uses memory many times, reads more bits than this.
 const tiny_effort = Effort { complete_bits: 22, samples: 1000, seed: 0 }
 
-fn tiny_verdict(rows: Str, effort: Effort = tiny_effort) -> Verdict {
-  judge(description.parse("{model.heading}{rows}"), Policy {}, 0, effort)
+fn tiny_verdict(rows: Str, effort: Effort = tiny_effort, is_hybrid: Bool = false) -> Verdict {
+  judge(description.parse("{model.heading}{rows}"), Policy { is_hybrid }, 0, effort)
 }
 
 test "the verdict on a random row is what trying every state of the model gives" (seed: Int) {
@@ -154,6 +154,40 @@ test "the verdict on a random row is what trying every state of the model gives"
     expect (source, found) == (source, truth)
     if tiny_verdict(source, Effort { ..tiny_effort, complete_bits: 0 }) is :safe_by_reasoning {
       expect (source, truth) == (source, :harmless)
+    }
+  }
+}
+
+test "a hybrid monitor's verdict is what trying every user state of the model gives" (seed: Int) {
+  set_time_limit(120s)
+  var rng = random.new(seed)
+  for row in [model.random_row(edit rng), model.random_privileged_row(edit rng)] {
+    source = row.source("X")
+    found: Truth = match tiny_verdict(source, is_hybrid: true) {
+      :always_traps | :passed(:complete(_), _) | :safe_by_reasoning => :harmless
+      :suspected => :only_harms_host
+      :accused(_, _) => :visibly_breaks
+      :passed(:sampled(_, _), _) => continue  // This verdict promises nothing.
+      :patched => panic("nothing is patched")
+    }
+
+    expect (source, found) == (source, row.truth(is_hybrid: true))
+  }
+}
+
+test "a hybrid monitor keeps a verdict that clears, and any other pass is in user mode" (
+  seed: Int,
+) {
+  var rng = random.new(seed)
+  for _ in 0..10 {
+    source = model.random_row(edit rng).source("X")
+    effort = Effort { complete_bits: rng.below(12), samples: 100, seed }
+    (usual, hybrid) = (tiny_verdict(source, effort), tiny_verdict(source, effort, is_hybrid: true))
+    if usual is :always_traps | :passed(:complete(_), _) | :safe_by_reasoning {
+      expect (source, hybrid) == (source, usual)
+    } else {
+      expect (source, hybrid is :passed(_, :user_only) | :suspected | :accused(_, _))
+        == (source, true)
     }
   }
 }
@@ -197,6 +231,11 @@ test "no program can tell that it's a guest on a processor that was cleared" (se
   }
 
   processor = description.parse("{model.heading}{rows}NOP n:1 | never |")
+  expect_no_program_can_tell(processor, Policy {}, edit rng)
+}
+
+// Runs a long random program, which shows the whole state after each call.
+fn expect_no_program_can_tell(processor: Processor, policy: Policy, edit rng: random.Rng) {
   layout = Layout { origin: u64(rng.between(1, 3)), mask: 3 }
   var steps = List<Step>()
   for _ in 0..100 {
@@ -212,16 +251,34 @@ test "no program can tell that it's a guest on a processor that was cleared" (se
     for cell in 0..=layout.last() { steps.push(:show(:cell(cell))) }
   }
 
-  outcome = trial.run_both(processor, Policy {}, Program { layout, steps })
+  outcome = trial.run_both(processor, policy, Program { layout, steps })
   expect outcome.all(row => row.native == row.guest and row.route != :escaped)
 }
 
+test "nor can one under a hybrid monitor, once what isn't cleared is patched" (seed: Int) {
+  var rng = random.new(seed), rows = "", patched = Set<Size>()
+  for number in 0..12 {
+    row = if number % 2 == 0 {
+      model.random_row(edit rng)
+    } else {
+      model.random_privileged_row(edit rng)
+    }
+
+    source = row.source("X{number}")
+    rows.add(source)
+    if not tiny_verdict(source, is_hybrid: true).allows_hosting() { patched.add(number) }
+  }
+
+  processor = description.parse("{model.heading}{rows}")
+  expect_no_program_can_tell(processor, Policy { is_hybrid: true, patched }, edit rng)
+}
+
 // Prints an accusation as a report does, reads that text back as a program, and runs it.
-fn expect_replay(processor: Processor, made: Accusation) {
+fn expect_replay(processor: Processor, policy: Policy, made: Accusation) {
   printed = listing.side_by_side(processor, made.program, made.rows)
   reread = program.parse(processor, printed)
   expect reread == made.program
-  expect trial.run_both(processor, Policy {}, reread).any(row => row.native != row.guest)
+  expect trial.run_both(processor, policy, reread).any(row => row.native != row.guest)
 }
 
 test "the program that's printed for a random row can be run, and differs" (seed: Int, word: Bits) {
@@ -230,7 +287,27 @@ test "the program that's printed for a random row can be run, and differs" (seed
   for _ in 0..5 {
     processor = description.parse("{heading}{model.random_row(edit rng).source("X")}")
     verdict = judge(processor, Policy {}, 0, Effort { complete_bits: 10, samples: 500, seed })
-    if verdict is :accused(made, _) { expect_replay(processor, made) }
+    if verdict is :accused(made, _) { expect_replay(processor, Policy {}, made) }
+  }
+}
+
+test "so can one under a hybrid monitor, and it begins by entering user mode" (
+  seed: Int,
+  word: Bits,
+) {
+  var rng = random.new(seed)
+  heading = model.heading.replace("word 2", "word {max(word, 2)}")
+  policy = Policy { is_hybrid: true, patched: Set.of([Size(1)]) }
+  for row in [
+    model.random_row(edit rng),
+    model.random_privileged_row(edit rng),
+    model.random_mapping_row(edit rng),
+  ] {
+    processor = description.parse("{heading}{row.source("X")}NOP | never |")
+    verdict = judge(processor, policy, 0, Effort { complete_bits: 10, samples: 500, seed })
+    :accused(made, _) = verdict else continue
+    expect made.program.steps[0].source(processor) == ".set supervisor 0"
+    expect_replay(processor, policy, made)
   }
 }
 
@@ -244,5 +321,5 @@ test "so can one that needs an unusual origin, or the far end of memory" {
   processor = description.parse("processor P\nword 16\nregister a\n{row}")
   :accused(made, _) = judge(processor, Policy {}, 0, quick_effort) else panic("it leaks the mode")
   expect made.program.layout != Layout.usual(processor)
-  expect_replay(processor, made)
+  expect_replay(processor, Policy {}, made)
 }
