@@ -17,25 +17,25 @@ import ./trial
 data Options { command: Command }
 
 type Command =
-  | probe(table: cli.File, ProbeOptions)  // test each instruction, and demonstrate those that fail
-  | run(table: cli.File, program: cli.File, RunOptions)  // run a program natively and as a guest
+  // test each instruction, and demonstrate those that fail
+  | probe(table: cli.File, EffortOptions, MonitorOptions)
+  // run a program natively and as a guest
+  | run(table: cli.File, program: cli.File, MonitorOptions)
 
-data ProbeOptions {
+data EffortOptions {
   complete_bits: CountedBits = 32,   // try every case if an instruction reads at most N bits
   samples: SampleCount = 1_000_000,  // otherwise, try N cases
   seed: Int = 0,                     // another seed draws other samples
-  patch: List<Text>,                 // make these instructions call the monitor
-  hybrid: Bool,                      // interpret what the guest runs in supervisor mode
 }
 
-data RunOptions {
+data MonitorOptions {
   patch: List<Text>,  // make these instructions call the monitor
   hybrid: Bool,       // interpret what the guest runs in supervisor mode
 }
 
 Options is cli.Cli { command as "COMMAND" }
-ProbeOptions is cli.Cli { patch as "--patch A,B" }
-RunOptions is cli.Cli { patch as "--patch A,B" }
+EffortOptions is cli.Cli
+MonitorOptions is cli.Cli { patch as "--patch A,B" }
 
 table Status | exit_code: u8 {
   sound      | 0
@@ -58,29 +58,25 @@ fn load<T: Owned>(file: cli.File, parse: fn(Str) -> T fails Mistake) -> T fails 
 
 fn load_processor(file: cli.File) -> Processor { load(file, text => description.parse(text)) }
 
-// Each of `lists` has the names that one `--patch` gave.
-fn find_patched(processor: Processor, lists: [Text]) -> Set<Size> {
+fn EffortOptions.effort(self) -> Effort {
+  Effort { complete_bits: @complete_bits, samples: @samples, seed: @seed }
+}
+
+fn MonitorOptions.policy(self, processor: Processor) -> Policy {
   var patched = Set<Size>()
-  for list in lists {
+  for list in @patch {
     for name in list.split(',') {
       patched.add(processor.find_instruction(name)
         else fail Trouble { message: "--patch: {processor.name} has no instruction `{name}`" })
     }
   }
 
-  patched
+  Policy { is_hybrid: @hybrid, patched }
 }
 
-fn probe_processor(table_file: cli.File, options: ProbeOptions) -> Answer {
+fn probe_processor(table_file: cli.File, effort: Effort, options: MonitorOptions) -> Answer {
   processor = load_processor(table_file)
-  policy = Policy { is_hybrid: options.hybrid, patched: find_patched(processor, options.patch) }
-  effort = Effort {
-    complete_bits: options.complete_bits,
-    samples: options.samples,
-    seed: options.seed,
-  }
-
-  examine(processor, policy, effort)
+  examine(processor, options.policy(processor), effort)
 }
 
 fn examine(processor: Processor, policy: Policy, effort: Effort) -> Answer {
@@ -100,9 +96,9 @@ fn examine(processor: Processor, policy: Policy, effort: Effort) -> Answer {
   Answer { text: report.write(processor, policy, verdicts), status }
 }
 
-fn run_program(table_file: cli.File, program_file: cli.File, options: RunOptions) -> Answer {
+fn run_program(table_file: cli.File, program_file: cli.File, options: MonitorOptions) -> Answer {
   processor = load_processor(table_file)
-  policy = Policy { is_hybrid: options.hybrid, patched: find_patched(processor, options.patch) }
+  policy = options.policy(processor)
   loaded = load(program_file, text => program.parse(processor, text))
   rows = trial.run_both(processor, policy, loaded)
   text = listing.side_by_side(processor, loaded, rows)
@@ -116,7 +112,7 @@ fn run_program(table_file: cli.File, program_file: cli.File, options: RunOptions
 
 fn perform(command: Command) -> Status {
   answer = match command {
-    :probe(table_file, options) => probe_processor(table_file, options)
+    :probe(table_file, limits, options) => probe_processor(table_file, limits.effort(), options)
     :run(table_file, program_file, options) => run_program(table_file, program_file, options)
   }
 
