@@ -6,6 +6,7 @@ import ./description
 import ./line { Mistake }
 import ./listing
 import ./monitor { Policy }
+import ./plan
 import ./probe
 import ./processor { Processor }
 import ./program
@@ -21,6 +22,8 @@ type Command =
   | probe(table: cli.File, EffortOptions, MonitorOptions)
   // run a program natively and as a guest
   | run(table: cli.File, program: cli.File, MonitorOptions)
+  // list the patches that a usual monitor and a hybrid one would need
+  | plan(table: cli.File, EffortOptions)
 
 data EffortOptions {
   complete_bits: CountedBits = 32,   // try every case if an instruction reads at most N bits
@@ -110,10 +113,16 @@ fn run_program(table_file: cli.File, program_file: cli.File, options: MonitorOpt
   }
 }
 
+fn plan_hosting(table_file: cli.File, effort: Effort) -> Answer {
+  processor = load_processor(table_file)
+  Answer { text: report.write_plan(processor, plan.make(processor, effort)), status: :sound }
+}
+
 fn perform(command: Command) -> Status {
   answer = match command {
     :probe(table_file, limits, options) => probe_processor(table_file, limits.effort(), options)
     :run(table_file, program_file, options) => run_program(table_file, program_file, options)
+    :plan(table_file, limits) => plan_hosting(table_file, limits.effort())
   }
 
   io.write_stdout(answer.text) catch e { fail Trouble { message: "the output is incomplete: {e}" } }

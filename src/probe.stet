@@ -58,8 +58,30 @@ pub fn judge(processor: Processor, policy: Policy, instruction: Size, effort: Ef
 
   if policy.patched.has(instruction) { return :patched }
 
+  decide(processor, policy, instruction, effort, investigate(processor, instruction, :both, effort))
+}
+
+// An instruction's verdict under each kind of monitor, if it isn't patched.
+pub data Verdicts { usual: Verdict, hybrid: Verdict }
+
+// This is quicker than judging it twice, since both verdicts begin with the same searches.
+pub fn judge_both_ways(processor: Processor, instruction: Size, effort: Effort) -> Verdicts {
+  finding = investigate(processor, instruction, :both, effort)
+  Verdicts {
+    usual: decide(processor, Policy {}, instruction, effort, finding),
+    hybrid: decide(processor, Policy { is_hybrid: true }, instruction, effort, finding),
+  }
+}
+
+// `usual` is what was found in both modes.
+fn decide(
+  processor: Processor,
+  policy: Policy,
+  instruction: Size,
+  effort: Effort,
+  usual: Finding,
+) -> Verdict {
   // A hybrid monitor leaves only user mode to the real processor.
-  usual = investigate(processor, instruction, :both, effort)
   finding = if policy.is_hybrid and not usual.is_cleared() {
     investigate(processor, instruction, :user_only, effort)
   } else {

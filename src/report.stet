@@ -2,6 +2,7 @@
 import ./diagnosis { Aspect, Contrast, Diagnosis, Reading }
 import ./listing
 import ./monitor { Policy }
+import ./plan { Plan }
 import ./probe { Verdict }
 import ./processor { Processor, base, bound, supervisor }
 import ./program
@@ -40,10 +41,47 @@ pub fn write(processor: Processor, policy: Policy, verdicts: [Verdict]) -> Text 
     cases.add(listing.side_by_side(processor, accusation.program, accusation.rows))
   }
 
-  size = verdicts.size.with_noun("instruction", "instructions")
-  heading = "{processor.name}: {processor.word}-bit words, {size}"
   kind = if policy.is_hybrid { ", hybrid monitor" } else { "" }
-  "{heading}{kind}\n\n{listing.columns(rows)}{cases}\n{closing(processor, verdicts)}\n"
+  "{heading(processor)}{kind}\n\n{listing.columns(rows)}{cases}\n{closing(processor, verdicts)}\n"
+}
+
+pub fn write_plan(processor: Processor, plan: Plan) -> Text {
+  if plan.usual.patched.is_empty() {
+    return "{heading(processor)}\n\n{processor.name} can host a guest as it is.\n"
+  }
+
+  var rows: List<List<Text>> = [["", "usual monitor", "hybrid monitor"]]
+  for position, verdict in plan.verdicts {
+    if verdict.usual.allows_hosting() { continue }
+    rows.push([
+      processor.instructions[position].name,
+      summary(processor, verdict.usual).0,
+      summary(processor, verdict.hybrid).0,
+    ])
+  }
+
+  """
+    {heading(processor)}
+
+    {listing.columns(rows)}
+    Usual monitor: {options(processor, plan.usual)}
+    Hybrid monitor: {options(processor, plan.hybrid)}
+
+    """
+}
+
+// Returns the options that ask for this monitor.
+fn options(processor: Processor, policy: Policy) -> Text {
+  var words = List<Text>()
+  if policy.is_hybrid { words.push("--hybrid") }
+  names = policy.patched.keys().sorted().map(position => processor.instructions[position].name)
+  if not names.is_empty() { words.push("--patch {names.join(",")}") }
+  words.join(" ")
+}
+
+fn heading(processor: Processor) -> Text {
+  size = processor.instructions.size.with_noun("instruction", "instructions")
+  "{processor.name}: {processor.word}-bit words, {size}"
 }
 
 fn summary(processor: Processor, verdict: Verdict) -> (Text, Text) {
