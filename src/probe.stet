@@ -35,6 +35,9 @@ pub fn judge(processor: Processor, policy: Policy, instruction: Size, effort: Ef
 
   claim (result is :patched) == policy.patched.has(instruction)
 
+  // User mode alone is only enough if the monitor interprets the rest.
+  claim if result is :passed(_, :user_only) { policy.is_hybrid }
+
   // Reasoning takes the place of samples for a plain instruction, and is used for no other.
   claim if processor.is_plain(processor.instructions[instruction]) {
     result is not :passed(:sampled(_, _), _)
@@ -100,6 +103,9 @@ type Finding = settled(Verdict) | diverges(Scene)
 fn Finding.is_cleared(self) -> Bool { self is :settled(verdict) and verdict.allows_hosting() }
 
 fn investigate(processor: Processor, instruction: Size, modes: Modes, effort: Effort) -> Finding {
+  require processor.can_run(processor.instructions[instruction])
+  claim if result.is_cleared() { monitor.is_safe_to_try(processor, instruction, modes) }
+
   pair = pairs.build(processor, processor.instructions[instruction], modes)
   prove if pair.is_clean() { monitor.is_safe_to_try(processor, instruction, modes) } by {
     fidelity.traces_cover_every_state(
