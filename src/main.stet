@@ -88,6 +88,13 @@ fn examine(processor: Processor, policy: Policy, effort: Effort) -> Answer {
     every row in 0..processor.instructions.size { monitor.never_misbehaves(processor, policy, row) }
   }
 
+  // It's 0 whenever every verdict counts toward a yes, as they do under a plan.
+  claim if every row in 0..processor.instructions.size {
+    probe.judge(processor, policy, row, effort).allows_hosting()
+  } {
+    result.status.exit_code == 0
+  }
+
   verdicts =
     List.filled_by(processor.instructions.size, row => probe.judge(processor, policy, row, effort))
   status: Status = match report.conclude(verdicts) {

@@ -69,6 +69,17 @@ pub data Verdicts { usual: Verdict, hybrid: Verdict }
 
 // This is quicker than judging it twice, since both verdicts begin with the same searches.
 pub fn judge_both_ways(processor: Processor, instruction: Size, effort: Effort) -> Verdicts {
+  claim result.usual == judge(processor, Policy {}, instruction, effort)
+  claim result.hybrid == judge(processor, Policy { is_hybrid: true }, instruction, effort)
+
+  // Patching other instructions makes no difference to whether this one is cleared.
+  claim every policy: Policy {
+    if judge(processor, policy, instruction, effort) returns verdict {
+      unpatched = if policy.is_hybrid { result.hybrid } else { result.usual }
+      verdict.allows_hosting() == (policy.patched.has(instruction) or unpatched.allows_hosting())
+    }
+  }
+
   finding = investigate(processor, instruction, :both, effort)
   Verdicts {
     usual: decide(processor, Policy {}, instruction, effort, finding),
