@@ -16,6 +16,13 @@ code=0
 [ "$code" = 1 ]
 grep -q 'Instructions: 500 accused, 500 only sampled, 500 safe by reasoning.$' out
 
+# Both plans for it patch a thousand instructions, and work.
+"$PROGRAM" plan wide.cpu --samples 1000 > plan
+for kind in Usual Hybrid; do
+  "$PROGRAM" probe wide.cpu --samples 1000 $(sed -n "s/^$kind monitor: //p" plan) > out
+  grep -q 'Instructions: 1000 patched, 500 safe by reasoning.$' out
+done
+
 # 2^32 cases each. Only the largest value of `a` misbehaves.
 cat > needle.cpu <<'TABLE'
 processor Needle
@@ -50,3 +57,8 @@ grep -q 'Instructions: 1 safe by reasoning.$' out
 awk 'BEGIN { for (i = 0; i < 100000; i++) print ".set phys[" i "] " i "\nADD7 " i; print ".show a" }' > long.prog
 "$PROGRAM" run wide.cpu long.prog > out
 grep -q '5000650000  *5000650000' out
+for option in --hybrid --patch=ADD7; do
+  "$PROGRAM" run wide.cpu long.prog "$option" > out
+  grep -q '5000650000  *5000650000' out
+  grep -q 'monitor: 100000 of 100000.$' out
+done

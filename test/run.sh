@@ -22,6 +22,21 @@ expect_text() {
 expect_exit 1 "$PROGRAM" probe "$examples/kestrel.cpu"
 diff "$examples/kestrel.report" out
 
+# README.md takes Kestrel from "No" to "Yes" in these two ways.
+usual='--patch GETMODE,GETVEC,REALADDR,POPFLAGS,RESUME,PEEK'
+hybrid='--hybrid --patch GETVEC,REALADDR,PEEK'
+expect_exit 0 "$PROGRAM" plan "$examples/kestrel.cpu"
+expect_text out "Usual monitor: $usual"
+expect_text out "Hybrid monitor: $hybrid"
+expect_exit 0 "$PROGRAM" probe "$examples/kestrel.cpu" $usual
+expect_text out 'Yes, Kestrel can host a guest. Instructions: 6 patched, 10 tested completely.'
+expect_exit 0 "$PROGRAM" probe "$examples/kestrel.cpu" $hybrid
+expect_text out 'Yes, Kestrel can host a guest. Instructions: 3 patched, 13 tested completely.'
+expect_exit 0 "$PROGRAM" run "$examples/kestrel.cpu" "$examples/critical_section.prog" $usual
+expect_text out 'Instructions carried out by the monitor: 2 of 4.'
+expect_exit 0 "$PROGRAM" run "$examples/kestrel.cpu" "$examples/critical_section.prog" $hybrid
+expect_text out 'Instructions carried out by the monitor: 4 of 4.'
+
 expect_exit 0 "$PROGRAM" probe "$examples/kestrel2.cpu"
 expect_text out 'Yes, Kestrel2 can host a guest. Instructions: 16 tested completely.'
 
