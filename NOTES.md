@@ -38,12 +38,12 @@ None. The owner has settled these:
   completely, in that order, and leaves out a count of 0.
 - A name after `--patch` has to be spelled just as in the table, so a space after a comma is refused.
 - A hybrid monitor goes by the mode that the guest believes it's in, even once the runs have parted.
-- When `--hybrid` judges an instruction in user mode, the mode isn't one of the values that it reads,
-  and nor is what only an `if supervisor` branch uses. They count toward neither `--complete-bits`
-  nor the cases reported. Its samples are drawn afresh, so they may find or miss another fault.
+- When `--hybrid` judges an instruction in user mode, the mode is fixed, so it counts toward neither
+  `--complete-bits` nor the cases reported. Samples are drawn afresh, so they may find a fault that
+  the usual monitor's missed, or miss one that those found.
 - With `--hybrid`, a charge of changing a privileged register is still explained by a state in each
   mode, although its program only runs in user mode.
-- `run`'s cost counts an instruction once each time that it's on a line, and writes no commas.
+- The counts in `run`'s cost have no commas, like those in `probe`'s closing line.
 - A verdict holds wherever the guest is loaded, but only for the values that the table gives the
   monitor's control registers. So a trap that a control register switches on counts as a trap.
 - The native machine has as much memory as the guest. The monitor cuts a guest's bound off at the end

@@ -2,12 +2,14 @@
 
 `canhost` reads a table of an invented processor's instructions, and finds those that reveal or
 change privileged state without trapping. For each one, it builds a tiny program, runs it natively
-and as the guest of a trap-and-emulate monitor, and shows where the two runs part ways.
+and as the guest of a trap-and-emulate monitor, and shows where the two runs part ways. It then works
+out what it would take to host the guest anyway.
 
     stet build -o tmp/canhost
     tmp/canhost probe examples/kestrel.cpu      # six instructions are accused
     tmp/canhost probe examples/kestrel2.cpu     # the same machine, mended
     tmp/canhost probe examples/albatross.cpu    # a back door that samples miss
+    tmp/canhost plan examples/kestrel.cpu       # what it takes to host a guest anyway
     tmp/canhost run examples/kestrel.cpu examples/critical_section.prog
 
 Here is part of [the first report](examples/kestrel.report):
@@ -25,6 +27,45 @@ Here is part of [the first report](examples/kestrel.report):
 
 Its last four lines are a program. Paste them into a file, and `canhost run` replays them.
 
+## From "No" to "Yes"
+A processor can't be rebuilt, but its monitor can do more. `probe` and `run` take two options, alone
+or together:
+
+| Option | Meaning |
+|-|-|
+| `--patch A,B` | The named instructions call the monitor, in either mode. Several lists add up. |
+| `--hybrid` | The monitor interprets every instruction that starts while the guest believes it's in supervisor mode. |
+
+Either way, the instruction has exactly its native effect, or its native trap. `plan` lists what
+`probe` doesn't clear, and then the options that each monitor needs:
+
+    $ tmp/canhost plan examples/kestrel.cpu
+    Kestrel: 8-bit words, 16 instructions
+
+                usual monitor  hybrid monitor
+      GETMODE   ACCUSED        tested completely
+      GETVEC    ACCUSED        ACCUSED
+      REALADDR  ACCUSED        ACCUSED
+      POPFLAGS  ACCUSED        tested completely
+      RESUME    ACCUSED        tested completely
+      PEEK      ACCUSED        ACCUSED
+
+    Usual monitor: --patch GETMODE,GETVEC,REALADDR,POPFLAGS,RESUME,PEEK
+    Hybrid monitor: --hybrid --patch GETVEC,REALADDR,PEEK
+
+A plan also patches what's suspected or only sampled. So with either one, and the same
+`--complete-bits`, `--samples` and `--seed` that `plan` was given, `probe` says "Yes":
+
+    $ tmp/canhost probe examples/kestrel.cpu --hybrid --patch GETVEC,REALADDR,PEEK
+    ...
+    Yes, Kestrel can host a guest. Instructions: 3 patched, 13 tested completely.
+
+The hybrid monitor needs fewer patches, but does more of the work. With either option, `run` ends by
+counting the instructions that were interpreted, patched or trapped to the monitor. For
+examples/critical_section.prog, that's 2 of 4 under the usual plan, and under the hybrid one:
+
+    Instructions carried out by the monitor: 4 of 4.
+
 ## Verdicts
 A *case* is one choice of all the values that an instruction reads. In each case, `probe` executes
 the instruction in a pair of states: the native one, and the guest's real one, which is in user mode,
@@ -34,6 +75,7 @@ relocated, and has the monitor's control registers.
 |-|-|
 | tested completely | It passed every case, or its trap rule catches a guest in every case. |
 | safe by reasoning | Its row is plain, so it can't misbehave. It had too many cases to test completely, and wasn't sampled. |
+| patched | The monitor imitates it, so it wasn't tested. |
 | only sampled | It passed the cases that were drawn, and might fail another. |
 | suspected | It can reach the host's own state, but no program was found that shows a difference. |
 | ACCUSED | The program below it gives different results as a guest. |
@@ -44,16 +86,21 @@ cases (a million) are drawn, by `--seed` (0), and some of them may repeat.
 A row is *plain* if neither its trap rule nor its effect names `supervisor`, `user`, `base`, `bound`,
 `phys` or a control register, even in a branch that can't be taken. It may use `mem`, operands and
 ordinary registers, and trap on them. The monitor makes all of those look just as they do natively.
-A plain row is tested completely if it can be, and is otherwise safe by reasoning. No other row gets
-that verdict, so a harmless one that names privileged state, such as `a = a + base - base`, can still
-be only sampled.
+Unless it's patched, a plain row is tested completely if it can be, and is otherwise safe by
+reasoning. No other row gets that verdict, so a harmless one that names privileged state, such as
+`a = a + base - base`, can still be only sampled.
+
+An instruction is *cleared* if it's tested completely or safe by reasoning. With `--hybrid`, an
+unpatched one that's cleared anyway keeps its line. Any other is judged again, only on the states
+where the guest believes it's in user mode, and the reason for a pass ends with "in user mode". Give
+`run` the same options to replay an accusation.
 
 On four cores, 32 bits take about a second for a simple instruction, and 10 to 20 for one that divides
 or uses many words of memory. Each bit fewer halves that.
 
 The exit code is 0 if the processor can host a guest, 1 if it can't, 3 if that isn't settled, and 2
-for bad input. It can host one if every instruction is tested completely or safe by reasoning. `run`
-exits with 0 if the runs agree, and 1 if they differ.
+for bad input. It can host one if every instruction is cleared or patched. `run` exits with 0 if the
+runs agree, and 1 if they differ. `plan` exits with 0 unless its input is bad.
 
 ## Tables
     processor Wren
@@ -88,7 +135,7 @@ visible results are what it shows, and which of its instructions trap.
 ## What's proved and what's tested
 The proofs are about a table once it has been read, and about calls that finish without a panic.
 They take `execute` in src/machine.stet as the meaning of an instruction, and src/monitor.stet as
-the monitor.
+the monitor. They hold under either monitor, with any patches.
 
 Proved:
 - "Tested completely" misses nothing. In every state, with any operands, wherever the guest is loaded
@@ -96,23 +143,29 @@ Proved:
   native machine, and doesn't reach the host's own state. That's at every word size, with the
   monitor's control registers as the table gives them. It's about one instruction, so that a whole
   program then runs alike is only tested.
-- "Safe by reasoning" misses nothing either: all of that is just as true of an instruction that gets it.
+- "Safe by reasoning" misses nothing either: all of that is just as true of an instruction that gets it,
+  and of one that's patched.
 - A row that's found to be plain is never only sampled, and no other row is safe by reasoning.
-- Each of the labels "tested completely", "safe by reasoning", "only sampled" and "ACCUSED" is chosen
-  for just its verdict. The conclusion is yes, and `probe` chooses exit code 0, only if every
-  instruction was tested completely or is safe by reasoning, so that none misbehaves in any state.
+- Each of the labels "tested completely", "safe by reasoning", "patched", "only sampled" and
+  "ACCUSED" is chosen for just its verdict, and just the patched instructions get "patched". The
+  conclusion is yes, and `probe` chooses exit code 0, only if every instruction is cleared or patched,
+  so that none misbehaves in any state.
+- A plan works: with its monitor and the same effort, `probe` chooses exit code 0. It has the verdicts
+  that `probe` and `probe --hybrid` give, and patches just the instructions that they don't clear.
 - An instruction that traps in every user state is never accused. A program made only of such
   instructions shows the same results both ways.
 - An accusation's program uses no instruction but the accused one, and never sets or shows the
   monitor's memory.
-- An instruction that traps to the monitor has exactly its native effect.
+- An instruction that traps to the monitor, is patched or is interpreted has exactly its native effect
+  or trap. Any other runs as it does under the usual monitor.
 - A guest really runs in user mode, with the monitor's control registers. Its mapping allows just
   the addresses that it would natively, and they lead to its own memory.
 - `+ - * / % << >>` give the exact answer, wrapped at the word size.
 
 Checked on every call:
-- An accusation's program has been run both ways, with different visible results. It's proved that
-  this check can't be skipped. If it failed, `probe` would panic.
+- An accusation's program has been run both ways, under the monitor that was asked for, with
+  different visible results. It's proved that this check can't be skipped. If it failed, `probe` would
+  panic.
 - No register, operand or number in a table is wider than a word, which the first two proofs rely on.
 
 Only tested:
@@ -123,10 +176,15 @@ Only tested:
   can still be "suspected" or "only sampled".
 - That the rows found to be plain are just those whose text names no privileged state, and that one
   is tested completely whenever it can be. Both are tried on random rows.
+- That `--hybrid` keeps the line of an instruction that's cleared anyway, and that its accusations
+  begin with `.set supervisor 0`. Its verdicts on random rows are compared with the model's in user
+  mode.
+- Printing a plan, and reading `--patch` and `--hybrid`. The options that are printed for random
+  tables are given back to `probe`.
 - Reading a table, and what its rows do. Random rows with every operator are compared with the
   model at word sizes from 2 to 62, and rows with slips have to be refused with their line.
 - Reading and printing programs. Those printed for random accusations are read back and run.
 - The charge beside "ACCUSED", and the states that explain it. On random rows and states, they're
   compared with what the guest really did. The model replays random accusations, to check that the
   mapping is only said to be bypassed if the call shown uses a `phys` word.
-- How samples are drawn, the counts of cases, and the rest of the printed report.
+- How samples are drawn, the counts of cases, `run`'s remarks and cost, and the rest of the printed report.
