@@ -1,7 +1,14 @@
 # Notes
 
 ## Open questions about the spec
-None. The owner has settled these:
+- **Is it right that a row that may enter supervisor mode isn't cleared by reasoning?** The ticket
+  "Under the hybrid monitor, the mode is no secret" asks that naming the mode no longer keep a row
+  from being "safe by reasoning". But `supervisor = 1` names only the mode, and lets a guest take
+  over the real processor, so clearing it would break rules 3 and 6. Those win: a row is only cleared
+  this way once it's shown that a call in user mode always traps or ends in user mode. Any other is
+  tested or sampled, even a harmless one for which that can't be shown.
+
+The owner has settled these:
 - **Privileged state includes control registers,** such as an interrupt switch. If a table declares
   them, the two states of a pair differ in those too.
 - **An instruction that harms the host, when one call of it shows nothing, is suspected,** and the
@@ -30,8 +37,10 @@ None. The owner has settled these:
 
 ## Other rules
 - A row is plain if it names no privileged state. Unless it's patched, one that can be tested
-  completely still is. Every other plain row is "safe by reasoning" and isn't sampled, and no other
-  row gets that verdict.
+  completely still is. Every other plain row is "safe by reasoning" and isn't sampled.
+- With `--hybrid`, so is a row that names no privileged state but the mode, if it's shown to stay in
+  user mode and can't be tested completely there. Its reason is "names no privileged state but the
+  mode", and it isn't sampled in user mode. No other row is "safe by reasoning".
 - An operand or a `let` doesn't name a control register that's declared below its row, even if
   they're spelled alike.
 - The closing line counts accused, suspected, only sampled, patched, safe by reasoning and tested
