@@ -162,8 +162,16 @@ pub fn Row.source(self, name: Str) -> Text {
 
 // True if the row's text has none of the words for privileged state.
 pub fn Row.is_plain(self) -> Bool {
+  @is_plain_but_for_mode() and not @has_any_word(["supervisor", "user"])
+}
+
+pub fn Row.is_plain_but_for_mode(self) -> Bool {
+  not @has_any_word(["base", "bound", "phys", "level"])
+}
+
+fn Row.has_any_word(self, names: [Str]) -> Bool {
   words = @source("X").split_in(not_letters).list()
-  not ["supervisor", "user", "base", "bound", "phys", "level"].any(name => words.has(name))
+  names.any(name => words.has(name))
 }
 
 const not_letters = ascii_set_where(c => c is not 'a'..='z')

@@ -85,6 +85,15 @@ pub fn Processor.is_plain(self, instruction: Instruction) -> Bool {
   not instruction.code.any(op => @names_privileged_state(op))
 }
 
+// True if the row names no privileged state but `supervisor` or `user`, which it needn't name.
+pub fn Processor.is_plain_but_for_mode(self, instruction: Instruction) -> Bool {
+  instruction.code.all(op => op.names_mode() or not @names_privileged_state(op))
+}
+
+pub fn Op.names_mode(self) -> Bool {
+  self is :read(register) | :write(register, _, _) and register == supervisor
+}
+
 pub fn Processor.names_privileged_state(self, op: Op) -> Bool {
   match op {
     :read(register) | :write(register, _, _) => @registers[register].is_privileged()
