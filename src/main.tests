@@ -721,7 +721,8 @@ test "patches and a hybrid monitor can clear a wide machine together" with scena
 
 test "the cases in user mode have no bit for the mode" with scenarios {
   with_tool(() => {
-    write_file("t", small + "X | user and a == 0 | a = a + 1")
+    // Naming `level` keeps reasoning from clearing it.
+    write_file("t", small + "X | user and a == 0 | a = a + 1; let unused = level")
     for (options, line) in [
       ("--complete-bits 4", "only sampled       passed 9 samples from 32 cases"),
       (
@@ -864,5 +865,170 @@ test "with the options that a plan prints for random rows, probe says yes" (seed
 
       expect (options.cut_text("--patch ").1 else "") == uncleared.join(",")
     }
+  })
+}
+
+test "a hybrid monitor clears wide rows that name only the mode, and its plan doesn't patch them"
+    with scenarios {
+  with_tool(() => {
+    rows = """
+      processor Auk
+      word 64
+      register a, b, sp, pc
+      control vector = 16
+      ADD      | never | a = a + b
+      SETVEC   | user  | vector = a
+      GETMODE  | never | a = supervisor
+      PUSHMODE | never | sp = sp - 1; mem[sp] = a << 1 | user
+      RESUME n | never | supervisor = 0; pc = n
+      """
+    write_file("auk.cpu", rows)
+    probed = """
+      Auk: 64-bit words, 5 instructions, hybrid monitor
+
+        ADD       safe by reasoning  names no privileged state
+        SETVEC    tested completely  always traps when a guest runs it
+        GETMODE   tested completely  passed every case in user mode
+        PUSHMODE  safe by reasoning  names no privileged state but the mode
+        RESUME    safe by reasoning  names no privileged state but the mode
+
+      Yes, Auk can host a guest. Instructions: 3 safe by reasoning, 2 tested completely.
+
+      """
+    expect run_command("probe auk.cpu --hybrid") == CommandResult { stdout: probed }
+
+    planned = """
+      Auk: 64-bit words, 5 instructions
+
+                  usual monitor  hybrid monitor
+        GETMODE   ACCUSED        tested completely
+        PUSHMODE  ACCUSED        safe by reasoning
+        RESUME    ACCUSED        safe by reasoning
+
+      Usual monitor: --patch GETMODE,PUSHMODE,RESUME
+      Hybrid monitor: --hybrid
+
+      """
+    expect run_command("plan auk.cpu") == CommandResult { stdout: planned }
+  })
+}
+
+test "a trap rule that names the mode is only cleared by reasoning with a hybrid monitor"
+    with scenarios {
+  with_tool(() => {
+    rows = """
+      processor Skua
+      word 64
+      register a
+      LOAD n | user and n >> 63 | a = mem[n]
+      SETMAP | user             | base = a; bound = a
+      """
+    write_file("skua.cpu", rows)
+    usual = """
+      Skua: 64-bit words, 2 instructions
+
+        LOAD    only sampled       passed 1,000 samples from 2^193 cases
+        SETMAP  tested completely  always traps when a guest runs it
+
+      Maybe. Nothing is accused, but Skua isn't cleared. Instructions: 1 only sampled, 1 tested completely.
+
+      """
+    expect run_command("probe skua.cpu --samples 1000")
+      == CommandResult { exit_code: 3, stdout: usual }
+
+    hybrid = """
+      Skua: 64-bit words, 2 instructions, hybrid monitor
+
+        LOAD    safe by reasoning  names no privileged state but the mode
+        SETMAP  tested completely  always traps when a guest runs it
+
+      Yes, Skua can host a guest. Instructions: 1 safe by reasoning, 1 tested completely.
+
+      """
+    expect run_command("probe skua.cpu --samples 1000 --hybrid") == CommandResult { stdout: hybrid }
+  })
+}
+
+test "a row that names more than the mode is still sampled or accused, and patched" with scenarios {
+  with_tool(() => {
+    rows = """
+      processor Shrike
+      word 64
+      register a, b, pc, carry:1
+      control interrupts:1 = 1, vector = 16
+      CALL n   | never | a = pc << 1 | supervisor; pc = n
+      POPFLAGS | never | carry = a; if supervisor \{ interrupts = a >> 1 }
+      DETOUR   | never | a = a + user + base - base
+      STATUS   | never | a = supervisor; b = vector
+      """
+    write_file("shrike.cpu", rows)
+    probed = """
+      Shrike: 64-bit words, 4 instructions, hybrid monitor
+
+        CALL      safe by reasoning  names no privileged state but the mode
+        POPFLAGS  only sampled       passed 1,000 samples from 2^64 cases in user mode
+        DETOUR    only sampled       passed 1,000 samples from 2^192 cases in user mode
+        STATUS    ACCUSED            leaks `vector`
+
+      == STATUS leaks `vector`
+
+        In two states that differ only in `vector`:
+          vector = 0   gives b = 0
+          vector = 16  gives b = 16
+
+                           #  native  guest
+        .set supervisor 0  #
+        STATUS             #                 ran without the monitor
+        .show b            #  0       16     <-- the runs part ways
+
+      No, Shrike can't host a guest. Instructions: 1 accused, 2 only sampled, 1 safe by reasoning.
+
+      """
+    expect run_command("probe shrike.cpu --hybrid --samples 1000")
+      == CommandResult { exit_code: 1, stdout: probed }
+
+    planned = """
+      Shrike: 64-bit words, 4 instructions
+
+                  usual monitor  hybrid monitor
+        CALL      ACCUSED        safe by reasoning
+        POPFLAGS  ACCUSED        only sampled
+        DETOUR    ACCUSED        only sampled
+        STATUS    ACCUSED        ACCUSED
+
+      Usual monitor: --patch CALL,POPFLAGS,DETOUR,STATUS
+      Hybrid monitor: --hybrid --patch POPFLAGS,DETOUR,STATUS
+
+      """
+    expect run_command("plan shrike.cpu --samples 1000") == CommandResult { stdout: planned }
+  })
+}
+
+test "a row that names the mode is still tested completely if it can be, or patched"
+    with scenarios {
+  with_tool(() => {
+    rows = """
+      processor Pipit
+      word 8
+      register a, pc
+      NEAR n:4 | never | supervisor = 0; pc = n
+      FAR n:5  | never | supervisor = 0; pc = n
+      SET n    | never | a = n
+      RESUME n | never | supervisor = 0; pc = n
+      """
+    write_file("pipit.cpu", rows)
+    stdout = """
+      Pipit: 8-bit words, 4 instructions, hybrid monitor
+
+        NEAR    tested completely  passed every case in user mode
+        FAR     safe by reasoning  names no privileged state but the mode
+        SET     safe by reasoning  names no privileged state
+        RESUME  patched            the monitor imitates it
+
+      Yes, Pipit can host a guest. Instructions: 1 patched, 2 safe by reasoning, 1 tested completely.
+
+      """
+    expect run_command("probe pipit.cpu --hybrid --complete-bits 4 --samples 1000 --patch RESUME")
+      == CommandResult { stdout }
   })
 }

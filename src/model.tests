@@ -108,6 +108,26 @@ pub fn random_mapping_row(edit rng: Rng) -> Row {
   }
 }
 
+// A row that names no privileged state but the mode, and often sets it.
+pub fn random_mode_row(edit rng: Rng) -> Row {
+  loop {
+    var row = random_row(edit rng)
+    value = if rng.chance(0.3) { Expr.number(0) } else { random_expr(edit rng, 1) }
+    write = Action.set(:supervisor, value)
+    match rng.below(4) {
+      0 => row.actions.push(write)
+      1 => row.actions.push(:branch(random_privilege_test(edit rng), [write], []))
+      2 => row.rule = :apply(:both, :user, row.rule)
+      else => {
+        row.rule = :apply(:both, :user, value)
+        row.actions.insert(rng.below(2), write)
+      }
+    }
+
+    if row.is_plain_but_for_mode() { return row }
+  }
+}
+
 fn random_privilege_test(edit rng: Rng) -> Expr {
   name = Expr.name(Name.all[rng.below(5)])
   check = Expr.apply(if rng.chance(0.5) { :same } else { :different }, name, :number(rng.below(2)))

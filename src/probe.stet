@@ -3,7 +3,7 @@ import ./accusation { Accusation }
 import ./diagnosis { Diagnosis }
 import ./fidelity
 import ./monitor { Policy }
-import ./pairs
+import ./pairs { Pair }
 import ./processor { Modes, Processor }
 import ./reasoning
 import ./sweep { Coverage, Effort }
@@ -13,15 +13,16 @@ import ./witness { Scene }
 pub type Verdict =
   | always_traps  // No guest can run it, which was tested completely.
   | passed(Coverage, Modes)
-  | safe_by_reasoning  // It names no privileged state, and has too many cases to try.
-  | patched            // The monitor imitates it, so it wasn't tested.
+  // It has too many cases to try, and names no privileged state, or in user mode none but the mode.
+  | safe_by_reasoning(Modes)
+  | patched  // The monitor imitates it, so it wasn't tested.
   // It can reach the host's own state, but no program was found that shows a difference.
   | suspected
   | accused(Accusation, Diagnosis)
 
 // True if it counts toward a yes: it was tested completely, is safe by reasoning or is patched.
 pub fn Verdict.allows_hosting(self) -> Bool {
-  self is :always_traps | :passed(:complete(_), _) | :safe_by_reasoning | :patched
+  self is :always_traps | :passed(:complete(_), _) | :safe_by_reasoning(_) | :patched
 }
 
 pub fn judge(processor: Processor, policy: Policy, instruction: Size, effort: Effort) -> Verdict {
@@ -29,20 +30,25 @@ pub fn judge(processor: Processor, policy: Policy, instruction: Size, effort: Ef
 
   // It's only "tested completely", "safe by reasoning" or "patched" if no state at all makes it
   // misbehave under this monitor.
-  claim if result is :always_traps | :passed(:complete(_), _) | :safe_by_reasoning | :patched {
+  claim if result is :always_traps | :passed(:complete(_), _) | :safe_by_reasoning(_) | :patched {
     monitor.never_misbehaves(processor, policy, instruction)
   }
 
   claim (result is :patched) == policy.patched.has(instruction)
 
   // User mode alone is only enough if the monitor interprets the rest.
-  claim if result is :passed(_, :user_only) { policy.is_hybrid }
+  claim if result is :passed(_, :user_only) | :safe_by_reasoning(:user_only) { policy.is_hybrid }
 
-  // Reasoning takes the place of samples for a plain instruction, and is used for no other.
+  // Reasoning takes the place of samples for a plain instruction. It's used for no other, except in
+  // user mode for one that names the mode alone.
   claim if processor.is_plain(processor.instructions[instruction]) {
-    result is not :passed(:sampled(_, _), _)
+    result is not :passed(:sampled(_, _), _) | :safe_by_reasoning(:user_only)
   } else {
-    result is not :safe_by_reasoning
+    result is not :safe_by_reasoning(:both)
+  }
+
+  claim if result is :safe_by_reasoning(_) {
+    processor.is_plain_but_for_mode(processor.instructions[instruction])
   }
 
   // An accusation's program calls this instruction and no other, and its two runs really differ.
@@ -127,23 +133,16 @@ fn investigate(processor: Processor, instruction: Size, modes: Modes, effort: Ef
     )
   }
 
-  // Samples would add nothing to what's known of a plain instruction, so it's only searched
-  // completely. One whose trap rule is too wide for that is too wide as a whole.
-  is_plain = processor.is_plain(processor.instructions[instruction])
-  prove if is_plain { monitor.is_safe_to_try(processor, instruction, modes) } by {
-    // Its traces are harmless, and from there the proof is the same as for a complete test.
-    reasoning.plain_is_harmless(processor, processor.instructions[instruction], modes)
-    fidelity.traces_cover_every_state(
-      processor,
-      instruction,
-      processor.instructions[instruction],
-      modes,
-    )
-  }
-
   // A trap rule usually reads far less than its effect does, so this is quick and settles much.
   passes_trap_rule = pair.circuit.cut_to(pair.passes_trap_rule)
-  if is_plain and not effort.covers(passes_trap_rule) { return :settled(:safe_by_reasoning) }
+
+  // Samples would add nothing to what reasoning shows, so it goes before them, though never before
+  // a complete search. An instruction whose trap rule is too wide for that is too wide as a whole.
+  if not effort.covers(passes_trap_rule)
+      and reason(processor, instruction, modes, pair, effort) is some(verdict) {
+    return :settled(verdict)
+  }
+
   passing = sweep.search(passes_trap_rule, effort)
   if passing is :clean(:complete(bits)) {
     return :settled(if modes is :both { :always_traps } else { :passed(:complete(bits), modes) })
@@ -151,8 +150,9 @@ fn investigate(processor: Processor, instruction: Size, modes: Modes, effort: Ef
 
   diverges = pair.circuit.cut_to(pair.diverges)
   escapes = pair.circuit.cut_to(pair.escapes)
-  if is_plain and not (effort.covers(diverges) and effort.covers(escapes)) {
-    return :settled(:safe_by_reasoning)
+  if not (effort.covers(diverges) and effort.covers(escapes))
+      and reason(processor, instruction, modes, pair, effort) is some(verdict) {
+    return :settled(verdict)
   }
 
   coverage = match sweep.search(diverges, effort) {
@@ -178,6 +178,31 @@ fn investigate(processor: Processor, instruction: Size, modes: Modes, effort: Ef
     :hit(_) => :settled(:suspected)
     :clean(escape_coverage) => :settled(:passed(weaker(coverage, escape_coverage), modes))
   }
+}
+
+// Returns none if reasoning can't clear the instruction. `pair` is the one for these modes.
+fn reason(
+  processor: Processor,
+  instruction: Size,
+  modes: Modes,
+  pair: Pair,
+  effort: Effort,
+) -> Verdict? {
+  row = processor.instructions[instruction]
+  if processor.is_plain(row) { return :safe_by_reasoning(:both) }
+
+  // A guest in user mode reads the true mode. But if it sets the mode, it sets the real one.
+  if modes is :user_only and processor.is_plain_but_for_mode(row) and never_escapes(pair, effort) {
+    return :safe_by_reasoning(:user_only)
+  }
+
+  none
+}
+
+// False if a case escapes, or if it would take too much effort to rule that out.
+fn never_escapes(pair: Pair, effort: Effort) -> Bool {
+  escapes = pair.circuit.cut_to(pair.escapes)
+  effort.covers(escapes) and sweep.search(escapes, effort) is :clean(_)
 }
 
 // The guest and the native machine diverge in `found`.

@@ -10,13 +10,14 @@ import ./trial
 import ./word { Bits, largest }
 
 // Returns the verdict on a row, or the program that accuses it.
-fn verdict_on(row: Str) -> Text {
+fn verdict_on(row: Str, policy: Policy = Policy {}) -> Text {
   processor = with_rows(row)
-  match judge(processor, Policy {}, 0, Effort { complete_bits: 16, samples: 5000, seed: 0 }) {
+  match judge(processor, policy, 0, Effort { complete_bits: 16, samples: 5000, seed: 0 }) {
     :always_traps => "always traps"
     :passed(:complete(bits), _) => "all of {bits} bits"
     :passed(:sampled(samples, bits), _) => "{samples} of {bits} bits"
-    :safe_by_reasoning => "by reasoning"
+    :safe_by_reasoning(:both) => "by reasoning"
+    :safe_by_reasoning(:user_only) => "by reasoning in user mode"
     :patched => "patched"
     :suspected => "suspected"
     :accused(accusation, _) => {
@@ -56,6 +57,37 @@ test verdict_on {
   `X | never | if supervisor { level = a }`         => ".set level 1; X; .show level"
   `X | never | if user { supervisor = 1 }`          => ".set supervisor 0; X; .show supervisor"
   `X | never | if mem[3] == 200 { a = user }`       => ".set phys[3] 200; X; .show a"
+}
+
+fn hybrid_verdict_on(row: Str) -> Text { verdict_on(row, Policy { is_hybrid: true }) }
+
+test hybrid_verdict_on {
+  "X n | never | a = mem[n]"                                        => "by reasoning"
+  "X n | user | supervisor = 1; a = mem[n]"                         => "always traps"
+  "X | never | a = a + b + user"                                    => "all of 16 bits"
+  "X n | never | a = mem[n] + user"                                 => "by reasoning in user mode"
+  "X n | user and a + b == n | a = 0"                               => "by reasoning in user mode"
+  "X n | never | supervisor = 0; a = mem[n]"                        => "by reasoning in user mode"
+  `X n | never | if supervisor { supervisor = mem[n] }; a = mem[b]` => "by reasoning in user mode"
+  "X n | never | let m = supervisor; supervisor = 1; a = mem[n]; supervisor = m" => "by reasoning in user mode"
+  "X n | user and n | supervisor = n; a = a + b"                    => "by reasoning in user mode"
+  `X n | never | a = mem[n]; if supervisor { level = a }`           => "5000 of 24 bits"
+  "X n | never | supervisor = 1; a = mem[n]"                        => ".set supervisor 0; X 0; .show supervisor"
+  "X n | never | supervisor = user; a = a + b + n"                  => ".set supervisor 0; X 0; .show supervisor"
+  "X n | never | supervisor = n; a = a + b"                         => ".set supervisor 0; X 1; .show supervisor"
+}
+
+test "a way into supervisor mode that samples miss isn't cleared by reasoning" {
+  door = "a * 0x1234567 == 0x7654321987"
+  row = each(
+    "X | never | if {door} \{ supervisor = 1 }",
+    "X | never | supervisor = 0; supervisor = {door}",
+    "X | user and not {door} | supervisor = 1",
+  )
+
+  processor = description.parse("processor P\nword 64\nregister a\n{row}")
+  expect judge(processor, Policy { is_hybrid: true }, 0, quick_effort)
+    == :passed(:sampled(20_000, 64), :user_only)
 }
 
 test "a pass is only complete if both of its searches were" {
@@ -143,7 +175,7 @@ test "the verdict on a random row is what trying every state of the model gives"
     row = model.random_row(edit rng)
     source = row.source("X")
     found: Truth = match tiny_verdict(source) {
-      :always_traps | :passed(:complete(_), _) | :safe_by_reasoning => :harmless
+      :always_traps | :passed(:complete(_), _) | :safe_by_reasoning(_) => :harmless
       :suspected => :only_harms_host
       :accused(_, _) => :visibly_breaks
       :passed(:sampled(_, _), _) => continue  // This verdict promises nothing.
@@ -152,7 +184,7 @@ test "the verdict on a random row is what trying every state of the model gives"
 
     truth = row.truth()
     expect (source, found) == (source, truth)
-    if tiny_verdict(source, Effort { ..tiny_effort, complete_bits: 0 }) is :safe_by_reasoning {
+    if tiny_verdict(source, Effort { ..tiny_effort, complete_bits: 0 }) is :safe_by_reasoning(_) {
       expect (source, truth) == (source, :harmless)
     }
   }
@@ -164,7 +196,7 @@ test "a hybrid monitor's verdict is what trying every user state of the model gi
   for row in [model.random_row(edit rng), model.random_privileged_row(edit rng)] {
     source = row.source("X")
     found: Truth = match tiny_verdict(source, is_hybrid: true) {
-      :always_traps | :passed(:complete(_), _) | :safe_by_reasoning => :harmless
+      :always_traps | :passed(:complete(_), _) | :safe_by_reasoning(_) => :harmless
       :suspected => :only_harms_host
       :accused(_, _) => :visibly_breaks
       :passed(:sampled(_, _), _) => continue  // This verdict promises nothing.
@@ -183,11 +215,16 @@ test "a hybrid monitor keeps a verdict that clears, and any other pass is in use
     source = model.random_row(edit rng).source("X")
     effort = Effort { complete_bits: rng.below(12), samples: 100, seed }
     (usual, hybrid) = (tiny_verdict(source, effort), tiny_verdict(source, effort, is_hybrid: true))
-    if usual is :always_traps | :passed(:complete(_), _) | :safe_by_reasoning {
+    if usual is :always_traps | :passed(:complete(_), _) | :safe_by_reasoning(_) {
       expect (source, hybrid) == (source, usual)
     } else {
-      expect (source, hybrid is :passed(_, :user_only) | :suspected | :accused(_, _))
-        == (source, true)
+      expect (
+        source,
+        hybrid is :passed(_, :user_only)
+          | :safe_by_reasoning(:user_only)
+          | :suspected
+          | :accused(_, _),
+      ) == (source, true)
     }
   }
 }
@@ -202,7 +239,7 @@ test "only a plain row is safe by reasoning, and only if it can't be tested comp
     effort = Effort { complete_bits: rng.below(10), samples: 100, seed }
     verdict = tiny_verdict(source, effort)
     if not row.is_plain() {
-      expect (source, verdict is :safe_by_reasoning) == (source, false)
+      expect (source, verdict is :safe_by_reasoning(_)) == (source, false)
       continue
     }
 
@@ -211,12 +248,38 @@ test "only a plain row is safe by reasoning, and only if it can't be tested comp
     expected: Verdict = match tiny_verdict(twin, effort) {
       :always_traps => :always_traps
       :passed(:complete(bits), modes) => :passed(:complete(bits), modes)
-      :passed(:sampled(_, _), _) => :safe_by_reasoning
-      :safe_by_reasoning | :patched | :suspected | :accused(_, _) =>
+      :passed(:sampled(_, _), _) => :safe_by_reasoning(:both)
+      :safe_by_reasoning(_) | :patched | :suspected | :accused(_, _) =>
         panic("it's harmless, and isn't plain")
     }
 
     expect (source, verdict) == (source, expected)
+  }
+}
+
+test "with a hybrid monitor, reasoning only takes the place of samples of a harmless row" (
+  seed: Int,
+) {
+  set_time_limit(120s)
+  var rng = random.new(seed)
+  for _ in 0..5 {
+    row = model.random_mode_row(edit rng)
+    source = row.source("X")
+    effort = Effort { complete_bits: rng.below(8), samples: 100, seed }
+    verdict = tiny_verdict(source, effort, is_hybrid: true)
+
+    // The same row is judged by tests alone if it also names `level`, to no effect.
+    tested = tiny_verdict("{source.trim_end()}; let unused = level", effort, is_hybrid: true)
+    if verdict is :safe_by_reasoning(_) {
+      expect (source, tested is :passed(:sampled(_, _), _)) == (source, true)
+      expect (source, row.truth(is_hybrid: true)) == (source, :harmless)
+    } else {
+      expect (source, verdict) == (source, tested)
+    }
+
+    if verdict is :passed(:sampled(_, _), _) {
+      expect (source, source.contains("supervisor = ")) == (source, true)
+    }
   }
 }
 
@@ -225,7 +288,7 @@ test "no program can tell that it's a guest on a processor that was cleared" (se
   var rng = random.new(seed), rows = ""
   for number in 0..12 {
     source = model.random_row(edit rng).source("X{number}")
-    if tiny_verdict(source) is :always_traps | :passed(:complete(_), _) | :safe_by_reasoning {
+    if tiny_verdict(source) is :always_traps | :passed(:complete(_), _) | :safe_by_reasoning(_) {
       rows.add(source)
     }
   }

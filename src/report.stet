@@ -13,7 +13,7 @@ pub type Conclusion = can_host | cannot_host | unsettled
 pub fn conclude(verdicts: [Verdict]) -> Conclusion {
   // It's only a yes if every instruction was tested completely, is safe by reasoning or is patched.
   claim (result is :can_host) == every verdict in verdicts {
-    verdict is :always_traps | :passed(:complete(_), _) | :safe_by_reasoning | :patched
+    verdict is :always_traps | :passed(:complete(_), _) | :safe_by_reasoning(_) | :patched
   }
 
   claim (result is :cannot_host) == any verdict in verdicts { verdict is :accused(_, _) }
@@ -86,7 +86,7 @@ fn heading(processor: Processor) -> Text {
 
 fn summary(processor: Processor, verdict: Verdict) -> (Text, Text) {
   claim (result.0 == "tested completely") == (verdict is :always_traps | :passed(:complete(_), _))
-  claim (result.0 == "safe by reasoning") == (verdict is :safe_by_reasoning)
+  claim (result.0 == "safe by reasoning") == (verdict is :safe_by_reasoning(_))
   claim (result.0 == "patched") == (verdict is :patched)
   claim (result.0 == "only sampled") == (verdict is :passed(:sampled(_, _), _))
   claim (result.0 == "ACCUSED") == (verdict is :accused(_, _))
@@ -96,7 +96,9 @@ fn summary(processor: Processor, verdict: Verdict) -> (Text, Text) {
     :passed(:complete(_), :user_only) => ("tested completely", "passed every case in user mode")
     :passed(:complete(0), :both) => ("tested completely", "passed its only case")
     :passed(:complete(bits), :both) => ("tested completely", "passed all {case_count(bits)} cases")
-    :safe_by_reasoning => ("safe by reasoning", "names no privileged state")
+    :safe_by_reasoning(:both) => ("safe by reasoning", "names no privileged state")
+    :safe_by_reasoning(:user_only) =>
+      ("safe by reasoning", "names no privileged state but the mode")
     :patched => ("patched", "the monitor imitates it")
     :passed(:sampled(samples, bits), modes) => {
       scope = if modes is :user_only { " in user mode" } else { "" }
@@ -182,7 +184,7 @@ fn closing(processor: Processor, verdicts: [Verdict]) -> Text {
     (verdicts.count(verdict => verdict is :suspected), "suspected"),
     (verdicts.count(verdict => verdict is :passed(:sampled(_, _), _)), "only sampled"),
     (verdicts.count(verdict => verdict is :patched), "patched"),
-    (verdicts.count(verdict => verdict is :safe_by_reasoning), "safe by reasoning"),
+    (verdicts.count(verdict => verdict is :safe_by_reasoning(_)), "safe by reasoning"),
     (
       verdicts.count(verdict => verdict is :always_traps | :passed(:complete(_), _)),
       "tested completely",
