@@ -299,6 +299,40 @@ pub fn Circuit.cut_to(self, goal: Wire) -> Circuit {
   cut
 }
 
+// Returns a circuit with the same wires, which has all of this one's cases and maybe more, but
+// often needs far fewer input bits once it's cut. A wire that can only be 0 becomes a constant, and
+// one bit that's worked out from wider values, as `a == b` or `a >> 63` is, becomes an input.
+pub fn Circuit.loosened(self) -> Circuit {
+  var loose = Circuit { mask: @mask, input_count: @input_count }, possible = List<u64>()
+  for gate in @gates {
+    bits = @possible_bits(gate, possible)
+    reads_wider =
+      gate.sources().any(source => possible[source] > 1 and @known_value(source) is none)
+    _ = if bits == 0 {
+      loose.append(:constant(0))
+    } else if bits == 1 and reads_wider {
+      loose.input(1)
+    } else {
+      loose.append(gate)
+    }
+
+    possible.push(bits)
+  }
+
+  loose
+}
+
+// Returns a mask of the bits that a gate may set, given one for each earlier wire.
+fn Circuit.possible_bits(self, gate: Gate, possible: [u64]) -> u64 {
+  match gate {
+    :constant(value) => value
+    :input(_, bits) => largest(bits)
+    :binary(operator, x, y) =>
+      operator.possible_bits(possible[x], possible[y], @known_value(y), @mask)
+    :select(_, yes, no) => possible[yes] | possible[no]
+  }
+}
+
 pub fn Circuit.input_ids(self) -> Set<Size> {
   Set.of(@gates.filter_map(gate => if gate is :input(id, _) { id } else { none }))
 }

@@ -29,3 +29,17 @@ test "a cut keeps only what its goal needs" {
   expect cut.gates == [:input(1, 1), :input(2, 8), :binary(:add, 1, 1), :select(0, 2, 1)]
   expect cut.evaluate([0, 1, 21]).last() == 42
 }
+
+test "a loosened circuit reads one bit for a test of wide values, and none for what's always 0" {
+  var circuit = Circuit(255)
+  (x, y, zero) = (circuit.input(8), circuit.input(8), circuit.constant(0))
+  is_below = circuit.binary(:below, x, y)
+  opposite = circuit.negate(is_below)
+  masked = circuit.binary(:bit_and, x, zero)
+  sum = circuit.binary(:add, x, y)
+
+  loose = circuit.loosened()
+  expect loose.cut_to(opposite).gates == [:constant(0), :input(2, 1), :binary(:equal, 1, 0)]
+  expect loose.cut_to(masked).gates == [:constant(0)]
+  expect loose.cut_to(sum).gates == circuit.cut_to(sum).gates
+}

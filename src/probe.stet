@@ -201,7 +201,8 @@ fn reason(
 
 // False if a case escapes, or if it would take too much effort to rule that out.
 fn never_escapes(pair: Pair, effort: Effort) -> Bool {
-  escapes = pair.circuit.cut_to(pair.escapes)
+  var escapes = pair.circuit.cut_to(pair.escapes)
+  if not effort.covers(escapes) { escapes = escapes.loosened().cut_to(escapes.gates.size - 1) }
   effort.covers(escapes) and sweep.search(escapes, effort) is :clean(_)
 }
 

@@ -77,6 +77,44 @@ test hybrid_verdict_on {
   "X n | never | supervisor = n; a = a + b"                         => ".set supervisor 0; X 1; .show supervisor"
 }
 
+test "a wide row that sets the mode is cleared if it stays in user mode" {
+  row = each(
+    `never | if a == n { supervisor = 0 }`,
+    `never | if mem[a] { supervisor = 0 } else if supervisor { supervisor = n }`,
+    "never | supervisor = supervisor & mem[a]",
+    "never | supervisor = a * supervisor",
+    "never | supervisor = supervisor >> a",
+    "never | supervisor = a and not user",
+    "never | supervisor = a << 1",
+    "never | supervisor = a & ~1 | supervisor",
+    "user and f | supervisor = f",
+    "user and n & 1 | supervisor = n",
+    "user and a >> 63 | supervisor = a >> 63",
+    `a > n | if a > n { supervisor = 1 }`,
+  )
+
+  processor = description.parse("processor P\nword 64\nregister a, f:1\nX n | {row}; a = mem[n]")
+  expect judge(processor, Policy { is_hybrid: true }, 0, quick_effort)
+    == :safe_by_reasoning(:user_only)
+}
+
+test "one that may leave user mode is accused" {
+  row = each(
+    `never | if a == n { supervisor = 1 }`,
+    `never | supervisor = 1; if a { supervisor = 0 }`,
+    "never | supervisor = supervisor | mem[a]",
+    "never | supervisor = supervisor / a",
+    "never | supervisor = a << n",
+    "never | supervisor = a >> 63",
+    "user and n & 2 | supervisor = n",
+    "user and a >> 63 | supervisor = n >> 63",
+    "user and f | f = 1; supervisor = f",
+  )
+
+  processor = description.parse("processor P\nword 64\nregister a, f:1\nX n | {row}; a = mem[n]")
+  expect judge(processor, Policy { is_hybrid: true }, 0, quick_effort) is :accused(_, _)
+}
+
 test "a way into supervisor mode that samples miss isn't cleared by reasoning" {
   door = "a * 0x1234567 == 0x7654321987"
   row = each(

@@ -57,6 +57,19 @@ pub inline fn Operator.apply(self, x: u64, y: u64, mask: u64) -> u64 {
   }
 }
 
+// Returns a mask of the bits that the result may have, given one for each operand.
+pub fn Operator.possible_bits(self, x: u64, y: u64, known_y: u64?, mask: u64) -> u64 {
+  match self {
+    _ if x == 0 and y == 0 => @apply(0, 0, mask)
+    :bit_and => x & y
+    :bit_or | :bit_xor => x | y
+    :multiply | :both if x == 0 or y == 0 => 0
+    :shift_left | :shift_right | :remainder if x == 0 => 0
+    :shift_left | :shift_right if known_y is some(distance) => @apply(x, distance, mask)
+    else => if @is_test { 1 } else { mask }
+  }
+}
+
 // The machine, the circuit and their claims all share `apply`, so this says what it has to give in
 // plain arithmetic.
 pub proof fn operators_are_exact(bits: Bits, x: u64, y: u64) {
