@@ -303,8 +303,17 @@ pub fn Circuit.cut_to(self, goal: Wire) -> Circuit {
 // often needs far fewer input bits once it's cut. A wire that can only be 0 becomes a constant, and
 // one bit that's worked out from wider values, as `a == b` or `a >> 63` is, becomes an input.
 pub fn Circuit.loosened(self) -> Circuit {
+  claim every signals: Signals {
+    if @allows(signals) { result.allows(signals) }
+  }
+
   var loose = Circuit { mask: @mask, input_count: @input_count }, possible = List<u64>()
-  for gate in @gates {
+  for wire, gate in @gates {
+    invariant loose.mask == @mask and loose.gates.size == wire and possible.size == wire
+    invariant every signals: Signals {
+      if @allows(signals) { loose.allows(signals) and signals.are_within(possible) }
+    }
+
     bits = @possible_bits(gate, possible)
     reads_wider =
       gate.sources().any(source => possible[source] > 1 and @known_value(source) is none)
@@ -324,6 +333,12 @@ pub fn Circuit.loosened(self) -> Circuit {
 
 // Returns a mask of the bits that a gate may set, given one for each earlier wire.
 fn Circuit.possible_bits(self, gate: Gate, possible: [u64]) -> u64 {
+  claim every signals: Signals, value: u64 {
+    if @allows(signals) and signals.are_within(possible) and gate.gives(value, signals, @mask) {
+      word.is_within(value, result)
+    }
+  }
+
   match gate {
     :constant(value) => value
     :input(_, bits) => largest(bits)

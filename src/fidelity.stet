@@ -460,6 +460,21 @@ pub spec fn is_always_harmless(
   }
 }
 
+// True if a guest's trace escapes in none of those worlds.
+pub spec fn always_spares_host(
+  processor: Processor,
+  instruction: Instruction,
+  modes: Modes,
+) -> Bool {
+  every world: World {
+    if world.mask == processor.mask()
+        and is_covered(world, processor, instruction.sees_mapping(), modes)
+        and has_operands(world, instruction) {
+      not trace.escapes(processor, instruction.code, world)
+    }
+  }
+}
+
 pub proof fn traces_cover_every_state(
   processor: Processor,
   position: Int,

@@ -47,7 +47,7 @@ pub fn judge(processor: Processor, policy: Policy, instruction: Size, effort: Ef
     result is not :safe_by_reasoning(:both)
   }
 
-  claim if result is :safe_by_reasoning(_) {
+  claim if result is :safe_by_reasoning(:user_only) {
     processor.is_plain_but_for_mode(processor.instructions[instruction])
   }
 
@@ -133,6 +133,20 @@ fn investigate(processor: Processor, instruction: Size, modes: Modes, effort: Ef
     )
   }
 
+  // Reasoning shows that the traces are harmless. From there, the proof is the same.
+  spec row = processor.instructions[instruction]
+  prove if processor.is_plain(row) { monitor.is_safe_to_try(processor, instruction, modes) } by {
+    reasoning.plain_is_harmless(processor, row, modes)
+    fidelity.traces_cover_every_state(processor, instruction, row, modes)
+  }
+
+  prove if modes is :user_only and processor.is_plain_but_for_mode(row) and pair.never_escapes() {
+    monitor.is_safe_to_try(processor, instruction, modes)
+  } by {
+    reasoning.mode_is_no_secret(processor, row)
+    fidelity.traces_cover_every_state(processor, instruction, row, modes)
+  }
+
   // A trap rule usually reads far less than its effect does, so this is quick and settles much.
   passes_trap_rule = pair.circuit.cut_to(pair.passes_trap_rule)
 
@@ -192,7 +206,9 @@ fn reason(
   if processor.is_plain(row) { return :safe_by_reasoning(:both) }
 
   // A guest in user mode reads the true mode. But if it sets the mode, it sets the real one.
-  if modes is :user_only and processor.is_plain_but_for_mode(row) and never_escapes(pair, effort) {
+  if modes is :user_only
+      and processor.is_plain_but_for_mode(row)
+      and rules_out_escapes(pair, effort) {
     return :safe_by_reasoning(:user_only)
   }
 
@@ -200,7 +216,9 @@ fn reason(
 }
 
 // False if a case escapes, or if it would take too much effort to rule that out.
-fn never_escapes(pair: Pair, effort: Effort) -> Bool {
+fn rules_out_escapes(pair: Pair, effort: Effort) -> Bool {
+  claim if result { pair.never_escapes() }
+
   var escapes = pair.circuit.cut_to(pair.escapes)
   if not effort.covers(escapes) { escapes = escapes.loosened().cut_to(escapes.gates.size - 1) }
   effort.covers(escapes) and sweep.search(escapes, effort) is :clean(_)

@@ -147,6 +147,11 @@ pub spec fn spares_host(processor: Processor, world: World, guest: Trace) -> Boo
   }
 }
 
+pub spec fn escapes(processor: Processor, code: [Op], world: World) -> Bool {
+  guest = at_end(processor, code, world, :any_host)
+  not guest.traps and not spares_host(processor, world, guest)
+}
+
 pub spec fn is_harmless(processor: Processor, code: [Op], world: World) -> Bool {
   guest = at_end(processor, code, world, :any_host)
   guest.traps

@@ -13,6 +13,9 @@ pub fn largest(bits: Bits) -> u64 {
 // True for 1, 3, 7, 15 and so on.
 pub fn is_mask(number: u64) -> Bool { number != 0 and number & (number +% 1) == 0 }
 
+// True if `value` has no bit that `bits` lacks.
+pub spec fn is_within(value: u64, bits: u64) -> Bool { value & bits == value }
+
 // A test gives 1 or 0. `both` and `either` count any number but 0 as true.
 pub table Operator | is_test: Bool {
   add              | false
@@ -59,6 +62,17 @@ pub inline fn Operator.apply(self, x: u64, y: u64, mask: u64) -> u64 {
 
 // Returns a mask of the bits that the result may have, given one for each operand.
 pub fn Operator.possible_bits(self, x: u64, y: u64, known_y: u64?, mask: u64) -> u64 {
+  claim every left: u64, right: u64 {
+    if is_mask(mask)
+        and left <= mask
+        and right <= mask
+        and is_within(left, x)
+        and is_within(right, y)
+        and (known_y else right) == right {
+      is_within(@apply(left, right, mask), result)
+    }
+  }
+
   match self {
     _ if x == 0 and y == 0 => @apply(0, 0, mask)
     :bit_and => x & y

@@ -31,6 +31,11 @@ proof fn cut_keeps_every_case(cut: Circuit, whole: Circuit, kept: [Wire]) {
   }
 }
 
+// True if none of the first wires sets a bit that its mask in `possible` lacks.
+spec fn Signals.are_within(self, possible: [u64]) -> Bool {
+  every wire, bits in possible { word.is_within(@on(wire), bits) }
+}
+
 // A constant can move from the root of a sum to its offset.
 proof fn offsets_add_up(operator: Operator, root: u64, step: u64, offset: u64, mask: u64) {
   require is_mask(mask), operator is :add | :subtract

@@ -138,3 +138,33 @@ proof fn clean_pair_is_harmless(
     circuit.every_world_has_a_run(pair.circuit, world)
   }
 }
+
+proof fn every_escape_has_a_case(
+  pair: Pair,
+  processor: Processor,
+  instruction: Instruction,
+  modes: Modes,
+) {
+  require pair.circuit.mask == processor.mask()
+  require every run: Run {
+    if pair.circuit.follows(run)
+        and is_covered(run.world, processor, instruction.sees_mapping(), modes)
+        and has_operands(run.world, instruction)
+        and not run.is_set(pair.escapes) {
+      not trace.escapes(processor, instruction.code, run.world)
+    }
+  }
+
+  claim if pair.never_escapes() { fidelity.always_spares_host(processor, instruction, modes) }
+
+  prove every world: World {
+    if pair.never_escapes()
+        and world.mask == processor.mask()
+        and is_covered(world, processor, instruction.sees_mapping(), modes)
+        and has_operands(world, instruction) {
+      not trace.escapes(processor, instruction.code, world)
+    }
+  } by {
+    circuit.every_world_has_a_run(pair.circuit, world)
+  }
+}
