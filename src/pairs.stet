@@ -124,11 +124,6 @@ pub fn build(processor: Processor, instruction: Instruction, modes: Modes) -> Pa
         and not run.is_set(escapes) {
       not trace.escapes(processor, instruction.code, run.world)
     }
-  } by {
-    trace.blank_host_is_typical(processor, instruction.code, run.world, instruction.code.size)
-    prove is_ready(run, operands, real, window, processor, :blank_host)
-    prove is_ready(run, operands, real, window, processor, :any_host)
-    prove guest.shows(run, trace.at_end(processor, instruction.code, run.world, :any_host))
   }
 
   Builder { circuit, contents, .. } = take builder

@@ -133,7 +133,7 @@ fn investigate(processor: Processor, instruction: Size, modes: Modes, effort: Ef
     )
   }
 
-  // Reasoning shows that the traces are harmless. From there, the proof is the same.
+  // Reasoning shows that the traces are harmless. From there, the proof is that of a complete test.
   spec row = processor.instructions[instruction]
   prove if processor.is_plain(row) { monitor.is_safe_to_try(processor, instruction, modes) } by {
     reasoning.plain_is_harmless(processor, row, modes)
