@@ -16,12 +16,14 @@ code=0
 [ "$code" = 1 ]
 grep -q 'Instructions: 500 accused, 500 only sampled, 500 safe by reasoning.$' out
 
-# Both plans for it patch a thousand instructions, and work.
+# Both plans for it work, and each has one list of patches. The hybrid one leaves out the rows that
+# name only the mode.
 "$PROGRAM" plan wide.cpu --samples 1000 > plan
-for kind in Usual Hybrid; do
-  "$PROGRAM" probe wide.cpu --samples 1000 $(sed -n "s/^$kind monitor: //p" plan) > out
-  grep -q 'Instructions: 1000 patched, 500 safe by reasoning.$' out
-done
+[ "$(grep -o -e --patch plan | wc -l)" -eq 2 ]
+"$PROGRAM" probe wide.cpu --samples 1000 $(sed -n 's/^Usual monitor: //p' plan) > out
+grep -q 'Instructions: 1000 patched, 500 safe by reasoning.$' out
+"$PROGRAM" probe wide.cpu --samples 1000 $(sed -n 's/^Hybrid monitor: //p' plan) > out
+grep -q 'Instructions: 500 patched, 1000 safe by reasoning.$' out
 
 # 2^32 cases each. Only the largest value of `a` misbehaves.
 cat > needle.cpu <<'TABLE'
@@ -52,6 +54,11 @@ awk 'BEGIN {
 }' > block.cpu
 timeout 60 "$PROGRAM" probe block.cpu --samples 1000000000000 > out
 grep -q 'Instructions: 1 safe by reasoning.$' out
+
+# Nor is it sampled in user mode if it also leaves supervisor mode, for some values.
+printf 'if a < b { supervisor = 0 }' >> block.cpu
+timeout 60 "$PROGRAM" probe block.cpu --hybrid --samples 1000000000000 > out
+grep -q 'MOVE  safe by reasoning  names no privileged state but the mode$' out
 
 # A program of 200,000 steps.
 awk 'BEGIN { for (i = 0; i < 100000; i++) print ".set phys[" i "] " i "\nADD7 " i; print ".show a" }' > long.prog
