@@ -74,7 +74,7 @@ relocated, and has the monitor's control registers.
 | Verdict | Meaning |
 |-|-|
 | tested completely | It passed every case, or its trap rule catches a guest in every case. |
-| safe by reasoning | Its row is plain, so it can't misbehave. It had too many cases to test completely, and wasn't sampled. |
+| safe by reasoning | What its row names shows that it can't misbehave, as below. It had too many cases to test completely. |
 | patched | The monitor imitates it, so it wasn't tested. |
 | only sampled | It passed the cases that were drawn, and might fail another. |
 | suspected | It can reach the host's own state, but no program was found that shows a difference. |
@@ -87,13 +87,25 @@ A row is *plain* if neither its trap rule nor its effect names `supervisor`, `us
 `phys` or a control register, even in a branch that can't be taken. It may use `mem`, operands and
 ordinary registers, and trap on them. The monitor makes all of those look just as they do natively.
 Unless it's patched, a plain row is tested completely if it can be, and is otherwise safe by
-reasoning. No other row gets that verdict, so a harmless one that names privileged state, such as
-`a = a + base - base`, can still be only sampled.
+reasoning, with no samples. Without `--hybrid`, no other row gets that verdict, so a harmless one that
+names privileged state, such as `a = a + base - base`, can still be only sampled.
 
 An instruction is *cleared* if it's tested completely or safe by reasoning. With `--hybrid`, an
 unpatched one that's cleared anyway keeps its line. Any other is judged again, only on the states
-where the guest believes it's in user mode, and the reason for a pass ends with "in user mode". Give
-`run` the same options to replay an accusation.
+where the guest believes it's in user mode, and the reason for passing a test ends with "in user
+mode". Give `run` the same options to replay an accusation.
+
+In those states the guest is right about its mode. So with `--hybrid`, a row that's plain but for
+`supervisor` and `user`, such as `RESUME n | never | supervisor = 0; pc = n`, is tested completely in
+user mode if it can be. Otherwise it's safe by reasoning, as it "names no privileged state but the
+mode", and isn't sampled in user mode. That has two limits:
+- A row that also names `base`, `bound`, `phys` or a control register is tested or sampled, even if
+  that's inside `if supervisor { … }`. So Kestrel's POPFLAGS would be only sampled at 64 bits.
+- A row that sets the mode has to be shown to trap or stay in user mode, since `supervisor = 1` would
+  hand a guest the real processor. That's shown if the values that decide it have at most
+  `--complete-bits`, and at any width for forms such as `if a == 0 { supervisor = 0 }`,
+  `if supervisor { supervisor = a }` and `supervisor = supervisor & a`. Where it isn't, the row is
+  tested or sampled, so a harmless one such as `supervisor = a - a` can still be only sampled.
 
 On four cores, 32 bits take about a second for a simple instruction, and 10 to 20 for one that divides
 or uses many words of memory. Each bit fewer halves that.
@@ -145,7 +157,8 @@ Proved:
   program then runs alike is only tested.
 - "Safe by reasoning" misses nothing either: all of that is just as true of an instruction that gets it,
   and of one that's patched.
-- A row that's found to be plain is never only sampled, and no other row is safe by reasoning.
+- A row that's found to be plain is never only sampled. Any other is only safe by reasoning under the
+  hybrid monitor, and only if it's found to name no privileged state but the mode.
 - Each of the labels "tested completely", "safe by reasoning", "patched", "only sampled" and
   "ACCUSED" is chosen for just its verdict, and just the patched instructions get "patched". The
   conclusion is yes, and `probe` chooses exit code 0, only if every instruction is cleared or patched,
@@ -175,7 +188,10 @@ Only tested:
   is compared with the plain machine on random cases. Where cases are sampled, a faulty instruction
   can still be "suspected" or "only sampled".
 - That the rows found to be plain are just those whose text names no privileged state, and that one
-  is tested completely whenever it can be. Both are tried on random rows.
+  is tested completely whenever it can be. Both are tried on random rows, and so is the same for rows
+  that name only the mode.
+- That `--hybrid` does clear a row that names only the mode. Random ones that don't set it have to be
+  cleared, and so do examples that set it harmlessly.
 - That `--hybrid` keeps the line of an instruction that's cleared anyway, and that its accusations
   begin with `.set supervisor 0`. Its verdicts on random rows are compared with the model's in user
   mode.
