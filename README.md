@@ -146,25 +146,27 @@ visible results are what it shows, and which of its instructions trap.
 
 ## What's proved and what's tested
 The proofs are about a table once it has been read, and about calls that finish without a panic.
-They take `execute` in src/machine.stet as the meaning of an instruction, and src/monitor.stet as
-the monitor. They hold under either monitor, with any patches.
+They take three things as given: what an instruction does (src/machine.stet), what the monitor does
+(src/monitor.stet), and how a program's two runs are carried out (src/trial.stet). They hold under
+either monitor, with any patches.
 
 Proved:
 - "Tested completely" misses nothing. In every state, with any operands, wherever the guest is loaded
   and whatever the monitor's memory holds, the instruction leaves a guest just as it leaves the
   native machine, and doesn't reach the host's own state. That's at every word size, with the
-  monitor's control registers as the table gives them. It's about one instruction, so that a whole
-  program then runs alike is only tested.
+  monitor's control registers as the table gives them. The proof covers one instruction at a time.
+  Whole programs on a cleared processor are only tested.
 - "Safe by reasoning" misses nothing either: all of that is just as true of an instruction that gets it,
   and of one that's patched.
-- A row that's found to be plain is never only sampled. Any other is only safe by reasoning under the
-  hybrid monitor, and only if it's found to name no privileged state but the mode.
+- A row that's found to be plain is never "only sampled". Any other row can be "safe by reasoning"
+  only with `--hybrid`, and only if it's found to name no privileged state but the mode.
 - Each of the labels "tested completely", "safe by reasoning", "patched", "only sampled" and
   "ACCUSED" is chosen for just its verdict, and just the patched instructions get "patched". The
   conclusion is yes, and `probe` chooses exit code 0, only if every instruction is cleared or patched,
   so that none misbehaves in any state.
-- A plan works: with its monitor and the same effort, `probe` chooses exit code 0. It has the verdicts
-  that `probe` and `probe --hybrid` give, and patches just the instructions that they don't clear.
+- A plan works: with its monitor, and the same `--complete-bits`, `--samples` and `--seed`, `probe`
+  chooses exit code 0. The plan has the verdicts that `probe` and `probe --hybrid` give, and patches
+  just the instructions that they don't clear. Some of those may be harmless.
 - An instruction that traps in every user state is never accused. A program made only of such
   instructions shows the same results both ways.
 - An accusation's program uses no instruction but the accused one, and never sets or shows the
@@ -191,7 +193,7 @@ Only tested:
   is tested completely whenever it can be. Both are tried on random rows, and so is the same for rows
   that name only the mode.
 - That `--hybrid` does clear a row that names only the mode. Random ones that don't set it have to be
-  cleared, and so do examples that set it harmlessly.
+  cleared, and so do some examples that set it harmlessly. Not every harmless one is.
 - That `--hybrid` keeps the line of an instruction that's cleared anyway, and that its accusations
   begin with `.set supervisor 0`. Its verdicts on random rows are compared with the model's in user
   mode.
@@ -199,7 +201,7 @@ Only tested:
   tables are given back to `probe`.
 - Reading a table, and what its rows do. Random rows with every operator are compared with the
   model at word sizes from 2 to 62, and rows with slips have to be refused with their line.
-- Reading and printing programs. Those printed for random accusations are read back and run.
+- Reading, running and printing programs. Those printed for random accusations are read back and run.
 - The charge beside "ACCUSED", and the states that explain it. On random rows and states, they're
   compared with what the guest really did. The model replays random accusations, to check that the
   mapping is only said to be bypassed if the call shown uses a `phys` word.
