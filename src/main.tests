@@ -1032,3 +1032,63 @@ test "a row that names the mode is still tested completely if it can be, or patc
       == CommandResult { stdout }
   })
 }
+
+test "a row after a comment that ends with a lone CR is judged" with scenarios {
+  with_tool(() => {
+    write_file(
+      "rook.cpu",
+      "processor Rook\nword 8\nregister a\nINC | never | a = a + 1 # count\rGETMODE | never | a = supervisor\n",
+    )
+    stdout = """
+      Rook: 8-bit words, 2 instructions
+
+        INC      tested completely  passed all 256 cases
+        GETMODE  ACCUSED            leaks the mode
+
+      == GETMODE leaks the mode
+
+        In two states that differ only in the mode:
+          supervisor mode  gives a = 1
+          user mode        gives a = 0
+
+                 #  native  guest
+        GETMODE  #                 ran without the monitor
+        .show a  #  1       0      <-- the runs part ways
+
+      No, Rook can't host a guest. Instructions: 1 accused, 1 tested completely.
+
+      """
+    expect run_command("probe rook.cpu") == CommandResult { exit_code: 1, stdout }
+  })
+}
+
+test "a table and a program whose lines end with CR are run" with scenarios {
+  with_tool(() => {
+    write_file(
+      "jay.cpu",
+      "# An old table\rprocessor Jay\rword 8\rregister a\rcontrol ie:1 = 1\rCLI | never | if supervisor \{ ie = 0 }\r",
+    )
+    write_file("quiet.prog", "# Turn interrupts off.\r.set ie 1\rCLI\r.show ie\r")
+    stdout = """
+                   #  native  guest
+        .set ie 1  #
+        CLI        #                 ran without the monitor
+        .show ie   #  0       1      <-- the runs part ways
+
+      The runs differ.
+
+      """
+    expect run_command("run jay.cpu quiet.prog") == CommandResult { exit_code: 1, stdout }
+  })
+}
+
+test "each kind of line ending counts once toward a mistake's line" with scenarios {
+  with_tool(() => {
+    write_file(
+      "slip.cpu",
+      "processor Slip\r\nword 8\r\r# registers\rregister a\nINC | never | a = b + 1\r\n",
+    )
+    expect run_command("probe slip.cpu")
+      == CommandResult { exit_code: 2, stderr: "canhost: slip.cpu:6: nothing is named `b`\n" }
+  })
+}
