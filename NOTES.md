@@ -34,6 +34,7 @@ The owner has settled these:
 6. Under any options that get a "Yes", no state makes an instruction misbehave or reach the host's
    own state, wherever the guest is loaded.
 7. A plan works: with its options and the same effort, `probe` says "Yes".
+8. Changing a file's line endings among LF, CRLF and CR never changes an answer.
 
 ## Other rules
 - A row is plain if it names no privileged state. Unless it's patched, one that can be tested

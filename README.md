@@ -133,6 +133,7 @@ runs agree, and 1 if they differ. `plan` exits with 0 unless its input is bad.
 - The operators, from loosest to tightest, are `or`, `and`, `not`, `== != < <= > >=`, `|`, `^`, `&`,
   `<< >>`, `+ -`, `* / %`, and the prefixes `-` and `~`. In a trap rule, put a `|` in parentheses.
 - Arithmetic is unsigned, and wraps at the word size. Numbers may begin with `0x`, `0o` or `0b`.
+- LF, CRLF and a lone CR each end one line, in a table or a program.
 
 ## Programs
 Each line is an instruction with its operands, such as `SETMAP 16, 8`, or one of these. A program's
@@ -202,6 +203,7 @@ Only tested:
 - Reading a table, and what its rows do. Random rows with every operator are compared with the
   model at word sizes from 2 to 62, and rows with slips have to be refused with their line.
 - Reading, running and printing programs. Those printed for random accusations are read back and run.
+- That line endings make no difference. Tables and programs are read with random ones.
 - The charge beside "ACCUSED", and the states that explain it. On random rows and states, they're
   compared with what the guest really did. The model replays random accusations, to check that the
   mapping is only said to be bypassed if the call shown uses a `phys` word.

@@ -1,13 +1,13 @@
 // Reads the table that describes a processor. README.md has the format.
 import ./effect
-import ./line { Line, Mistake }
+import ./line { Line, Mistake, split_lines }
 import ./processor { Instruction, Operand, Processor, Register, built_in_registers }
 import ./word { Bits }
 
 pub fn parse(text: Str) -> Processor fails Mistake {
   var name: Text? = none, parsed: Processor? = none
   var mnemonics = Set<Text>()
-  lines = text.lines()
+  lines = split_lines(text)
   for index, row in lines {
     var line = Line(index + 1, row)
     if line.is_done() { continue }

@@ -8,6 +8,11 @@ pub type Line { number: Int, input: scan.Scanner }
 
 const name_bytes = ascii_set_where(c => c is 'a'..='z' | 'A'..='Z' | '0'..='9' | '_')
 
+// Splits a table or a program into lines. LF, CRLF and a lone CR each end one.
+pub fn split_lines(text: Str) -> List<Text> {
+  text.replace("\r\n", "\n").replace("\r", "\n").lines().map(line => Text(line))
+}
+
 pub fn Line.new(number: Int, text: Str) -> Line {
   Line { number, input: scan.new(text.cut('#').0) }
 }

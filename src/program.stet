@@ -1,5 +1,5 @@
 // Programs, and their text. A program is a straight list of steps.
-import ./line { Line, Mistake }
+import ./line { Line, Mistake, split_lines }
 import ./machine { Call, Place }
 import ./monitor { Layout }
 import ./processor { Processor }
@@ -18,7 +18,7 @@ pub spec fn Program.stays_in_guest(self) -> Bool {
 
 pub fn parse(processor: Processor, text: Str) -> Program fails Mistake {
   var program = Program { layout: Layout.usual(processor), steps: [] }, is_first = true
-  for index, row in text.lines() {
+  for index, row in split_lines(text) {
     var line = Line(index + 1, row)
     if line.is_done() { continue }
 
