@@ -1,12 +1,7 @@
 # Notes
 
 ## Open questions about the spec
-- **Is it right that a row that may enter supervisor mode isn't cleared by reasoning?** The ticket
-  "Under the hybrid monitor, the mode is no secret" asks that naming the mode no longer keep a row
-  from being "safe by reasoning". But `supervisor = 1` names only the mode, and lets a guest take
-  over the real processor, so clearing it would break rules 3 and 6. Those win: a row is only cleared
-  this way once it's shown that a call in user mode always traps or ends in user mode. Any other is
-  tested or sampled, even a harmless one for which that can't be shown.
+None.
 
 The owner has settled these:
 - **Privileged state includes control registers,** such as an interrupt switch. If a table declares
@@ -16,6 +11,9 @@ The owner has settled these:
   is "Maybe" even if a longer program would show a difference.
 - **Reasoning may clear an instruction, but it isn't a test.** It has its own verdict, "safe by
   reasoning".
+- **A row that may enter supervisor mode from user mode is never cleared by reasoning,** though it
+  names only the mode. It has to be shown that a call in user mode always traps or ends in user mode.
+  Any other row is tested or sampled, even a harmless one for which that can't be shown.
 - **Programs have `.set` and `.show`,** which stand for the operator's console, since a table needn't
   have instructions that load or print anything.
 
