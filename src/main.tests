@@ -1092,3 +1092,58 @@ test "each kind of line ending counts once toward a mistake's line" with scenari
       == CommandResult { exit_code: 2, stderr: "canhost: slip.cpu:6: nothing is named `b`\n" }
   })
 }
+
+test "a return from an interrupt is cleared by reasoning, though it reads memory" with scenarios {
+  with_tool(() => {
+    registers = List.filled_by(32, i => "r{i}").join(", ")
+    restores = List.filled_by(32, i => "r{i} = mem[sp + {i + 1}]").join("; ")
+    rows = """
+      processor Tern
+      word 64
+      register sp, pc, flags:8
+      register {registers}
+      RETURN | user and flags >= 128 | supervisor = flags >> 7; pc = mem[sp]
+      RETBIT | user and flags & 128 | supervisor = flags >> 7; pc = mem[sp]
+      RETTO n:4 | user and n > 0 | supervisor = n; pc = mem[sp]
+      RESTORE | user and mem[sp] & 1 | supervisor = mem[sp]; {restores}
+      """
+    write_file("tern.cpu", rows)
+    stdout = """
+      Tern: 64-bit words, 4 instructions, hybrid monitor
+
+        RETURN   safe by reasoning  names no privileged state but the mode
+        RETBIT   safe by reasoning  names no privileged state but the mode
+        RETTO    safe by reasoning  names no privileged state but the mode
+        RESTORE  safe by reasoning  names no privileged state but the mode
+
+      Yes, Tern can host a guest. Instructions: 4 safe by reasoning.
+
+      """
+    expect run_command("probe tern.cpu --hybrid --samples 1000") == CommandResult { stdout }
+  })
+}
+
+test "the hybrid plan only patches a return that can enter supervisor mode" with scenarios {
+  with_tool(() => {
+    rows = """
+      processor Tern
+      word 64
+      register sp, pc, flags:8
+      RETURN | user and flags >= 128 | supervisor = flags >> 7; pc = mem[sp]
+      RETLAX | user and flags > 128 | supervisor = flags >> 7; pc = mem[sp]
+      """
+    write_file("tern.cpu", rows)
+    stdout = """
+      Tern: 64-bit words, 2 instructions
+
+                usual monitor  hybrid monitor
+        RETURN  ACCUSED        safe by reasoning
+        RETLAX  ACCUSED        ACCUSED
+
+      Usual monitor: --patch RETURN,RETLAX
+      Hybrid monitor: --hybrid --patch RETLAX
+
+      """
+    expect run_command("plan tern.cpu") == CommandResult { stdout }
+  })
+}
