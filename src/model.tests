@@ -176,9 +176,15 @@ fn random_space(edit rng: Rng) -> Space {
 }
 
 pub fn Row.source(self, name: Str) -> Text {
-  rule = @rule.source()
-  "{name} n:1 | {if rule.has('|') { "({rule})" } else { rule }} | {actions_source(@actions)}\n"
+  "{name} n:1 | {@rule_source()} | {@effect_source()}\n"
 }
+
+pub fn Row.rule_source(self) -> Text {
+  rule = @rule.source()
+  if rule.has('|') { "({rule})" } else { rule }
+}
+
+pub fn Row.effect_source(self) -> Text { actions_source(@actions) }
 
 // True if the row's text has none of the words for privileged state.
 pub fn Row.is_plain(self) -> Bool {

@@ -98,6 +98,51 @@ test "a wide row that sets the mode is cleared if it stays in user mode" {
     == :safe_by_reasoning(:user_only)
 }
 
+// Surrounds an effect with plain statements that have no bearing on the mode. None of those in
+// front stores a word, since the effect might read it.
+fn with_unrelated_work(effect: Str, edit rng: random.Rng) -> Text {
+  loads: List<Str> = ["p = mem[a + #]", "q = mem[p]", "p = p + mem[#]", `if q { p = mem[q - #] }`]
+  work = loads + ["mem[p + #] = q", "mem[a] = mem[q]", "a = mem[a] + #"]
+  before = List.filled_by(rng.below(4), i => loads[rng.below(loads.size)].replace("#", "{i}"))
+  after = List.filled_by(rng.below(40), i => work[rng.below(work.size)].replace("#", "{i}"))
+  (before + [Text(effect)] + after).join("; ")
+}
+
+fn is_cleared_by_hybrid(word: Int, row: Str, complete_bits: Int) -> Bool {
+  processor = description.parse("processor P\nword {word}\nregister a:4, p, q\n{row}")
+  effort = Effort { complete_bits, samples: 100, seed: 0 }
+  judge(processor, Policy { is_hybrid: true }, 0, effort).allows_hosting()
+}
+
+test "unrelated plain statements don't keep a row that sets the mode from being cleared" (
+  seed: Int,
+) {
+  set_time_limit(120s)
+  var rng = random.new(seed)
+  for (word, rule, effect) in [
+    (64, "user and a >= 8", "supervisor = a >> 3"),
+    (64, "user and mem[a] & 1", "supervisor = mem[a]"),
+    (64, "never", `if mem[n] == n { supervisor = 0 }`),
+    (12, "user and mem[n] >= 0x800", "supervisor = mem[n] >> 11"),
+    (12, "never", `let f = mem[n]; if f < 0x800 { supervisor = f >> 11 }`),
+    (12, "never", `mem[q] = p; let f = mem[n]; if f < 0x800 { supervisor = f >> 11 }`),
+  ] {
+    row = "X n | {rule} | {with_unrelated_work(effect, edit rng)}"
+    expect (row, is_cleared_by_hybrid(word, row, 12)) == (row, true)
+  }
+}
+
+test "nor do they change whether a random one is cleared" (seed: Int) {
+  set_time_limit(120s)
+  var rng = random.new(seed)
+  for _ in 0..5 {
+    (word, bare) = (rng.between(9, 64), model.random_mode_row(edit rng))
+    row = "X n:1 | {bare.rule_source()} | {with_unrelated_work(bare.effect_source(), edit rng)}"
+    expect (row, is_cleared_by_hybrid(word, row, 8))
+      == (row, is_cleared_by_hybrid(word, bare.source("X"), 8))
+  }
+}
+
 test "one that may leave user mode is accused" {
   row = each(
     `never | if a == n { supervisor = 1 }`,
