@@ -106,6 +106,9 @@ mode", and isn't sampled in user mode. That has two limits:
   `--complete-bits`, and at any width for forms such as `if a == 0 { supervisor = 0 }`,
   `if supervisor { supervisor = a }` and `supervisor = supervisor & a`. Where it isn't, the row is
   tested or sampled, so a harmless one such as `supervisor = a - a` can still be only sampled.
+  Plain statements that have no bearing on the mode don't count, however much memory they use. But
+  other accesses can count if the row only stays in user mode because an address is bad, or because
+  two addresses that are worked out differently lead to the same word.
 
 On four cores, 32 bits take about a second for a simple instruction, and 10 to 20 for one that divides
 or uses many words of memory. Each bit fewer halves that.
@@ -194,7 +197,8 @@ Only tested:
   is tested completely whenever it can be. Both are tried on random rows, and so is the same for rows
   that name only the mode.
 - That `--hybrid` does clear a row that names only the mode. Random ones that don't set it have to be
-  cleared, and so do some examples that set it harmlessly. Not every harmless one is.
+  cleared, and so do some examples that set it harmlessly. Not every harmless one is. Both kinds are
+  tried with unrelated loads and stores around them.
 - That `--hybrid` keeps the line of an instruction that's cleared anyway, and that its accusations
   begin with `.set supervisor 0`. Its verdicts on random rows are compared with the model's in user
   mode.

@@ -331,6 +331,19 @@ pub fn Circuit.loosened(self) -> Circuit {
   loose
 }
 
+// Returns a circuit with the same wires, in which each of `freed` is an input that's a word wide.
+// So it has all of this one's cases, and maybe more.
+pub fn Circuit.with_inputs_at(self, freed: [Wire], word: Bits) -> Circuit {
+  require largest(word) == @mask
+  claim every signals: Signals {
+    if @allows(signals) { result.allows(signals) }
+  }
+
+  var gates = copy @gates
+  for position, wire in freed { gates[wire] = :input(@input_count + position, word) }
+  Circuit { mask: @mask, gates, input_count: @input_count + freed.size }
+}
+
 // Returns a mask of the bits that a gate may set, given one for each earlier wire.
 fn Circuit.possible_bits(self, gate: Gate, possible: [u64]) -> u64 {
   claim every signals: Signals, value: u64 {

@@ -14,8 +14,8 @@ import ./trace { Host, Trace }
 import ./word { Operator, largest }
 import ./world { Run, World, has_operands, is_covered }
 
-// Each of the last three wires is a question, whose answer is yes in the cases where it isn't 0.
-// `diverges` takes the monitor's memory to be zeros, as it is when a program starts. The other two
+// Each of the last four wires is a question, whose answer is yes in the cases where it isn't 0.
+// `diverges` takes the monitor's memory to be zeros, as it is when a program starts. The others
 // let it hold anything.
 pub data Pair {
   circuit: Circuit,
@@ -23,9 +23,11 @@ pub data Pair {
   registers: List<Wire>,  // The native state.
   operands: List<Wire>,
   contents: List<Content>,
+  words_read: List<Wire>,  // What each load gives, unless the instruction surely stored that word.
   passes_trap_rule: Wire,  // The trap rule lets a guest run it.
   diverges: Wire,          // The guest ends up in a different state from the native machine.
   escapes: Wire,           // It changes a real privileged register, or uses the monitor's memory.
+  may_escape: Wire,        // It escapes, or would if it didn't trap for a bad address.
 }
 
 // True if no case gets past the trap rule, or if none diverges and none escapes.
@@ -34,7 +36,9 @@ pub spec fn Pair.is_clean(self) -> Bool {
     or (@circuit.is_always_zero(@diverges) and @circuit.is_always_zero(@escapes))
 }
 
-pub spec fn Pair.never_escapes(self) -> Bool { @circuit.is_always_zero(@escapes) }
+pub spec fn Pair.never_escapes(self) -> Bool {
+  @circuit.is_always_zero(@escapes) or @circuit.is_always_zero(@may_escape)
+}
 
 // What a cell held before the instruction.
 pub data Content { cell: Wire, value: Wire }
@@ -51,7 +55,12 @@ data Side {
   strays: Wire,  // It used the monitor's memory.
 }
 
-type Builder { processor: read Processor, circuit: Circuit, contents: List<Content> = [] }
+type Builder {
+  processor: read Processor,
+  circuit: Circuit,
+  contents: List<Content> = [],
+  words_read: List<Wire> = [],
+}
   claim @circuit.mask == @processor.mask()
   claim every run: Run {
     if @circuit.follows(run) {
@@ -91,6 +100,7 @@ pub fn build(processor: Processor, instruction: Instruction, modes: Modes) -> Pa
   harms_host = builder.harms_host(guest, real)
   escapes = builder.unless_it_traps(guest, harms_host)
   passes_trap_rule = builder.circuit.negate(guest.traps_by_rule)
+  may_escape = builder.gate(:both, passes_trap_rule, harms_host)
   prove every run: Run {
     if builder.follows(run)
         and is_covered(run.world, processor, instruction.sees_mapping(), modes)
@@ -121,21 +131,30 @@ pub fn build(processor: Processor, instruction: Instruction, modes: Modes) -> Pa
     if builder.follows(run)
         and is_covered(run.world, processor, instruction.sees_mapping(), modes)
         and has_operands(run.world, instruction)
-        and not run.is_set(escapes) {
+        and not (run.is_set(escapes) and run.is_set(may_escape)) {
       not trace.escapes(processor, instruction.code, run.world)
     }
+  } by {
+    trace.blank_host_is_typical(processor, instruction.code, run.world, instruction.code.size)
+    prove is_ready(run, operands, real, window, processor, :blank_host)
+    prove is_ready(run, operands, real, window, processor, :any_host)
+    hosted = trace.at_end(processor, instruction.code, run.world, :any_host)
+    prove guest.shows(run, hosted)
+    prove hosted.traps or not run.is_set(harms_host)
   }
 
-  Builder { circuit, contents, .. } = take builder
+  Builder { circuit, contents, words_read, .. } = take builder
   pair = Pair {
     circuit,
     origin,
     registers,
     operands,
     contents,
+    words_read,
     passes_trap_rule,
     diverges,
     escapes,
+    may_escape,
   }
 
   proof clean_pair_is_harmless(pair, processor, instruction, modes)
@@ -474,6 +493,7 @@ fn Builder.load(
     value = @circuit.select(wrote_it, store.value, value)
   }
 
+  if covered_by is none { @words_read.push(value) }
   value
 }
 

@@ -1,5 +1,6 @@
 // Reaches a verdict on an instruction.
 import ./accusation { Accusation }
+import ./circuit { Circuit }
 import ./diagnosis { Diagnosis }
 import ./fidelity
 import ./monitor { Policy }
@@ -9,6 +10,7 @@ import ./reasoning
 import ./sweep { Coverage, Effort }
 import ./trial
 import ./witness { Scene }
+import ./word { Bits }
 
 pub type Verdict =
   | always_traps  // No guest can run it, which was tested completely.
@@ -208,7 +210,7 @@ fn reason(
   // A guest in user mode reads the true mode. But if it sets the mode, it sets the real one.
   if modes is :user_only
       and processor.is_plain_but_for_mode(row)
-      and rules_out_escapes(pair, effort) {
+      and rules_out_escapes(pair, processor.word, effort) {
     return :safe_by_reasoning(:user_only)
   }
 
@@ -216,12 +218,30 @@ fn reason(
 }
 
 // False if a case escapes, or if it would take too much effort to rule that out.
-fn rules_out_escapes(pair: Pair, effort: Effort) -> Bool {
+fn rules_out_escapes(pair: Pair, word: Bits, effort: Effort) -> Bool {
   claim if result { pair.never_escapes() }
 
-  var escapes = pair.circuit.cut_to(pair.escapes)
-  if not effort.covers(escapes) { escapes = escapes.loosened().cut_to(escapes.gates.size - 1) }
-  effort.covers(escapes) and sweep.search(escapes, effort) is :clean(_)
+  // Any address can trap, and a word that's read can be one that was used before. So the exact
+  // question reads much that has no bearing on the mode. The first one here leaves out both of
+  // those, and the second only the traps.
+  forms = [
+    pair.circuit.with_inputs_at(pair.words_read, word).cut_to(pair.may_escape),
+    pair.circuit.cut_to(pair.may_escape),
+    pair.circuit.cut_to(pair.escapes),
+  ]
+
+  var questions = List<Circuit>()
+  for form in forms {
+    for question in [form, form.loosened().cut_to(form.gates.size - 1)] {
+      if effort.covers(question) and not questions.any(other => other.gates == question.gates) {
+        questions.push(question)
+      }
+    }
+  }
+
+  // One clean search is enough, so the quickest go first.
+  questions.sort_by(question => sweep.input_bits(question))
+  questions.any(question => sweep.search(question, effort) is :clean(:complete(_)))
 }
 
 // The guest and the native machine diverge in `found`.

@@ -143,6 +143,15 @@ test "nor do they change whether a random one is cleared" (seed: Int) {
   }
 }
 
+test "a narrow row is cleared if it relies on a bad address, or on reading one word twice" {
+  row = each(
+    "X | never | supervisor = 1; p = mem[~0]; q = p + q + a",
+    "X | user and mem[p + 2] & 1 | p = p + 1; p = p + 1; supervisor = mem[p]; q = mem[q + a]",
+  )
+
+  expect is_cleared_by_hybrid(4, row, 12)
+}
+
 test "one that may leave user mode is accused" {
   row = each(
     `never | if a == n { supervisor = 1 }`,
@@ -154,6 +163,8 @@ test "one that may leave user mode is accused" {
     "user and n & 2 | supervisor = n",
     "user and a >> 63 | supervisor = n >> 63",
     "user and f | f = 1; supervisor = f",
+    "user and mem[a] & 1 | mem[n] = 1; supervisor = mem[a]",
+    "user and mem[a] & 1 | supervisor = mem[n]",
   )
 
   processor = description.parse("processor P\nword 64\nregister a, f:1\nX n | {row}; a = mem[n]")

@@ -55,7 +55,7 @@ pub fn search_near(circuit: Circuit, other: Circuit, found: Case, effort: Effort
   if fixed.is_empty() { none } else { try_samples(circuit, effort, fixed) }
 }
 
-fn input_bits(circuit: Circuit) -> Int {
+pub fn input_bits(circuit: Circuit) -> Int {
   claim result == bits_from(circuit, 0)
 
   circuit.gates.sum(gate => gate.input_bits())

@@ -60,6 +60,15 @@ printf 'if a < b { supervisor = 0 }' >> block.cpu
 timeout 60 "$PROGRAM" probe block.cpu --hybrid --samples 1000000000000 > out
 grep -q 'MOVE  safe by reasoning  names no privileged state but the mode$' out
 
+# Nor does moving 512 words keep a return from an interrupt from being cleared.
+awk 'BEGIN {
+  print "processor Block\nword 64\nregister a, b, flags:8"
+  printf "RETURN | user and flags >= 128 | supervisor = flags >> 7; "
+  for (i = 0; i < 512; i++) printf "mem[a + %d] = mem[b + %d]; ", i, i
+}' > return.cpu
+"$PROGRAM" probe return.cpu --hybrid > out
+grep -q 'RETURN  safe by reasoning  names no privileged state but the mode$' out
+
 # A program of 200,000 steps.
 awk 'BEGIN { for (i = 0; i < 100000; i++) print ".set phys[" i "] " i "\nADD7 " i; print ".show a" }' > long.prog
 "$PROGRAM" run wide.cpu long.prog > out

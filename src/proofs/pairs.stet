@@ -150,7 +150,7 @@ proof fn every_escape_has_a_case(
     if pair.circuit.follows(run)
         and is_covered(run.world, processor, instruction.sees_mapping(), modes)
         and has_operands(run.world, instruction)
-        and not run.is_set(pair.escapes) {
+        and not (run.is_set(pair.escapes) and run.is_set(pair.may_escape)) {
       not trace.escapes(processor, instruction.code, run.world)
     }
   }
