@@ -1,4 +1,5 @@
 import random
+import tasks
 import ./description
 import ./helpers { with_rows }
 import ./listing
@@ -479,4 +480,20 @@ test "so can one that needs an unusual origin, or the far end of memory" {
   :accused(made, _) = judge(processor, Policy {}, 0, quick_effort) else panic("it leaks the mode")
   expect made.program.layout != Layout.usual(processor)
   expect_replay(processor, Policy {}, made)
+}
+
+// Judges a 32-bit row, and fails if that takes more memory than it's given.
+fn judge_within(megabytes: Size, effect: Str, samples: sweep.SampleCount) -> Verdict {
+  processor = description.parse("processor P\nword 32\nregister a, b\nX | never | {effect}")
+  effort = Effort { complete_bits: 8, samples, seed: 0 }
+  tasks.isolated(
+    limits: tasks.Limits { memory: megabytes << 20 },
+    () => judge(processor, Policy {}, 0, effort),
+  )
+}
+
+// The memory grows with the square of the words, so this stands for 1,024 of them in 2 GB.
+test "clearing 128 words through `phys` is accused in 32 MB" {
+  effect = List.filled_by(128, i => "phys[a + {i}] = 0").join("; ")
+  expect judge_within(32, effect, samples: 1000) is :accused(_, _)
 }
