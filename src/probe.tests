@@ -497,3 +497,28 @@ test "clearing 128 words through `phys` is accused in 32 MB" {
   effect = List.filled_by(128, i => "phys[a + {i}] = 0").join("; ")
   expect judge_within(32, effect, samples: 1000) is :accused(_, _)
 }
+
+test "so is any row of 96 accesses judged, however its addresses are worked out" (seed: Int) {
+  set_time_limit(120s)
+  var rng = random.new(seed)
+  spaces: List<Str> = ["phys", "mem"]
+  addresses: List<Str> = ["a + #", "b - #", "a ^ #", "b + 4 * #", "#"]
+  [to, from] = List.filled_by(
+    2,
+    _ => "{spaces[rng.below(2)]}[{addresses[rng.below(addresses.size)]}]",
+  ) else panic("there are two")
+  (count, statement) = match rng.below(3) {
+    0 => (96, "{to} = b")
+    1 => (96, "b = b + {from}")
+    else => (48, "{to} = {from}")
+  }
+
+  work = List.filled_by(count, i => statement.replace("#", "{i}")).join("; ")
+  expect not judge_within(32, "{work}; b = b + user", samples: 256).allows_hosting()
+}
+
+test "and a case with 600 words of memory is made into a tiny program" {
+  work = List.filled_by(600, i => "b = b + mem[{i}]").join("; ")
+  :accused(made, _) = judge_within(32, "{work}; a = user", samples: 256) else panic("it leaks")
+  expect made.program.steps.size == 2
+}
