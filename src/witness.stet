@@ -74,43 +74,39 @@ pub fn simplify(processor: Processor, policy: Policy, take scene: Scene) -> Scen
   booted = monitor.boot(processor, scene.layout)
   scene.settings.retain(setting => booted.get(setting.place) != setting.value)
   loop {
-    scene = plainer_scenes(processor, scene)
-        .first_where(other => other.symptom(processor, policy) is not none)
-      else return scene
+    scene = first_plainer(processor, policy, scene) else return scene
   }
 }
 
-// Each of these has the usual layout in place of another, fewer settings, or a smaller number.
-fn plainer_scenes(processor: Processor, scene: Scene) -> List<Scene> {
-  claim every other in result { other.call.instruction == scene.call.instruction }
-  claim if scene.stays_in_guest() {
-    every other in result { other.stays_in_guest() }
-  }
+// Returns a scene that still has a symptom, with fewer settings, the usual layout in place of
+// another, or a smaller number. Each is a whole copy, so they're made and tried one at a time.
+fn first_plainer(processor: Processor, policy: Policy, scene: Scene) -> Scene? {
+  claim if result is some(other) { other.call.instruction == scene.call.instruction }
+  claim if result is some(other) and scene.stays_in_guest() { other.stays_in_guest() }
 
-  var scenes = List<Scene>()
   for position in 0..scene.settings.size {
-    scenes.push(Scene {
-      ..scene,
-      settings: scene.settings[..position] + scene.settings[position + 1..],
-    })
+    other = Scene { ..scene, settings: scene.settings[..position] + scene.settings[position + 1..] }
+    if other.has_symptom(processor, policy) { return other }
   }
 
   usual = Layout.usual(processor)
   fits = scene.settings.all(setting => usual.has(setting.place))
   if scene.layout != usual and fits {
-    scenes.push(Scene { ..scene, layout: usual })
+    moved = Scene { ..scene, layout: usual }
+    if moved.has_symptom(processor, policy) { return moved }
 
     // The layout may only matter because the bound runs past the end of a small guest's memory.
     widest = Setting { place: :register(bound), value: processor.mask() }
     others = scene.settings.filter(setting => setting.place != widest.place)
-    scenes.push(Scene { ..scene, layout: usual, settings: others + [widest] })
+    widened = Scene { ..moved, settings: others + [widest] }
+    if widened.has_symptom(processor, policy) { return widened }
   }
 
   for position, setting in scene.settings {
     for value in smaller_than(setting.value) {
       var other = scene
       other.settings[position].value = value
-      scenes.push(other)
+      if other.has_symptom(processor, policy) { return other }
     }
   }
 
@@ -118,11 +114,15 @@ fn plainer_scenes(processor: Processor, scene: Scene) -> List<Scene> {
     for value in smaller_than(operand) {
       var other = scene
       other.call.operands[position] = value
-      scenes.push(other)
+      if other.has_symptom(processor, policy) { return other }
     }
   }
 
-  scenes
+  none
+}
+
+fn Scene.has_symptom(self, processor: Processor, policy: Policy) -> Bool {
+  @symptom(processor, policy) is not none
 }
 
 fn smaller_than(number: u64) -> List<u64> { [0, 1, number / 2].filter(other => other < number) }
