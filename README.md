@@ -111,7 +111,8 @@ mode", and isn't sampled in user mode. That has two limits:
   two addresses that are worked out differently lead to the same word.
 
 On four cores, 32 bits take about a second for a simple instruction, and 10 to 20 for one that divides
-or uses many words of memory. Each bit fewer halves that.
+or uses many words of memory. Each bit fewer halves that. Memory grows with the square of the words
+that a row uses: clearing 1,024 of them through `phys` takes 1.4 GB to accuse.
 
 The exit code is 0 if the processor can host a guest, 1 if it can't, 3 if that isn't settled, and 2
 for bad input. It can host one if every instruction is cleared or patched. `run` exits with 0 if the
@@ -211,4 +212,5 @@ Only tested:
 - The charge beside "ACCUSED", and the states that explain it. On random rows and states, they're
   compared with what the guest really did. The model replays random accusations, to check that the
   mapping is only said to be bypassed if the call shown uses a `phys` word.
+- The memory that judging takes, on random rows with about 100 accesses.
 - How samples are drawn, the counts of cases, `run`'s remarks and cost, and the rest of the printed report.

@@ -369,7 +369,7 @@ pub fn Gate.input_bits(self) -> Int {
   if self is :input(_, bits) { bits } else { 0 }
 }
 
-fn Gate.sources(self) -> List<Wire> {
+pub fn Gate.sources(self) -> List<Wire> {
   match self {
     :constant(_) | :input(_, _) => []
     :binary(_, x, y) => [x, y]

@@ -13,6 +13,63 @@ pub fn blank(circuit: Circuit) -> List<Lanes> {
   List.filled(circuit.gates.size, [u64(0); lane_count])
 }
 
+// Lets wires take turns in a few blocks, since one for each wire of a large circuit would take
+// gigabytes. A wire gives up its slot once the last gate that reads it has been computed, unless
+// it's an input.
+pub type Slots { pub readonly of_wire: List<Size>, count: Size }
+
+// Taking turns costs a copy for each gate, which only pays once the blocks outgrow the cache. So
+// the first `unshared` wires get new slots.
+pub fn Slots.new(circuit: Circuit, unshared: Size = 256) -> Slots {
+  var reads_left = List.filled(circuit.gates.size, 0)
+  for gate in circuit.gates {
+    for source in gate.sources() { reads_left[source] += 1 }
+  }
+
+  var slots = Slots { of_wire: [], count: 0 }, free = List<Size>()
+  for gate in circuit.gates {
+    for source in gate.sources() {
+      reads_left[source] -= 1
+      if reads_left[source] == 0 and circuit.gates[source] is not :input(_, _) {
+        free.push(slots.of_wire[source])
+      }
+    }
+
+    // The inputs are all filled in first, so theirs can't have been used before.
+    reused = if gate is :input(_, _) or slots.count < unshared { none } else { free.pop() }
+    slots.of_wire.push(reused else slots.count)
+    if reused is none { slots.count += 1 }
+  }
+
+  slots
+}
+
+pub fn Slots.blank(self) -> List<Lanes> { List.filled(@count, [u64(0); lane_count]) }
+
+// Computes every gate, given `blocks` whose slots for the inputs have been filled in.
+pub fn Slots.compute_all(self, circuit: Circuit, edit blocks: [Lanes]) {
+  if @count == circuit.gates.size {
+    for wire, gate in circuit.gates {
+      compute(gate, circuit.mask, blocks[..wire], edit blocks[wire])
+    }
+
+    return
+  }
+
+  var out = [u64(0); lane_count]
+  for wire, gate in circuit.gates {
+    in_slots: Gate = match gate {
+      :input(_, _) => continue
+      :constant(_) => gate
+      :binary(operator, x, y) => :binary(operator, @of_wire[x], @of_wire[y])
+      :select(when, yes, no) => :select(@of_wire[when], @of_wire[yes], @of_wire[no])
+    }
+
+    compute(in_slots, circuit.mask, blocks, edit out)
+    blocks[@of_wire[wire]] = out
+  }
+}
+
 // Computes one gate from the `earlier` wires. An input's lanes are left as they are.
 pub simd fn compute(gate: Gate, mask: u64, earlier: [Lanes], edit out: Lanes) {
   claim every lane in 0..lane_count {

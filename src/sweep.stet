@@ -3,8 +3,8 @@ part proofs/sweep
 
 import parallel
 import random
-import ./circuit { Circuit, Signals }
-import ./lanes { Lanes, lane_count }
+import ./circuit { Circuit, Signals, Wire }
+import ./lanes { Lanes, Slots, lane_count }
 import ./word { Bits, largest }
 
 // The cases are numbered by an Int, so there can't be more bits than this.
@@ -125,7 +125,10 @@ fn Numbering.try_batch(self, count: Int, batch: Int) -> Case? {
   var wires = lanes.blank(@circuit), first = start
   while first < end {
     @compute_block(u64(first), first > start, edit wires)
-    if hit_among(@circuit, wires, end - first) is some(case) { return case }
+    if hit_among(wires[wires.size - 1], end - first) is some(lane) {
+      return case_of(@circuit, wire => wires[wire][lane])
+    }
+
     prove every number in first..min(first + lane_count, end) { misses(@circuit, number) } by {
       prove wires[wires.size - 1][number - first] == 0
     }
@@ -165,10 +168,10 @@ inline fn Numbering.compute_block(self, first: u64, has_previous: Bool, edit wir
 
 // An input whose id is in `fixed` has that value in every sample.
 fn try_samples(circuit: Circuit, effort: Effort, fixed: Map<Size, u64>) -> Case? {
-  landmarks = landmarks_of(circuit)
+  (landmarks, slots) = (landmarks_of(circuit), Slots(circuit))
   first_hit(effort.samples.ceil_div(batch_size), batch => {
     (start, end) = batch_range(effort.samples, batch)
-    var wires = lanes.blank(circuit), rng = random.stream(effort.seed, start)
+    var blocks = slots.blank(), rng = random.stream(effort.seed, start)
     for first in start..end by lane_count {
       var previous = [u64(0); lane_count]
       for wire, gate in reverse circuit.gates {
@@ -180,14 +183,14 @@ fn try_samples(circuit: Circuit, effort: Effort, fixed: Map<Size, u64>) -> Case?
           for edit value in previous { value = draw(edit rng, bits, landmarks, value) & mask }
         }
 
-        wires[wire] = previous
+        blocks[slots.of_wire[wire]] = previous
       }
 
-      for wire, gate in circuit.gates {
-        lanes.compute(gate, circuit.mask, wires[..wire], edit wires[wire])
+      slots.compute_all(circuit, edit blocks)
+      goal = blocks[slots.of_wire[circuit.gates.size - 1]]
+      if hit_among(goal, end - first) is some(lane) {
+        return case_of(circuit, wire => blocks[slots.of_wire[wire]][lane])
       }
-
-      if hit_among(circuit, wires, end - first) is some(case) { return case }
     }
 
     none
@@ -247,19 +250,20 @@ fn first_hit(count: Int, try_batch: pure fn(Int) -> Case?) -> Case? {
   none
 }
 
-// Returns the first hit in a block, if it's among the first `count` lanes.
-fn hit_among(circuit: Circuit, wires: [Lanes], count: Int) -> Case? {
-  claim wires.size > 0
+// Returns the first lane that hits, if it's among the first `count`.
+fn hit_among(goal: Lanes, count: Int) -> Int? {
   claim if result is none {
-    every lane in 0..min(count, lane_count) { wires[wires.size - 1][lane] == 0 }
+    every lane in 0..min(count, lane_count) { goal[lane] == 0 }
   }
 
-  lane = try lanes.first_nonzero(wires[wires.size - 1])
-  if lane >= count { return none }
+  lane = try lanes.first_nonzero(goal)
+  if lane < count { lane } else { none }
+}
 
+fn case_of(circuit: Circuit, value_on: fn(Wire) -> u64) -> Case {
   var case = List.filled(circuit.input_count, u64(0))
   for wire, gate in circuit.gates {
-    if gate is :input(id, _) { case[id] = wires[wire][lane] }
+    if gate is :input(id, _) { case[id] = value_on(wire) }
   }
 
   case

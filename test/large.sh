@@ -69,6 +69,22 @@ awk 'BEGIN {
 "$PROGRAM" probe return.cpu --hybrid > out
 grep -q 'RETURN  safe by reasoning  names no privileged state but the mode$' out
 
+# A page of 1,024 words that's cleared through `phys`. It takes about 1.4 GB.
+awk 'BEGIN {
+  printf "processor Swift\nword 32\nregister a\nCLEAR | never | "
+  for (i = 0; i < 1024; i++) printf "phys[a + %d] = 0; ", i
+}' > clear.cpu
+"$PROGRAM" plan clear.cpu > out
+diff - out <<'PLAN'
+Swift: 32-bit words, 1 instruction
+
+         usual monitor  hybrid monitor
+  CLEAR  ACCUSED        ACCUSED
+
+Usual monitor: --patch CLEAR
+Hybrid monitor: --hybrid --patch CLEAR
+PLAN
+
 # A program of 200,000 steps.
 awk 'BEGIN { for (i = 0; i < 100000; i++) print ".set phys[" i "] " i "\nADD7 " i; print ".show a" }' > long.prog
 "$PROGRAM" run wide.cpu long.prog > out
