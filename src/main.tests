@@ -1147,3 +1147,84 @@ test "the hybrid plan only patches a return that can enter supervisor mode" with
     expect run_command("plan tern.cpu") == CommandResult { stdout }
   })
 }
+
+test "an explanation names the control register that lets a change through" with scenarios {
+  with_tool(() => {
+    rows = """
+      processor Lark
+      word 8
+      register a
+      control ie:1 = 1, io:1 = 1, vec = 16
+      STI | user and not io | ie = 1
+      QUIETVEC | never | if not ie \{ vec = 7 }
+      LOCKVEC | never | if not ie and not io \{ vec = 7 }
+      CLI | never | ie = 0
+      """
+    write_file("lark.cpu", rows)
+    stdout = """
+      Lark: 8-bit words, 4 instructions
+
+        STI       ACCUSED  silently fails to change `ie`
+        QUIETVEC  ACCUSED  changes `vec` without trapping
+        LOCKVEC   ACCUSED  changes `vec` without trapping
+        CLI       ACCUSED  changes `ie` without trapping
+
+      == STI silently fails to change `ie`
+
+        In two states that differ only in `ie`:
+          ie = 0  changes ie to 1
+          ie = 1  leaves ie at 1
+
+        In two states that differ only in `io`:
+          io = 0  traps
+          io = 1  leaves ie at 1
+
+                  #  native  guest
+        STI       #                 ran without the monitor
+        .show ie  #  1       0      <-- the runs part ways
+
+      == QUIETVEC changes `vec` without trapping
+
+        In two states that differ only in the mode:
+          supervisor mode  changes vec to 7
+          user mode        changes vec to 7
+
+        In two states that differ only in `ie`:
+          ie = 0  changes vec to 7
+          ie = 1  leaves vec at 16
+
+                   #  native  guest
+        QUIETVEC   #                 ran without the monitor
+        .show vec  #  7       0      <-- the runs part ways
+
+      == LOCKVEC changes `vec` without trapping
+
+        In two states that differ only in the mode:
+          supervisor mode  changes vec to 7
+          user mode        changes vec to 7
+
+        In two states that differ only in `ie`:
+          ie = 0  changes vec to 7
+          ie = 1  leaves vec at 16
+
+                   #  native  guest
+        LOCKVEC    #                 ran without the monitor
+        .show vec  #  7       0      <-- the runs part ways
+
+      == CLI changes `ie` without trapping
+
+        In two states that differ only in the mode:
+          supervisor mode  changes ie to 0
+          user mode        changes ie to 0
+
+                   #  native  guest
+        .set ie 1  #
+        CLI        #                 ran without the monitor, and reached the host's own state
+        .show ie   #  0       1      <-- the runs part ways
+
+      No, Lark can't host a guest. Instructions: 4 accused.
+
+      """
+    expect run_command("probe lark.cpu") == CommandResult { exit_code: 1, stdout }
+  })
+}
