@@ -69,24 +69,89 @@ fn Contrast.differs_only_in_its_aspect(self) -> Bool {
   }
 }
 
+// The processor has 2-bit words, and any operands have one bit.
+fn random_scene(processor: Processor, edit rng: random.Rng) -> Scene {
+  Scene {
+    layout: Layout { origin: u64(rng.between(1, 3)), mask: 3 },
+    settings: List.filled_by(processor.registers.size, register => Setting {
+      place: :register(register),
+      value: rng.next() & processor.registers[register].mask(),
+    }),
+    call: Call {
+      instruction: 0,
+      operands: processor.instructions[0].operands.map(_ => rng.next() % 2),
+    },
+  }
+}
+
 test "an explanation fits what the guest did, and its states bear it out" (seed: Int) {
   var rng = random.new(seed)
   for _ in 0..20 {
     source = model.random_privileged_row(edit rng).source("X")
     processor = description.parse("{model.heading}{source}")
     for _ in 0..10 {
-      scene = Scene {
-        layout: Layout { origin: u64(rng.between(1, 3)), mask: 3 },
-        settings: List.filled_by(processor.registers.size, register => Setting {
-          place: :register(register),
-          value: rng.next() & processor.registers[register].mask(),
-        }),
-        call: Call { instruction: 0, operands: [rng.next() % 2] },
-      }
-
+      scene = random_scene(processor, edit rng)
       found = diagnose(processor, scene, scene.symptom(processor, Policy {}) else continue)
       expect (source, found.is_fair(processor, scene)) == (source, true)
       expect found.contrasts.all(pair => pair.differs_only_in_its_aspect())
     }
+  }
+}
+
+const controls = [3, 4, 5]  // The positions of `c`, `d` and `e`.
+
+// A table whose row sets a privileged register, as three control registers decide.
+fn random_control_table(edit rng: random.Rng) -> Text {
+  names: List<Str> = ["c", "d", "e", "supervisor", "base"]
+  [rule, first, second] =
+    List.filled_by(3, _ => "{names[rng.below(4)]} == {rng.below(2)}") else panic("there are three")
+  (joiner, target, value) = (["and", "or"][rng.below(2)], names[rng.below(5)], names[rng.below(5)])
+  """
+    processor P
+    word 2
+    control c:1 = {rng.below(2)}, d:1 = {rng.below(2)}, e = {rng.below(4)}
+    X | user and {rule} and {rng.below(2)} | if {first} {joiner} {second} \{ {target} = ~{value} }
+    """
+}
+
+test "each control register whose value for the monitor alters a change has one pair" (seed: Int) {
+  var rng = random.new(seed)
+  for _ in 0..100 {
+    source = random_control_table(edit rng)
+    processor = description.parse(source)
+    scene = random_scene(processor, edit rng)
+    found = diagnose(processor, scene, scene.symptom(processor, Policy {}) else continue)
+    :changes(charged) | :is_ignored(charged) = found.offense else continue
+
+    // The real registers, if the monitor had only loaded its control registers before `end`.
+    believed = scene.state(processor).registers
+    states = List.filled_by(7, end => {
+      var real = monitor.real_registers(processor, scene.layout, believed)
+      for later in controls.filter(other => other >= end and other != charged) {
+        real[later] = believed[later]
+      }
+
+      effect = machine.execute(processor, scene.call, real, Map(), scene.layout.host_bus())
+      seen: Seen = if effect is some(done) { :value(done.registers[charged]) } else { :trap }
+      Reading { registers: real, seen }
+    })
+
+    // The pairs about the charge itself come first. Any of those for a control register has the
+    // native mapping, whose base is never the real one.
+    earlier = found.contrasts.filter(pair => {
+      pair.aspect is not :control(_) or pair.first.registers[base] == believed[base]
+    })
+
+    expected = controls
+      .filter(control => states[control].seen != states[control + 1].seen)
+      .filter(control => earlier.all(pair => pair.aspect != :control(Size(control))))
+      .map(control => Contrast {
+        aspect: :control(Size(control)),
+        first: states[control],
+        second: states[control + 1],
+      })
+
+    expect (source, found.contrasts) == (source, earlier + expected)
+    expect found.is_fair(processor, scene)
   }
 }
