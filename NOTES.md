@@ -71,6 +71,10 @@ The owner has settled these:
 - A row may nest about 250 levels deep, and a deeper one is refused.
 - An instruction "changes" a privileged register if it does so in user mode, with either the guest's
   values or the monitor's. It only "silently fails to change" one if it does with neither.
+- After the pairs for either of those charges comes one for each other control register that alters
+  the outcome, unless it has a pair already. These start from the guest's real state, but with the
+  guest's own values in those registers. Each is then switched to the monitor's value, in the table's
+  order, and stays switched. So if two have to be the guest's for a change, only the first is named.
 - An instruction "bypasses the memory mapping" if its result depends on the mapping alone, and the
   call in the program shown reads or writes a `phys` word in either run, even one whose value it
   doesn't use. If that call uses none, it "leaks the memory mapping".

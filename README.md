@@ -210,7 +210,8 @@ Only tested:
 - Reading, running and printing programs. Those printed for random accusations are read back and run.
 - That line endings make no difference. Tables and programs are read with random ones.
 - The charge beside "ACCUSED", and the states that explain it. On random rows and states, they're
-  compared with what the guest really did. The model replays random accusations, to check that the
-  mapping is only said to be bypassed if the call shown uses a `phys` word.
+  compared with what the guest really did, and a control register that alters a change has to be
+  named. The model replays random accusations, to check that the mapping is only said to be bypassed
+  if the call shown uses a `phys` word.
 - The memory that judging takes, on random rows with about 100 accesses.
 - How samples are drawn, the counts of cases, `run`'s remarks and cost, and the rest of the printed report.

@@ -27,7 +27,13 @@ pub data Diagnosis { symptom: Symptom, offense: Offense, contrasts: List<Contras
 pub fn diagnose(processor: Processor, scene: Scene, symptom: Symptom) -> Diagnosis {
   if symptom is :wrong_value(:register(register))
       and processor.registers[register].is_privileged() {
-    return diagnose_change(processor, scene, register)
+    var found = diagnose_change(processor, scene, register)
+    for pair in control_switches(processor, scene, register) {
+      is_new = found.contrasts.all(earlier => earlier.aspect != pair.aspect)
+      if is_new and pair.first.seen != pair.second.seen { found.contrasts.push(pair) }
+    }
+
+    return found
   }
 
   contrasts =
@@ -103,15 +109,52 @@ fn in_both_modes(
 
 // Returns each pair of neighbors on the way from the native state to the guest's real one.
 fn neighbors(processor: Processor, scene: Scene, symptom: Symptom) -> List<Contrast> {
+  aspects = control_aspects(processor) + [Aspect.mapping, :mode]
+  switch_each(processor, scene, symptom, aspects, scene.state(processor), scene.layout.native_bus())
+}
+
+// Returns each pair of neighbors on the way to the guest's real state, from one that has the
+// guest's own value in every control register but the `charged` one.
+fn control_switches(processor: Processor, scene: Scene, charged: Size) -> List<Contrast> {
+  aspects = control_aspects(processor).filter(aspect => aspect != :control(charged))
+  native = scene.state(processor)
+  var registers = monitor.real_registers(processor, scene.layout, native.registers)
+  for register in aspects.flat_map(aspect => aspect.registers()) {
+    registers[register] = native.registers[register]
+  }
+
+  symptom: Symptom = :wrong_value(:register(charged))
+  switch_each(
+    processor,
+    scene,
+    symptom,
+    aspects,
+    State { ..native, registers },
+    scene.layout.host_bus(),
+  )
+}
+
+fn control_aspects(processor: Processor) -> List<Aspect> {
   var aspects = List<Aspect>()
   for position, register in processor.registers {
     if register.role is :control(_) { aspects.push(:control(position)) }
   }
 
-  aspects.extend([Aspect.mapping, :mode])
+  aspects
+}
 
-  var state = scene.state(processor), bus = scene.layout.native_bus(), pairs = List<Contrast>()
-  real = monitor.real_registers(processor, scene.layout, state.registers)
+// Gives a state the real values for one aspect after another, and observes it before and after
+// each.
+fn switch_each(
+  processor: Processor,
+  scene: Scene,
+  symptom: Symptom,
+  aspects: [Aspect],
+  take state: State,
+  first_bus: Bus,
+) -> List<Contrast> {
+  real = monitor.real_registers(processor, scene.layout, scene.state(processor).registers)
+  var bus = first_bus, pairs = List<Contrast>()
   for aspect in aspects {
     first = observe(processor, scene, symptom, state, bus)
     for register in aspect.registers() { state.registers[register] = real[register] }
