@@ -85,6 +85,26 @@ Usual monitor: --patch CLEAR
 Hybrid monitor: --hybrid --patch CLEAR
 PLAN
 
+# A plan never lists a plain row, so it needn't try the 2^32 cases of each of these four.
+awk 'BEGIN {
+  print "processor Kite\nword 32\nregister a, b\nGETMODE | never | a = supervisor"
+  for (row = 0; row < 4; row++) {
+    printf "CLZ%d | never | b = 32", row
+    for (i = 0; i < 32; i++) printf "; if a >> %d { b = %d }", i, 31 - i
+    print ""
+  }
+}' > bits.cpu
+timeout 10 "$PROGRAM" plan bits.cpu > out
+diff - out <<'PLAN'
+Kite: 32-bit words, 5 instructions
+
+           usual monitor  hybrid monitor
+  GETMODE  ACCUSED        tested completely
+
+Usual monitor: --patch GETMODE
+Hybrid monitor: --hybrid
+PLAN
+
 # A program of 200,000 steps.
 awk 'BEGIN { for (i = 0; i < 100000; i++) print ".set phys[" i "] " i "\nADD7 " i; print ".show a" }' > long.prog
 "$PROGRAM" run wide.cpu long.prog > out
