@@ -1,5 +1,6 @@
 // Works out which instructions each kind of monitor has to patch.
 import ./monitor { Policy }
+import ./pairs
 import ./probe { Verdicts }
 import ./processor { Processor }
 import ./sweep { Effort }
@@ -29,6 +30,9 @@ pub fn make(processor: Processor, effort: Effort) -> Plan {
     result.usual.patched.has(row) != verdict.usual.allows_hosting()
       and result.hybrid.patched.has(row) != verdict.hybrid.allows_hosting()
   }
+
+  // It never lists a plain row, so it does no work on one.
+  claim before pairs.build(_, instruction, _) { not processor.is_plain(instruction) }
 
   verdicts = List.filled_by(
     processor.instructions.size,
