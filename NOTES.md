@@ -35,8 +35,8 @@ The owner has settled these:
 8. Changing a file's line endings among LF, CRLF and CR never changes an answer.
 
 ## Other rules
-- A row is plain if it names no privileged state. Unless it's patched, one that can be tested
-  completely still is. Every other plain row is "safe by reasoning" and isn't sampled.
+- A row is plain if it names no privileged state. Unless it's patched, `probe` tests one completely
+  if it can. Every other plain row is "safe by reasoning" and isn't sampled.
 - With `--hybrid`, so is a row that names no privileged state but the mode, if it's shown to stay in
   user mode and can't be tested completely there. Its reason is "names no privileged state but the
   mode", and it isn't sampled in user mode. No other row is "safe by reasoning".

@@ -88,7 +88,8 @@ A row is *plain* if neither its trap rule nor its effect names `supervisor`, `us
 ordinary registers, and trap on them. The monitor makes all of those look just as they do natively.
 Unless it's patched, a plain row is tested completely if it can be, and is otherwise safe by
 reasoning, with no samples. Without `--hybrid`, no other row gets that verdict, so a harmless one that
-names privileged state, such as `a = a + base - base`, can still be only sampled.
+names privileged state, such as `a = a + base - base`, can still be only sampled. `plan` doesn't test
+plain rows, since they're cleared either way.
 
 An instruction is *cleared* if it's tested completely or safe by reasoning. With `--hybrid`, an
 unpatched one that's cleared anyway keeps its line. Any other is judged again, only on the states
@@ -170,8 +171,9 @@ Proved:
   conclusion is yes, and `probe` chooses exit code 0, only if every instruction is cleared or patched,
   so that none misbehaves in any state.
 - A plan works: with its monitor, and the same `--complete-bits`, `--samples` and `--seed`, `probe`
-  chooses exit code 0. The plan has the verdicts that `probe` and `probe --hybrid` give, and patches
-  just the instructions that they don't clear. Some of those may be harmless.
+  chooses exit code 0. The plan patches just the instructions that `probe` and `probe --hybrid` don't
+  clear, and has the verdicts that they give those. Some of them may be harmless. It doesn't test a
+  row that's found to be plain.
 - An instruction that traps in every user state is never accused. A program made only of such
   instructions shows the same results both ways.
 - An accusation's program uses no instruction but the accused one, and never sets or shows the
@@ -186,6 +188,8 @@ Checked on every call:
 - An accusation's program has been run both ways, under the monitor that was asked for, with
   different visible results. It's proved that this check can't be skipped. If it failed, `probe` would
   panic.
+- A complete test finds no fault in a plain row, which the proofs about plans rely on. Such a row is
+  proved to be harmless, and `probe` would panic if its search said otherwise.
 - No register, operand or number in a table is wider than a word, which the first two proofs rely on.
 
 Only tested:

@@ -41,10 +41,10 @@ pub fn judge(processor: Processor, policy: Policy, instruction: Size, effort: Ef
   // User mode alone is only enough if the monitor interprets the rest.
   claim if result is :passed(_, :user_only) | :safe_by_reasoning(:user_only) { policy.is_hybrid }
 
-  // Reasoning takes the place of samples for a plain instruction. It's used for no other, except in
-  // user mode for one that names the mode alone.
+  // A plain instruction is always cleared, with reasoning in place of samples. That's used for no
+  // other, except in user mode for one that names the mode alone.
   claim if processor.is_plain(processor.instructions[instruction]) {
-    result is not :passed(:sampled(_, _), _) | :safe_by_reasoning(:user_only)
+    result.allows_hosting() and result is not :safe_by_reasoning(:user_only)
   } else {
     result is not :safe_by_reasoning(:both)
   }
@@ -103,6 +103,11 @@ fn decide(
   effort: Effort,
   usual: Finding,
 ) -> Verdict {
+  // A plan counts on this, and doesn't judge a plain row at all.
+  if processor.is_plain(processor.instructions[instruction]) and not usual.is_cleared() {
+    panic("a plain row is harmless, so no search finds a fault in one")
+  }
+
   // A hybrid monitor leaves only user mode to the real processor.
   finding = if policy.is_hybrid and not usual.is_cleared() {
     investigate(processor, instruction, :user_only, effort)

@@ -51,7 +51,8 @@ pub fn write_plan(processor: Processor, plan: Plan) -> Text {
   }
 
   var rows: List<List<Text>> = [["", "usual monitor", "hybrid monitor"]]
-  for position, verdict in plan.verdicts {
+  for position, judged in plan.verdicts {
+    verdict = judged else continue
     if verdict.usual.allows_hosting() { continue }
     rows.push([
       processor.instructions[position].name,
