@@ -1228,3 +1228,315 @@ test "an explanation names the control register that lets a change through" with
     expect run_command("probe lark.cpu") == CommandResult { exit_code: 1, stdout }
   })
 }
+
+test "a plain row that's too wide to test is cleared by reasoning, even at an odd word size"
+    with scenarios {
+  with_tool(() => {
+    rows = """
+      processor Stork
+      word 45
+      register a, b
+      NOP | never |
+      ADD | never | a = a + b
+      LOAD n | never | a = mem[b + n]
+      """
+    write_file("stork.cpu", rows)
+    stdout = """
+      Stork: 45-bit words, 3 instructions
+
+        NOP   tested completely  passed its only case
+        ADD   safe by reasoning  names no privileged state
+        LOAD  safe by reasoning  names no privileged state
+
+      Yes, Stork can host a guest. Instructions: 2 safe by reasoning, 1 tested completely.
+
+      """
+    expect run_command("probe stork.cpu") == CommandResult { stdout }
+  })
+}
+
+test "a leak, a missed trap and a change are each explained in full" with scenarios {
+  with_tool(() => {
+    rows = """
+      processor Ibis
+      word 4
+      register a
+      SAVE | never | mem[1] = base + user
+      YIELD | supervisor |
+      MOVEMAP | never | base = a
+      """
+    write_file("ibis.cpu", rows)
+    stdout = """
+      Ibis: 4-bit words, 3 instructions
+
+        SAVE     ACCUSED  leaks the memory mapping and the mode
+        YIELD    ACCUSED  misses a trap, because of the mode
+        MOVEMAP  ACCUSED  changes `base` without trapping
+
+      == SAVE leaks the memory mapping and the mode
+
+        In two states that differ only in the memory mapping:
+          base 0, bound 12  gives 0 in word 1 of the program's memory
+          base 4, bound 12  gives 4 in word 1 of the program's memory
+
+        In two states that differ only in the mode:
+          supervisor mode  gives 4 in word 1 of the program's memory
+          user mode        gives 5 in word 1 of the program's memory
+
+                       #  native  guest
+        SAVE           #                 ran without the monitor
+        .show phys[1]  #  0       5      <-- the runs part ways
+
+      == YIELD misses a trap, because of the mode
+
+        In two states that differ only in the mode:
+          supervisor mode  traps
+          user mode        doesn't trap
+
+               #  native  guest
+        YIELD  #  trap           ran without the monitor <-- the runs part ways
+
+      == MOVEMAP changes `base` without trapping
+
+        In two states that differ only in the mode:
+          supervisor mode  changes base to 1
+          user mode        changes base to 1
+
+                    #  native  guest
+        .set a 1    #
+        MOVEMAP     #                 ran without the monitor, and reached the host's own state
+        .show base  #  1       0      <-- the runs part ways
+
+      No, Ibis can't host a guest. Instructions: 3 accused.
+
+      """
+    expect run_command("probe ibis.cpu") == CommandResult { exit_code: 1, stdout }
+  })
+}
+
+test "a hybrid monitor's accusations are explained by states in each mode or mapping"
+    with scenarios {
+  with_tool(() => {
+    rows = """
+      processor Swan
+      word 8
+      register a
+      SETMODE n:1 | never | supervisor = n
+      LIMIT | never | a = bound
+      """
+    write_file("swan.cpu", rows)
+    stdout = """
+      Swan: 8-bit words, 2 instructions, hybrid monitor
+
+        SETMODE  ACCUSED  changes `supervisor` without trapping
+        LIMIT    ACCUSED  leaks the memory mapping
+
+      == SETMODE changes `supervisor` without trapping
+
+        In two states that differ only in the mode:
+          supervisor mode  leaves supervisor at 1
+          user mode        changes supervisor to 1
+
+                           #  native  guest
+        .set supervisor 0  #
+        SETMODE 1          #                 ran without the monitor, and reached the host's own state
+        .show supervisor   #  1       0      <-- the runs part ways
+
+      == LIMIT leaks the memory mapping
+
+        In two states that differ only in the memory mapping:
+          base 1, bound 192   gives a = 192
+          base 65, bound 191  gives a = 191
+
+                           #  native  guest
+        .set supervisor 0  #
+        .set base 1        #
+        LIMIT              #                 ran without the monitor
+        .show a            #  192     191    <-- the runs part ways
+
+      No, Swan can't host a guest. Instructions: 2 accused.
+
+      """
+    expect run_command("probe swan.cpu --hybrid") == CommandResult { exit_code: 1, stdout }
+  })
+}
+
+test "an accusation shows the one value that opens a back door" with scenarios {
+  with_tool(() => {
+    rows = """
+      processor Dove
+      word 22
+      register a, b, c
+      control io:1 = 1
+      DOOR | never | b = b + c; if a * 0o7654321 == 0o1234567 \{ io = 0 }
+      GATE | user and a * 0o7654321 != 0o1234567 | b = b + c + supervisor
+      """
+    write_file("dove.cpu", rows)
+    stdout = """
+      Dove: 22-bit words, 2 instructions
+
+        DOOR  ACCUSED  changes `io` without trapping
+        GATE  ACCUSED  leaks the mode
+
+      == DOOR changes `io` without trapping
+
+        In two states that differ only in the mode:
+          supervisor mode  changes io to 0
+          user mode        changes io to 0
+
+                        #  native  guest
+        .set a 4194247  #
+        .set io 1       #
+        DOOR            #                 ran without the monitor, and reached the host's own state
+        .show io        #  0       1      <-- the runs part ways
+
+      == GATE leaks the mode
+
+        In two states that differ only in the mode:
+          supervisor mode  gives b = 1
+          user mode        gives b = 0
+
+                        #  native  guest
+        .set a 4194247  #
+        GATE            #                 ran without the monitor
+        .show b         #  1       0      <-- the runs part ways
+
+      No, Dove can't host a guest. Instructions: 2 accused.
+
+      """
+    expect run_command("probe dove.cpu --complete-bits 22 --samples 1000")
+      == CommandResult { exit_code: 1, stdout }
+  })
+}
+
+test "one sample and one instruction are reported in the singular" with scenarios {
+  with_tool(() => {
+    rows = """
+      processor Mite
+      word 1
+      register a
+      FLIP | never and user | a = not a
+      """
+    write_file("mite.cpu", rows)
+    stdout = """
+      Mite: 1-bit words, 1 instruction
+
+        FLIP  only sampled  passed 1 sample from 2 cases
+
+      Maybe. Nothing is accused, but Mite isn't cleared. Instructions: 1 only sampled.
+
+      """
+    expect run_command("probe mite.cpu --complete-bits 0 --samples 1")
+      == CommandResult { exit_code: 3, stdout }
+  })
+}
+
+test "run divides by zero, shifts too far, narrows a value and undoes a trap as the rules say"
+    with scenarios {
+  with_tool(() => {
+    rows = """
+      processor Loon
+      word 8
+      register a, b, low:3
+      DIV x, y | never | a = x / y; b = x % y
+      SHL x, y | never | a = x << y; low = x
+      PUT n | never | a = 9; mem[n] = a
+      MAP x | user | base = x; mem[0] = 5
+      """
+    write_file("loon.cpu", rows)
+    lines = """
+      DIV 7, 0
+      .show a
+      .show b
+      SHL 0b1101, 8
+      .show a
+      .show low
+      PUT 192
+      .show a
+      MAP 0x10
+      .show phys[0]
+      PUT 1
+      .show phys[17]
+      """
+    write_file("edges.prog", lines)
+    stdout = """
+                        #  native  guest
+        DIV 7, 0        #                 ran without the monitor
+        .show a         #  255     255
+        .show b         #  7       7
+        SHL 13, 8       #                 ran without the monitor
+        .show a         #  0       0
+        .show low       #  5       5
+        PUT 192         #  trap    trap   trapped to the monitor, which imitated it
+        .show a         #  0       0
+        MAP 16          #                 trapped to the monitor, which imitated it
+        .show phys[0]   #  5       5
+        PUT 1           #                 ran without the monitor
+        .show phys[17]  #  9       9
+
+      The runs show the same results.
+
+      """
+    expect run_command("run loon.cpu edges.prog") == CommandResult { stdout }
+  })
+}
+
+test "run marks each later difference, and each call that reaches the host" with scenarios {
+  with_tool(() => {
+    rows = """
+      processor Teal
+      word 8
+      register a
+      WHERE | never | a = base
+      POKE n | never | phys[n] = a
+      """
+    write_file("teal.cpu", rows)
+    lines = """
+      .origin 7
+      WHERE
+      .show a
+      POKE 2
+      .show phys[2]
+      POKE 9
+      .show phys[2]
+      .show a
+      """
+    write_file("twice.prog", lines)
+    stdout = """
+                       #  native  guest
+        .origin 7      #
+        WHERE          #                 ran without the monitor
+        .show a        #  0       7      <-- the runs part ways
+        POKE 2         #                 ran without the monitor, and reached the host's own state
+        .show phys[2]  #  0       0
+        POKE 9         #                 ran without the monitor
+        .show phys[2]  #  0       7      <--
+        .show a        #  0       7      <--
+
+      The runs differ.
+
+      """
+    expect run_command("run teal.cpu twice.prog") == CommandResult { exit_code: 1, stdout }
+  })
+}
+
+test "a program that shows a word past the guest's memory is refused with its line" with scenarios {
+  with_tool(() => {
+    rows = """
+      processor Teal
+      word 8
+      register a
+      WHERE | never | a = base
+      POKE n | never | phys[n] = a
+      """
+    write_file("teal.cpu", rows)
+    lines = """
+      .origin 200
+      .show phys[55]
+      .show phys[56]
+      """
+    write_file("far.prog", lines)
+    stderr = "canhost: far.prog:3: the guest's memory ends at 55\n"
+    expect run_command("run teal.cpu far.prog") == CommandResult { exit_code: 2, stderr }
+  })
+}
