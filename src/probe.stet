@@ -103,8 +103,9 @@ fn decide(
   effort: Effort,
   usual: Finding,
 ) -> Verdict {
-  // A plan counts on this, and doesn't judge a plain row at all.
-  if processor.is_plain(processor.instructions[instruction]) and not usual.is_cleared() {
+  // A plan doesn't judge a plain row at all, so it counts on this. That a search only finds real
+  // faults is tested and not proved. Panicking on any other finding would hide it from the proofs.
+  if processor.is_plain(processor.instructions[instruction]) and usual.is_fault() {
     panic("a plain row is harmless, so no search finds a fault in one")
   }
 
@@ -126,9 +127,16 @@ type Finding = settled(Verdict) | diverges(Scene)
 
 fn Finding.is_cleared(self) -> Bool { self is :settled(verdict) and verdict.allows_hosting() }
 
+fn Finding.is_fault(self) -> Bool { self is :diverges(_) | :settled(:suspected) }
+
 fn investigate(processor: Processor, instruction: Size, modes: Modes, effort: Effort) -> Finding {
   require processor.can_run(processor.instructions[instruction])
   claim if result.is_cleared() { monitor.is_safe_to_try(processor, instruction, modes) }
+
+  // A plain instruction is never only sampled.
+  claim if processor.is_plain(processor.instructions[instruction]) {
+    result is not :settled(:passed(:sampled(_, _), _))
+  }
 
   pair = pairs.build(processor, processor.instructions[instruction], modes)
   prove if pair.is_clean() { monitor.is_safe_to_try(processor, instruction, modes) } by {
