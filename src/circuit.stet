@@ -269,22 +269,16 @@ pub fn Circuit.negate(edit self, x: Wire) -> Wire {
 // keep their ids.
 pub fn Circuit.cut_to(self, goal: Wire) -> Circuit {
   claim if result.is_always_zero(result.gates.size - 1) { @is_always_zero(goal) }
+  claim if @bits_read_by(goal) returns bits { result.gates.sum(gate => gate.input_bits()) == bits }
 
-  var is_needed = List.filled(goal + 1, false)
-  is_needed[goal] = true
-  for wire in reverse 0..=goal {
-    invariant is_needed.get(goal) == true
-
-    if not is_needed[wire] { continue }
-    for source in @gates[wire].sources() { is_needed[source] = true }
-  }
-
+  is_needed = @needed_by(goal)
   var cut = Circuit { mask: @mask, input_count: @input_count }, moved = Map<Wire, Wire>()
   spec var kept = List<Wire>()
   for wire in 0..goal + 1 {
     invariant is_cut_of(cut, self, kept)
     invariant every from, to in moved { kept.get(to) == from }
     invariant wire <= goal or kept.last() == goal
+    invariant cut.gates.sum(gate => gate.input_bits()) == needed_bits(self, is_needed, wire)
 
     if not is_needed[wire] { continue }
     spec kept = kept + [wire]
@@ -297,6 +291,37 @@ pub fn Circuit.cut_to(self, goal: Wire) -> Circuit {
 
   proof cut_keeps_every_case(cut, self, kept)
   cut
+}
+
+// Returns the width of all the inputs that `goal` depends on. It's far quicker than making the cut.
+pub fn Circuit.bits_read_by(self, goal: Wire) -> Int {
+  claim result == needed_bits(self, @needed_by(goal), goal + 1)
+
+  is_needed = @needed_by(goal)
+  var bits = 0
+  for wire in 0..goal + 1 {
+    invariant bits == needed_bits(self, is_needed, wire)
+
+    if is_needed[wire] { bits += @gates[wire].input_bits() }
+  }
+
+  bits
+}
+
+// Says for each wire, as far as `goal`, whether the goal depends on it.
+fn Circuit.needed_by(self, goal: Wire) -> List<Bool> {
+  claim result.get(goal) == true
+
+  var is_needed = List.filled(goal + 1, false)
+  is_needed[goal] = true
+  for wire in reverse 0..=goal {
+    invariant is_needed.get(goal) == true
+
+    if not is_needed[wire] { continue }
+    for source in @gates[wire].sources() { is_needed[source] = true }
+  }
+
+  is_needed
 }
 
 // Returns a circuit with the same wires, which has all of this one's cases and maybe more, but

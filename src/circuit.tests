@@ -28,6 +28,7 @@ test "a cut keeps only what its goal needs" {
   cut = circuit.cut_to(goal)
   expect cut.gates == [:input(1, 1), :input(2, 8), :binary(:add, 1, 1), :select(0, 2, 1)]
   expect cut.evaluate([0, 1, 21]).last() == 42
+  expect circuit.bits_read_by(goal) == 9
 }
 
 test "a loosened circuit reads one bit for a test of wide values, and none for what's always 0" {

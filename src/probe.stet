@@ -1,13 +1,13 @@
 // Reaches a verdict on an instruction.
 import ./accusation { Accusation }
-import ./circuit { Circuit }
+import ./circuit { Circuit, Wire }
 import ./diagnosis { Diagnosis }
 import ./fidelity
 import ./monitor { Policy }
 import ./pairs { Pair }
-import ./processor { Modes, Processor }
+import ./processor { Instruction, Modes, Processor }
 import ./reasoning
-import ./sweep { Coverage, Effort }
+import ./sweep { Case, Coverage, Effort, Search }
 import ./trial
 import ./witness { Scene }
 import ./word { Bits }
@@ -129,6 +129,7 @@ fn Finding.is_cleared(self) -> Bool { self is :settled(verdict) and verdict.allo
 
 fn Finding.is_fault(self) -> Bool { self is :diverges(_) | :settled(:suspected) }
 
+// A complete test is the best evidence, then reasoning, and then samples.
 fn investigate(processor: Processor, instruction: Size, modes: Modes, effort: Effort) -> Finding {
   require processor.can_run(processor.instructions[instruction])
   claim if result.is_cleared() { monitor.is_safe_to_try(processor, instruction, modes) }
@@ -138,92 +139,114 @@ fn investigate(processor: Processor, instruction: Size, modes: Modes, effort: Ef
     result is not :settled(:passed(:sampled(_, _), _))
   }
 
-  pair = pairs.build(processor, processor.instructions[instruction], modes)
-  prove if pair.is_clean() { monitor.is_safe_to_try(processor, instruction, modes) } by {
-    fidelity.traces_cover_every_state(
-      processor,
-      instruction,
-      processor.instructions[instruction],
-      modes,
-    )
-  }
+  row = processor.instructions[instruction]
+  pair = pairs.build(processor, row, modes)
 
-  // Reasoning shows that the traces are harmless. From there, the proof is that of a complete test.
-  spec row = processor.instructions[instruction]
-  prove if processor.is_plain(row) { monitor.is_safe_to_try(processor, instruction, modes) } by {
-    reasoning.plain_is_harmless(processor, row, modes)
-    fidelity.traces_cover_every_state(processor, instruction, row, modes)
-  }
-
-  prove if modes is :user_only and processor.is_plain_but_for_mode(row) and pair.never_escapes() {
+  // A complete test and reasoning both show that the traces are harmless, which is enough.
+  prove if fidelity.is_always_harmless(processor, row, modes) {
     monitor.is_safe_to_try(processor, instruction, modes)
   } by {
-    reasoning.mode_is_no_secret(processor, row)
     fidelity.traces_cover_every_state(processor, instruction, row, modes)
   }
 
   // A trap rule usually reads far less than its effect does, so this is quick and settles much.
-  passes_trap_rule = pair.circuit.cut_to(pair.passes_trap_rule)
-
-  // Samples would add nothing to what reasoning shows, so it goes before them, though never before
-  // a complete search. An instruction whose trap rule is too wide for that is too wide as a whole.
-  if not effort.covers(passes_trap_rule)
-      and reason(processor, instruction, modes, pair, effort) is some(verdict) {
-    return :settled(verdict)
+  passing = if is_testable(pair, pair.passes_trap_rule, effort) {
+    ask(pair, pair.passes_trap_rule, effort)
+  } else {
+    none
   }
 
-  passing = sweep.search(passes_trap_rule, effort)
-  if passing is :clean(:complete(bits)) {
+  if passing is some(answer) and answer.found is :clean(:complete(bits)) {
     return :settled(if modes is :both { :always_traps } else { :passed(:complete(bits), modes) })
   }
 
-  diverges = pair.circuit.cut_to(pair.diverges)
-  escapes = pair.circuit.cut_to(pair.escapes)
-  if not (effort.covers(diverges) and effort.covers(escapes))
-      and reason(processor, instruction, modes, pair, effort) is some(verdict) {
+  needs_samples = passing is none
+    or not is_testable(pair, pair.diverges, effort)
+    or not is_testable(pair, pair.escapes, effort)
+  if needs_samples and reason(processor, row, modes, pair, effort) is some(verdict) {
     return :settled(verdict)
   }
 
-  coverage = match sweep.search(diverges, effort) {
-    :hit(case) => return :diverges(witness.scene_of(processor, instruction, pair, case))
+  match search_effect(pair, passing, effort) {
+    :diverges(case) => :diverges(witness.scene_of(processor, instruction, pair, case))
+    :escapes => :settled(:suspected)
+    :clean(coverage) => :settled(:passed(coverage, modes))
+  }
+}
+
+// True if there are few enough cases of this question to try them all.
+fn is_testable(pair: Pair, question: Wire, effort: Effort) -> Bool {
+  pair.circuit.bits_read_by(question) <= effort.complete_bits
+}
+
+// The part of the circuit that one question depends on, and what a search of it found.
+data Answer { circuit: Circuit, found: Search }
+
+fn ask(pair: Pair, question: Wire, effort: Effort) -> Answer {
+  claim if result.found is :clean(:complete(_)) { pair.circuit.is_always_zero(question) }
+  claim if is_testable(pair, question, effort) { result.found is not :clean(:sampled(_, _)) }
+
+  circuit = pair.circuit.cut_to(question)
+  found = sweep.search(circuit, effort)
+  Answer { circuit, found }
+}
+
+type EffectSearch = diverges(Case) | escapes | clean(Coverage)
+
+// Looks for a case that diverges, or else for one that escapes. `passing` is the answer about the
+// trap rule, if that question has been asked.
+fn search_effect(pair: Pair, take passing: Answer?, effort: Effort) -> EffectSearch {
+  claim if result is :clean(:complete(_)) { pair.is_clean() }
+  claim if is_testable(pair, pair.diverges, effort) and is_testable(pair, pair.escapes, effort) {
+    result is not :clean(:sampled(_, _))
+  }
+
+  diverging = ask(pair, pair.diverges, effort)
+  coverage = match diverging.found {
+    :hit(case) => return :diverges(case)
     :clean(covered) => covered
   }
 
-  escaping = sweep.search(escapes, effort)
+  escaping = ask(pair, pair.escapes, effort)
+  so_far: EffectSearch = match escaping.found {
+    :hit(_) => :escapes
+    :clean(escape_coverage) => :clean(weaker(coverage, escape_coverage))
+  }
+
+  if coverage is :complete(_) { return so_far }
 
   // The other two questions often read fewer bits, and may have found a value that samples missed.
-  if coverage is :sampled(_, _) {
-    if escaping is :hit(lead) and sweep.search_near(diverges, escapes, lead, effort) is some(case) {
-      return :diverges(witness.scene_of(processor, instruction, pair, case))
-    }
-
-    if passing is :hit(lead)
-        and sweep.search_near(diverges, passes_trap_rule, lead, effort) is some(case) {
-      return :diverges(witness.scene_of(processor, instruction, pair, case))
-    }
+  for other in [escaping, passing else ask(pair, pair.passes_trap_rule, effort)] {
+    :hit(lead) = other.found else continue
+    case = sweep.search_near(diverging.circuit, other.circuit, lead, effort) else continue
+    return :diverges(case)
   }
 
-  match escaping {
-    :hit(_) => :settled(:suspected)
-    :clean(escape_coverage) => :settled(:passed(weaker(coverage, escape_coverage), modes))
-  }
+  so_far
 }
 
 // Returns none if reasoning can't clear the instruction. `pair` is the one for these modes.
 fn reason(
   processor: Processor,
-  instruction: Size,
+  row: Instruction,
   modes: Modes,
   pair: Pair,
   effort: Effort,
 ) -> Verdict? {
-  row = processor.instructions[instruction]
-  if processor.is_plain(row) { return :safe_by_reasoning(:both) }
+  proved require processor.can_run(row)
+  proved require if pair.never_escapes() { fidelity.always_spares_host(processor, row, modes) }
+  claim if result is not none { fidelity.is_always_harmless(processor, row, modes) }
+
+  if processor.is_plain(row) {
+    proof reasoning.plain_is_harmless(processor, row, modes)
+    return :safe_by_reasoning(:both)
+  }
 
   // A guest in user mode reads the true mode. But if it sets the mode, it sets the real one.
   if modes is :user_only
       and processor.is_plain_but_for_mode(row)
       and rules_out_escapes(pair, processor.word, effort) {
+    proof reasoning.mode_is_no_secret(processor, row)
     return :safe_by_reasoning(:user_only)
   }
 
@@ -235,16 +258,16 @@ fn rules_out_escapes(pair: Pair, word: Bits, effort: Effort) -> Bool {
   claim if result { pair.never_escapes() }
 
   // Any address can trap, and a word that's read can be one that was used before. So the exact
-  // question reads much that has no bearing on the mode. The first one here leaves out both of
-  // those, and the second only the traps.
-  forms = [
-    pair.circuit.with_inputs_at(pair.words_read, word).cut_to(pair.may_escape),
-    pair.circuit.cut_to(pair.may_escape),
-    pair.circuit.cut_to(pair.escapes),
-  ]
+  // question reads much that has no bearing on the mode.
+  exact = pair.circuit.cut_to(pair.escapes)
+
+  // These suppose that no address is bad, and then also that each load may give any word at all.
+  // They say yes whenever the exact question does, so a no from any of the three is enough.
+  with_good_addresses = pair.circuit.cut_to(pair.may_escape)
+  with_any_loads = pair.circuit.with_inputs_at(pair.words_read, word).cut_to(pair.may_escape)
 
   var questions = List<Circuit>()
-  for form in forms {
+  for form in [with_any_loads, with_good_addresses, exact] {
     for question in [form, form.loosened().cut_to(form.gates.size - 1)] {
       if effort.covers(question) and not questions.any(other => other.gates == question.gates) {
         questions.push(question)
@@ -252,7 +275,7 @@ fn rules_out_escapes(pair: Pair, word: Bits, effort: Effort) -> Bool {
     }
   }
 
-  // One clean search is enough, so the quickest go first.
+  // The quickest go first.
   questions.sort_by(question => sweep.input_bits(question))
   questions.any(question => sweep.search(question, effort) is :clean(:complete(_)))
 }

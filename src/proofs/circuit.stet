@@ -16,6 +16,15 @@ spec fn Gate.rewired(self, to: [Wire]) -> Gate {
   }
 }
 
+// The width of the needed inputs among the first `count` wires.
+spec fn needed_bits(circuit: Circuit, is_needed: [Bool], count: Int) -> Int {
+  decreases count
+
+  gate = circuit.gates.get(count - 1) else return 0
+  earlier = needed_bits(circuit, is_needed, count - 1)
+  if is_needed.get(count - 1) == true { earlier + gate.input_bits() } else { earlier }
+}
+
 proof fn cut_keeps_every_case(cut: Circuit, whole: Circuit, kept: [Wire]) {
   require is_cut_of(cut, whole, kept), kept.size > 0
   claim if cut.is_always_zero(kept.size - 1) { whole.is_always_zero(kept[kept.size - 1]) }
