@@ -1,19 +1,42 @@
-// Explains a symptom by pairs of states that differ in just one thing.
-//
-// The native state becomes the guest's real one by changing each control register, then the mapping
-// and then the mode. If the two ends disagree, so does at least one pair of neighbors on the way.
+// Explains a symptom by pairs of states that differ in just one thing. There are three ways to
+// find them:
+// - Walk from the native state to the guest's real one, by switching each control register, then
+//   the mapping and then the mode. If the two ends disagree, so do some neighbors on the way. This
+//   explains a wrong ordinary result and a missed trap.
+// - For a wrong privileged register, try the native state and the real one in both modes. That
+//   shows a change that user mode makes or drops. If it shows neither, take the walk above.
+// - After that, walk to the real state by switching just the other control registers, to name each
+//   one that alters the change.
 import ./machine { Bus, State }
+import ./monitor
 import ./processor { Processor, base, bound, supervisor }
 import ./trial { Seen }
 import ./witness { Scene, Symptom }
-import ./monitor
 
 pub type Aspect = mode | mapping | control(register: Size)
+
+pub fn Aspect.registers(self) -> List<Size> {
+  match self {
+    :mode => [supervisor]
+    :mapping => [base, bound]
+    :control(register) => [register]
+  }
+}
 
 // A state's registers, and what the symptom's place holds after the instruction has run there.
 pub data Reading { registers: List<u64>, seen: Seen }
 
+pub type Fate = changed | kept | trapped
+
+// `register` is the symptom's place.
+pub fn Reading.fate_of(self, register: Size) -> Fate {
+  :value(after) = @seen else return :trapped
+  if after == @registers[register] { :kept } else { :changed }
+}
+
 pub data Contrast { aspect: Aspect, first: Reading, second: Reading }
+
+fn Contrast.differs(self) -> Bool { @first.seen != @second.seen }
 
 pub type Offense =
   | leaks             // An ordinary result depends on privileged state.
@@ -24,114 +47,97 @@ pub type Offense =
 
 pub data Diagnosis { symptom: Symptom, offense: Offense, contrasts: List<Contrast> }
 
+// A scene's call and its symptom, with the two states that the call is made in.
+type Inquiry {
+  processor: read Processor,
+  scene: read Scene,
+  symptom: Symptom,
+  native: State,
+  real_registers: List<u64>,  // The guest's memory is the same as the native machine's.
+}
+
 pub fn diagnose(processor: Processor, scene: Scene, symptom: Symptom) -> Diagnosis {
+  native = scene.state(processor)
+  real_registers = monitor.real_registers(processor, scene.layout, native.registers)
+  inquiry = Inquiry { processor, scene, symptom, native, real_registers }
   if symptom is :wrong_value(:register(register))
       and processor.registers[register].is_privileged() {
-    var found = diagnose_change(processor, scene, register)
-    for pair in control_switches(processor, scene, register) {
-      is_new = found.contrasts.all(earlier => earlier.aspect != pair.aspect)
-      if is_new and pair.first.seen != pair.second.seen { found.contrasts.push(pair) }
-    }
-
-    return found
+    inquiry.explain_change(register)
+  } else {
+    inquiry.explain_result()
   }
+}
 
-  contrasts =
-    neighbors(processor, scene, symptom).filter(pair => pair.first.seen != pair.second.seen)
-  offense: Offense = if symptom is :missed_trap {
+// Explains a wrong value in an ordinary register or in memory, or a missed trap.
+fn Inquiry.explain_result(self) -> Diagnosis {
+  contrasts = @walk_from_native().filter(contrast => contrast.differs())
+  offense: Offense = if @symptom is :missed_trap {
     :misses_trap
-  } else if contrasts.all(pair => pair.aspect is :mapping) and uses_phys(processor, scene) {
+  } else if contrasts.all(contrast => contrast.aspect is :mapping) and @uses_phys() {
     :bypasses_mapping
   } else {
     :leaks
   }
 
-  Diagnosis { symptom, offense, contrasts }
+  Diagnosis { symptom: @symptom, offense, contrasts }
 }
 
 // True if the call completes and reads or writes a `phys` word, natively or as a guest.
-fn uses_phys(processor: Processor, scene: Scene) -> Bool {
-  state = scene.state(processor)
-  natively = monitor.native_step(processor, scene.layout, state, scene.call)
-  hosted = monitor.guest_step(processor, scene.layout, state, scene.call).effect
+fn Inquiry.uses_phys(self) -> Bool {
+  natively = monitor.native_step(@processor, @scene.layout, @native, @scene.call)
+  hosted = monitor.guest_step(@processor, @scene.layout, @native, @scene.call).effect
   natively?.has_used_phys == true or hosted?.has_used_phys == true
 }
 
-// The monitor's mapping and control values can decide whether a user-mode write traps, or what it
-// writes. So this looks at the guest's real state as well as the native one.
-fn diagnose_change(processor: Processor, scene: Scene, register: Size) -> Diagnosis {
-  symptom: Symptom = :wrong_value(:register(register))
-  native = scene.state(processor)
-  real = State {
-    ..native,
-    registers: monitor.real_registers(processor, scene.layout, native.registers),
-  }
+// Explains a wrong value in a privileged register. The monitor's mapping and control values can
+// decide whether a user-mode write traps, or what it writes. So this looks at the guest's real
+// state as well as the native one.
+fn Inquiry.explain_change(self, register: Size) -> Diagnosis {
+  natively = @in_both_modes(@native.registers, @scene.layout.native_bus())
+  hosted = @in_both_modes(@real_registers, @scene.layout.host_bus())
+  changing = [natively, hosted].filter(contrast => contrast.second.fate_of(register) is :changed)
+  offense: Offense = if changing.is_empty() { :is_ignored(register) } else { :changes(register) }
 
-  natively = in_both_modes(processor, scene, symptom, native, scene.layout.native_bus())
-  hosted = in_both_modes(processor, scene, symptom, real, scene.layout.host_bus())
-  for pair in [natively, hosted] {
-    if pair.second.fate_of(register) is :changed {
-      return Diagnosis { symptom, offense: :changes(register), contrasts: [pair] }
-    }
-  }
-
-  contrasts: List<Contrast> = if natively.second.fate_of(register) is :kept {
+  var contrasts: List<Contrast> = if changing.first() is some(contrast) {
+    [contrast]
+  } else if natively.second.fate_of(register) is :kept {
     [natively]
   } else {
-    neighbors(processor, scene, symptom)
-      .filter(pair => pair.first.fate_of(register) != pair.second.fate_of(register))
+    @walk_from_native()
+      .filter(contrast => contrast.first.fate_of(register) != contrast.second.fate_of(register))
   }
 
-  Diagnosis { symptom, offense: :is_ignored(register), contrasts }
+  for contrast in @walk_other_controls(register) {
+    is_new = contrasts.all(earlier => earlier.aspect != contrast.aspect)
+    if is_new and contrast.differs() { contrasts.push(contrast) }
+  }
+
+  Diagnosis { symptom: @symptom, offense, contrasts }
 }
 
-type Fate = changed | kept | trapped
-
-// `register` is the symptom's place.
-fn Reading.fate_of(self, register: Size) -> Fate {
-  :value(after) = @seen else return :trapped
-  if after == @registers[register] { :kept } else { :changed }
+// Observes the call in supervisor mode, and then in user mode.
+fn Inquiry.in_both_modes(self, take registers: List<u64>, bus: Bus) -> Contrast {
+  registers[supervisor] = 1
+  first = @observe(registers, bus)
+  registers[supervisor] = 0
+  Contrast { aspect: :mode, first, second: @observe(registers, bus) }
 }
 
-// Observes a state in supervisor mode, and then in user mode.
-fn in_both_modes(
-  processor: Processor,
-  scene: Scene,
-  symptom: Symptom,
-  take state: State,
-  bus: Bus,
-) -> Contrast {
-  state.registers[supervisor] = 1
-  first = observe(processor, scene, symptom, state, bus)
-  state.registers[supervisor] = 0
-  Contrast { aspect: :mode, first, second: observe(processor, scene, symptom, state, bus) }
+fn Inquiry.walk_from_native(self) -> List<Contrast> {
+  aspects = control_aspects(@processor) + [Aspect.mapping, :mode]
+  @walk(aspects, @native.registers, @scene.layout.native_bus())
 }
 
-// Returns each pair of neighbors on the way from the native state to the guest's real one.
-fn neighbors(processor: Processor, scene: Scene, symptom: Symptom) -> List<Contrast> {
-  aspects = control_aspects(processor) + [Aspect.mapping, :mode]
-  switch_each(processor, scene, symptom, aspects, scene.state(processor), scene.layout.native_bus())
-}
-
-// Returns each pair of neighbors on the way to the guest's real state, from one that has the
-// guest's own value in every control register but the `charged` one.
-fn control_switches(processor: Processor, scene: Scene, charged: Size) -> List<Contrast> {
-  aspects = control_aspects(processor).filter(aspect => aspect != :control(charged))
-  native = scene.state(processor)
-  var registers = monitor.real_registers(processor, scene.layout, native.registers)
+// Starts from the real state, but with the guest's own value in every control register except the
+// `charged` one.
+fn Inquiry.walk_other_controls(self, charged: Size) -> List<Contrast> {
+  aspects = control_aspects(@processor).filter(aspect => aspect != :control(charged))
+  var registers = copy @real_registers
   for register in aspects.flat_map(aspect => aspect.registers()) {
-    registers[register] = native.registers[register]
+    registers[register] = @native.registers[register]
   }
 
-  symptom: Symptom = :wrong_value(:register(charged))
-  switch_each(
-    processor,
-    scene,
-    symptom,
-    aspects,
-    State { ..native, registers },
-    scene.layout.host_bus(),
-  )
+  @walk(aspects, registers, @scene.layout.host_bus())
 }
 
 fn control_aspects(processor: Processor) -> List<Aspect> {
@@ -143,48 +149,31 @@ fn control_aspects(processor: Processor) -> List<Aspect> {
   aspects
 }
 
-// Gives a state the real values for one aspect after another, and observes it before and after
+// Switches one aspect after another to its real values, and observes the call before and after
 // each.
-fn switch_each(
-  processor: Processor,
-  scene: Scene,
-  symptom: Symptom,
+fn Inquiry.walk(
+  self,
   aspects: [Aspect],
-  take state: State,
+  take registers: List<u64>,
   first_bus: Bus,
 ) -> List<Contrast> {
-  real = monitor.real_registers(processor, scene.layout, scene.state(processor).registers)
-  var bus = first_bus, pairs = List<Contrast>()
+  var bus = first_bus, contrasts = List<Contrast>()
   for aspect in aspects {
-    first = observe(processor, scene, symptom, state, bus)
-    for register in aspect.registers() { state.registers[register] = real[register] }
-    if aspect is :mapping { bus = scene.layout.host_bus() }
-    pairs.push(Contrast { aspect, first, second: observe(processor, scene, symptom, state, bus) })
+    first = @observe(registers, bus)
+    for register in aspect.registers() { registers[register] = @real_registers[register] }
+    if aspect is :mapping { bus = @scene.layout.host_bus() }
+    contrasts.push(Contrast { aspect, first, second: @observe(registers, bus) })
   }
 
-  pairs
+  contrasts
 }
 
-pub fn Aspect.registers(self) -> List<Size> {
-  match self {
-    :mode => [supervisor]
-    :mapping => [base, bound]
-    :control(register) => [register]
-  }
-}
+fn Inquiry.observe(self, registers: [u64], bus: Bus) -> Reading {
+  effect = machine.execute(@processor, @scene.call, registers, @native.memory, bus)
+    else return Reading { registers, seen: :trap }
+  :wrong_value(place) = @symptom else return Reading { registers, seen: :nothing }
 
-fn observe(
-  processor: Processor,
-  scene: Scene,
-  symptom: Symptom,
-  state: State,
-  bus: Bus,
-) -> Reading {
-  effect = machine.execute(processor, scene.call, state.registers, state.memory, bus)
-    else return Reading { registers: state.registers, seen: :trap }
-  :wrong_value(place) = symptom else return Reading { registers: state.registers, seen: :nothing }
-
-  var after = copy state
+  var after = copy @native
   after.apply(effect)
-  Reading { registers: state.registers, seen: :value(after.get(place)) }
+  Reading { registers, seen: :value(after.get(place)) }
 }

@@ -17,7 +17,10 @@ fn summary(row: Str) -> (Offense, List<(Aspect, Seen, Seen)>) {
 
   found =
     diagnose(processor, scene, scene.symptom(processor, Policy {}) else panic("the row misbehaves"))
-  (found.offense, found.contrasts.map(pair => (pair.aspect, pair.first.seen, pair.second.seen)))
+  (
+    found.offense,
+    found.contrasts.map(contrast => (contrast.aspect, contrast.first.seen, contrast.second.seen)),
+  )
 }
 
 const level = 6
@@ -51,15 +54,15 @@ fn Diagnosis.is_fair(self, processor: Processor, scene: Scene) -> Bool {
   real = monitor.real_registers(processor, scene.layout, state.registers)
   effect = machine.execute(processor, scene.call, real, state.memory, scene.layout.host_bus())
     else panic("an instruction that trapped has no symptom")
-  readings = @contrasts.flat_map(pair => [pair.first, pair.second])
+  readings = @contrasts.flat_map(contrast => [contrast.first, contrast.second])
   match @offense {
     :changes(register) =>
       readings.any(reading => reading.registers[supervisor] == 0 and reading.changes(register))
     :is_ignored(register) => effect.registers[register] == real[register]
       and readings.any(reading => reading.changes(register))
       and readings.any(reading => reading.leaves(register))
-    :leaks | :bypasses_mapping | :misses_trap =>
-      not @contrasts.is_empty() and @contrasts.all(pair => pair.first.seen != pair.second.seen)
+    :leaks | :bypasses_mapping | :misses_trap => not @contrasts.is_empty()
+      and @contrasts.all(contrast => contrast.first.seen != contrast.second.seen)
   }
 }
 
@@ -93,7 +96,7 @@ test "an explanation fits what the guest did, and its states bear it out" (seed:
       scene = random_scene(processor, edit rng)
       found = diagnose(processor, scene, scene.symptom(processor, Policy {}) else continue)
       expect (source, found.is_fair(processor, scene)) == (source, true)
-      expect found.contrasts.all(pair => pair.differs_only_in_its_aspect())
+      expect found.contrasts.all(contrast => contrast.differs_only_in_its_aspect())
     }
   }
 }
@@ -138,13 +141,13 @@ test "each control register whose value for the monitor alters a change has one 
 
     // The pairs about the charge itself come first. Any of those for a control register has the
     // native mapping, whose base is never the real one.
-    earlier = found.contrasts.filter(pair => {
-      pair.aspect is not :control(_) or pair.first.registers[base] == believed[base]
+    earlier = found.contrasts.filter(contrast => {
+      contrast.aspect is not :control(_) or contrast.first.registers[base] == believed[base]
     })
 
     expected = controls
       .filter(control => states[control].seen != states[control + 1].seen)
-      .filter(control => earlier.all(pair => pair.aspect != :control(Size(control))))
+      .filter(control => earlier.all(contrast => contrast.aspect != :control(Size(control))))
       .map(control => Contrast {
         aspect: :control(Size(control)),
         first: states[control],

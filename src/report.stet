@@ -162,12 +162,10 @@ fn outcome(processor: Processor, symptom: Symptom, reading: Reading) -> Text {
 
   name = program.place_name(processor, place)
   match place {
-    :register(register)
-      if processor.registers[register].is_privileged() => if reading.registers[register] == value {
-        "leaves {name} at {value}"
-      } else {
-        "changes {name} to {value}"
-      }
+    :register(register) if processor.registers[register].is_privileged() => {
+      is_kept = reading.fate_of(register) is :kept
+      if is_kept { "leaves {name} at {value}" } else { "changes {name} to {value}" }
+    }
     :register(_) => "gives {name} = {value}"
     :cell(cell) => "gives {value} in word {cell} of the program's memory"
   }
