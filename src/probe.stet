@@ -15,12 +15,15 @@ import ./word { Bits }
 pub type Verdict =
   | always_traps  // No guest can run it, which was tested completely.
   | passed(Coverage, Modes)
-  // It has too many cases to try, and names no privileged state, or in user mode none but the mode.
-  | safe_by_reasoning(Modes)
-  | patched  // The monitor imitates it, so it wasn't tested.
+  | safe_by_reasoning(Reason)  // It has too many cases to try.
+  | patched                    // The monitor imitates it, so it wasn't tested.
   // It can reach the host's own state, but no program was found that shows a difference.
   | suspected
   | accused(Accusation, Diagnosis)
+
+pub type Reason =
+  | plain               // It names no privileged state.
+  | plain_but_for_mode  // It names none but the mode, and stays in user mode if it starts there.
 
 // True if it counts toward a yes: it was tested completely, is safe by reasoning or is patched.
 pub fn Verdict.allows_hosting(self) -> Bool {
@@ -39,17 +42,19 @@ pub fn judge(processor: Processor, policy: Policy, instruction: Size, effort: Ef
   claim (result is :patched) == policy.patched.has(instruction)
 
   // User mode alone is only enough if the monitor interprets the rest.
-  claim if result is :passed(_, :user_only) | :safe_by_reasoning(:user_only) { policy.is_hybrid }
+  claim if result is :passed(_, :user_only) | :safe_by_reasoning(:plain_but_for_mode) {
+    policy.is_hybrid
+  }
 
   // A plain instruction is always cleared, with reasoning in place of samples. That's used for no
   // other, except in user mode for one that names the mode alone.
   claim if processor.is_plain(processor.instructions[instruction]) {
-    result.allows_hosting() and result is not :safe_by_reasoning(:user_only)
+    result.allows_hosting() and result is not :safe_by_reasoning(:plain_but_for_mode)
   } else {
-    result is not :safe_by_reasoning(:both)
+    result is not :safe_by_reasoning(:plain)
   }
 
-  claim if result is :safe_by_reasoning(:user_only) {
+  claim if result is :safe_by_reasoning(:plain_but_for_mode) {
     processor.is_plain_but_for_mode(processor.instructions[instruction])
   }
 
@@ -163,8 +168,8 @@ fn investigate(processor: Processor, instruction: Size, modes: Modes, effort: Ef
   needs_samples = passing is none
     or not is_testable(pair, pair.diverges, effort)
     or not is_testable(pair, pair.escapes, effort)
-  if needs_samples and reason(processor, row, modes, pair, effort) is some(verdict) {
-    return :settled(verdict)
+  if needs_samples and reason(processor, row, modes, pair, effort) is some(why) {
+    return :settled(:safe_by_reasoning(why))
   }
 
   match search_effect(pair, passing, effort) {
@@ -232,14 +237,14 @@ fn reason(
   modes: Modes,
   pair: Pair,
   effort: Effort,
-) -> Verdict? {
+) -> Reason? {
   proved require processor.can_run(row)
   proved require if pair.never_escapes() { fidelity.always_spares_host(processor, row, modes) }
   claim if result is not none { fidelity.is_always_harmless(processor, row, modes) }
 
   if processor.is_plain(row) {
     proof reasoning.plain_is_harmless(processor, row, modes)
-    return :safe_by_reasoning(:both)
+    return :plain
   }
 
   // A guest in user mode reads the true mode. But if it sets the mode, it sets the real one.
@@ -247,7 +252,7 @@ fn reason(
       and processor.is_plain_but_for_mode(row)
       and rules_out_escapes(pair, processor.word, effort) {
     proof reasoning.mode_is_no_secret(processor, row)
-    return :safe_by_reasoning(:user_only)
+    return :plain_but_for_mode
   }
 
   none

@@ -17,8 +17,8 @@ fn verdict_on(row: Str, policy: Policy = Policy {}) -> Text {
     :always_traps => "always traps"
     :passed(:complete(bits), _) => "all of {bits} bits"
     :passed(:sampled(samples, bits), _) => "{samples} of {bits} bits"
-    :safe_by_reasoning(:both) => "by reasoning"
-    :safe_by_reasoning(:user_only) => "by reasoning in user mode"
+    :safe_by_reasoning(:plain) => "by reasoning"
+    :safe_by_reasoning(:plain_but_for_mode) => "by reasoning in user mode"
     :patched => "patched"
     :suspected => "suspected"
     :accused(accusation, _) => {
@@ -96,7 +96,7 @@ test "a wide row that sets the mode is cleared if it stays in user mode" {
 
   processor = description.parse("processor P\nword 64\nregister a, f:1\nX n | {row}; a = mem[n]")
   expect judge(processor, Policy { is_hybrid: true }, 0, quick_effort)
-    == :safe_by_reasoning(:user_only)
+    == :safe_by_reasoning(:plain_but_for_mode)
 }
 
 // Surrounds an effect with plain statements that have no bearing on the mode. None of those in
@@ -316,7 +316,7 @@ test "a hybrid monitor keeps a verdict that clears, and any other pass is in use
       expect (
         source,
         hybrid is :passed(_, :user_only)
-          | :safe_by_reasoning(:user_only)
+          | :safe_by_reasoning(:plain_but_for_mode)
           | :suspected
           | :accused(_, _),
       ) == (source, true)
@@ -343,7 +343,7 @@ test "only a plain row is safe by reasoning, and only if it can't be tested comp
     expected: Verdict = match tiny_verdict(twin, effort) {
       :always_traps => :always_traps
       :passed(:complete(bits), modes) => :passed(:complete(bits), modes)
-      :passed(:sampled(_, _), _) => :safe_by_reasoning(:both)
+      :passed(:sampled(_, _), _) => :safe_by_reasoning(:plain)
       :safe_by_reasoning(_) | :patched | :suspected | :accused(_, _) =>
         panic("it's harmless, and isn't plain")
     }

@@ -29,11 +29,11 @@ pub fn write(processor: Processor, policy: Policy, verdicts: [Verdict]) -> Text 
   var rows = List<List<Text>>(), cases = ""
   for position, verdict in verdicts {
     instruction = processor.instructions[position]
-    (title, reason) = summary(processor, verdict)
-    rows.push([instruction.name, title, reason])
+    grounds = grounds_for(processor, verdict)
+    rows.push([instruction.name, label_of(verdict).text, grounds])
 
     :accused(accusation, diagnosis) = verdict else continue
-    cases.add("\n== {instruction.name} {reason}\n\n")
+    cases.add("\n== {instruction.name} {grounds}\n\n")
     for contrast in diagnosis.contrasts {
       cases.add(show_contrast(processor, contrast, diagnosis.symptom))
     }
@@ -56,8 +56,8 @@ pub fn write_plan(processor: Processor, plan: Plan) -> Text {
     if verdict.usual.allows_hosting() { continue }
     rows.push([
       processor.instructions[position].name,
-      summary(processor, verdict.usual).0,
-      summary(processor, verdict.hybrid).0,
+      label_of(verdict.usual).text,
+      label_of(verdict.hybrid).text,
     ])
   }
 
@@ -85,29 +85,50 @@ fn heading(processor: Processor) -> Text {
   "{processor.name}: {processor.word}-bit words, {size}"
 }
 
-fn summary(processor: Processor, verdict: Verdict) -> (Text, Text) {
-  claim (result.0 == "tested completely") == (verdict is :always_traps | :passed(:complete(_), _))
-  claim (result.0 == "safe by reasoning") == (verdict is :safe_by_reasoning(_))
-  claim (result.0 == "patched") == (verdict is :patched)
-  claim (result.0 == "only sampled") == (verdict is :passed(:sampled(_, _), _))
-  claim (result.0 == "ACCUSED") == (verdict is :accused(_, _))
+// What the report calls a verdict. The closing line counts them in this order.
+table Label         | text: Str {
+  accused           | "ACCUSED"
+  suspected         | "suspected"
+  only_sampled      | "only sampled"
+  patched           | "patched"
+  safe_by_reasoning | "safe by reasoning"
+  tested_completely | "tested completely"
+}
+
+fn label_of(verdict: Verdict) -> Label {
+  claim (result.text == "tested completely")
+    == (verdict is :always_traps | :passed(:complete(_), _))
+  claim (result.text == "safe by reasoning") == (verdict is :safe_by_reasoning(_))
+  claim (result.text == "patched") == (verdict is :patched)
+  claim (result.text == "only sampled") == (verdict is :passed(:sampled(_, _), _))
+  claim (result.text == "ACCUSED") == (verdict is :accused(_, _))
 
   match verdict {
-    :always_traps => ("tested completely", "always traps when a guest runs it")
-    :passed(:complete(_), :user_only) => ("tested completely", "passed every case in user mode")
-    :passed(:complete(0), :both) => ("tested completely", "passed its only case")
-    :passed(:complete(bits), :both) => ("tested completely", "passed all {case_count(bits)} cases")
-    :safe_by_reasoning(:both) => ("safe by reasoning", "names no privileged state")
-    :safe_by_reasoning(:user_only) =>
-      ("safe by reasoning", "names no privileged state but the mode")
-    :patched => ("patched", "the monitor imitates it")
+    :always_traps | :passed(:complete(_), _) => :tested_completely
+    :passed(:sampled(_, _), _) => :only_sampled
+    :safe_by_reasoning(_) => :safe_by_reasoning
+    :patched => :patched
+    :suspected => :suspected
+    :accused(_, _) => :accused
+  }
+}
+
+// Returns the words that follow a verdict's label.
+fn grounds_for(processor: Processor, verdict: Verdict) -> Text {
+  match verdict {
+    :always_traps => "always traps when a guest runs it"
+    :passed(:complete(_), :user_only) => "passed every case in user mode"
+    :passed(:complete(0), :both) => "passed its only case"
+    :passed(:complete(bits), :both) => "passed all {case_count(bits)} cases"
     :passed(:sampled(samples, bits), modes) => {
       scope = if modes is :user_only { " in user mode" } else { "" }
-      ("only sampled", "passed {samples.with_noun("sample")} from {case_count(bits)} cases{scope}")
+      "passed {samples.with_noun("sample")} from {case_count(bits)} cases{scope}"
     }
-    :suspected =>
-      ("suspected", "can reach the host's own state, but no program was found that shows it")
-    :accused(_, diagnosis) => ("ACCUSED", charge(processor, diagnosis))
+    :safe_by_reasoning(:plain) => "names no privileged state"
+    :safe_by_reasoning(:plain_but_for_mode) => "names no privileged state but the mode"
+    :patched => "the monitor imitates it"
+    :suspected => "can reach the host's own state, but no program was found that shows it"
+    :accused(_, diagnosis) => charge(processor, diagnosis)
   }
 }
 
@@ -178,19 +199,10 @@ fn closing(processor: Processor, verdicts: [Verdict]) -> Text {
     :unsettled => "Maybe. Nothing is accused, but {processor.name} isn't cleared."
   }
 
-  counts = [
-    (verdicts.count(verdict => verdict is :accused(_, _)), "accused"),
-    (verdicts.count(verdict => verdict is :suspected), "suspected"),
-    (verdicts.count(verdict => verdict is :passed(:sampled(_, _), _)), "only sampled"),
-    (verdicts.count(verdict => verdict is :patched), "patched"),
-    (verdicts.count(verdict => verdict is :safe_by_reasoning(_)), "safe by reasoning"),
-    (
-      verdicts.count(verdict => verdict is :always_traps | :passed(:complete(_), _)),
-      "tested completely",
-    ),
-  ]
+  counts = Label.all.filter_map(label => {
+    count = verdicts.count(verdict => label_of(verdict) == label)
+    if count > 0 { "{count} {label.text.lower_ascii()}" } else { none }
+  })
 
-  tally =
-    counts.filter(((count, _)) => count > 0).map(((count, what)) => "{count} {what}").join(", ")
-  "{answer} Instructions: {tally}."
+  "{answer} Instructions: {counts.join(", ")}."
 }
