@@ -2,19 +2,19 @@
 import ./monitor { Policy }
 import ./processor { Processor }
 import ./program { Program }
-import ./trial { Row }
+import ./trial { Outcome }
 
-pub type Accusation { pub readonly program: Program, pub readonly rows: List<Row> }
-  claim any row in @rows { row.native != row.guest }
+pub type Accusation { pub readonly program: Program, pub readonly outcomes: List<Outcome> }
+  claim any outcome in @outcomes { outcome.native != outcome.guest }
 
 pub fn confirm(processor: Processor, policy: Policy, program: Program) -> Accusation? {
   claim if result is some(made) {
-    made.program == program and made.rows == trial.run_both(processor, policy, program)
+    made.program == program and made.outcomes == trial.run_both(processor, policy, program)
   }
 
   claim (result is none)
-    == trial.run_both(processor, policy, program).all(row => row.native == row.guest)
+    == trial.run_both(processor, policy, program).all(outcome => outcome.native == outcome.guest)
 
-  rows = trial.run_both(processor, policy, program)
-  if rows.any(row => row.differs()) { Accusation { program, rows } } else { none }
+  outcomes = trial.run_both(processor, policy, program)
+  if outcomes.any(outcome => outcome.differs()) { Accusation { program, outcomes } } else { none }
 }

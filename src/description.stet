@@ -8,8 +8,8 @@ pub fn parse(text: Str) -> Processor fails Mistake {
   var name: Text? = none, parsed: Processor? = none
   var mnemonics = Set<Text>()
   lines = split_lines(text)
-  for index, row in lines {
-    var line = Line(index + 1, row)
+  for index, source in lines {
+    var line = Line(index + 1, source)
     if line.is_done() { continue }
 
     if edit parsed is some(processor) {

@@ -205,15 +205,15 @@ proof fn trap_is_traced(it: Execution, count: Int) {
   }
 }
 
-spec fn Execution.has_outcome(self, outcome: Effect?) -> Bool {
+spec fn Execution.ends_with(self, ending: Effect?) -> Bool {
   traced = @trace(@instruction.code.size)
-  if outcome is some(effect) { @has_effect(effect, traced) } else { traced.traps }
+  if ending is some(effect) { @has_effect(effect, traced) } else { traced.traps }
 }
 
 proof fn machine_follows_trace(it: Execution) {
   require it.is_mirrored()
   require execute(it.processor, it.call, it.registers, it.memory, it.bus) returns _
-  claim it.has_outcome(execute(it.processor, it.call, it.registers, it.memory, it.bus))
+  claim it.ends_with(execute(it.processor, it.call, it.registers, it.memory, it.bus))
 
   trap_is_traced(it, it.instruction.code.size)
   if execute.given(it.processor, it.call, it.registers, it.memory, it.bus)

@@ -3,35 +3,35 @@ import unicode
 import ./monitor { Route }
 import ./processor { Processor }
 import ./program { Program }
-import ./trial { Row, Seen }
+import ./trial { Outcome, Seen }
 
-pub fn side_by_side(processor: Processor, program: Program, rows: [Row]) -> Text {
+pub fn side_by_side(processor: Processor, program: Program, outcomes: [Outcome]) -> Text {
   var cells: List<List<Text>> = [["", "#", "native", "guest"]]
   if program.heading(processor) is some(heading) { cells.push([heading, "#"]) }
 
-  parting = rows.find_where(row => row.differs())
-  for position, row in rows {
+  parting = outcomes.find_where(outcome => outcome.differs())
+  for position, outcome in outcomes {
     var remarks = List<Text>()
-    if row.route is some(route) { remarks.push(describe_route(route)) }
-    if row.differs() {
+    if outcome.route is some(route) { remarks.push(describe_route(route)) }
+    if outcome.differs() {
       remarks.push(if position == parting { "<-- the runs part ways" } else { "<--" })
     }
 
     source = program.steps[position].source(processor)
-    cells.push([source, "#", describe(row.native), describe(row.guest), remarks.join(" ")])
+    cells.push([source, "#", describe(outcome.native), describe(outcome.guest), remarks.join(" ")])
   }
 
   columns(cells)
 }
 
 // Says how many of a program's instructions the monitor had to carry out.
-pub fn cost(rows: [Row]) -> Text {
-  routes = rows.filter_map(row => row.route)
+pub fn cost(outcomes: [Outcome]) -> Text {
+  routes = outcomes.filter_map(outcome => outcome.route)
   count = routes.count(route => route.is_by_monitor)
   "Instructions carried out by the monitor: {count} of {routes.size}."
 }
 
-// Lines up rows of cells, and indents them.
+// Lines up the cells of several lines, and indents them.
 pub fn columns(cells: [List<Text>]) -> Text {
   unicode.format_table(cells, []).lines().map(line => "  {line.trim_end()}\n").join("")
 }

@@ -85,18 +85,22 @@ fn probe_processor(table_file: cli.File, effort: Effort, options: MonitorOptions
 fn examine(processor: Processor, policy: Policy, effort: Effort) -> Answer {
   // Exit code 0 means that no instruction misbehaves in any state, under this monitor.
   claim if result.status.exit_code == 0 {
-    every row in 0..processor.instructions.size { monitor.never_misbehaves(processor, policy, row) }
+    every position in 0..processor.instructions.size {
+      monitor.never_misbehaves(processor, policy, position)
+    }
   }
 
   // It's 0 whenever every verdict counts toward a yes, as they do under a plan.
-  claim if every row in 0..processor.instructions.size {
-    probe.judge(processor, policy, row, effort).allows_hosting()
+  claim if every position in 0..processor.instructions.size {
+    probe.judge(processor, policy, position, effort).allows_hosting()
   } {
     result.status.exit_code == 0
   }
 
-  verdicts =
-    List.filled_by(processor.instructions.size, row => probe.judge(processor, policy, row, effort))
+  verdicts = List.filled_by(
+    processor.instructions.size,
+    position => probe.judge(processor, policy, position, effort),
+  )
   status: Status = match report.conclude(verdicts) {
     :can_host => :sound
     :cannot_host => :broken
@@ -110,10 +114,10 @@ fn run_program(table_file: cli.File, program_file: cli.File, options: MonitorOpt
   processor = load_processor(table_file)
   policy = options.policy(processor)
   loaded = load(program_file, text => program.parse(processor, text))
-  rows = trial.run_both(processor, policy, loaded)
-  text = listing.side_by_side(processor, loaded, rows)
-  cost = if policy.is_usual() { "" } else { "{listing.cost(rows)}\n" }
-  if rows.any(row => row.differs()) {
+  outcomes = trial.run_both(processor, policy, loaded)
+  text = listing.side_by_side(processor, loaded, outcomes)
+  cost = if policy.is_usual() { "" } else { "{listing.cost(outcomes)}\n" }
+  if outcomes.any(outcome => outcome.differs()) {
     Answer { text: "{text}\nThe runs differ.\n{cost}", status: :broken }
   } else {
     Answer { text: "{text}\nThe runs show the same results.\n{cost}", status: :sound }

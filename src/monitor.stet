@@ -88,9 +88,9 @@ pub fn native_step(processor: Processor, layout: Layout, state: State, call: Cal
 }
 
 // True if the instruction traps in every user state, whatever its operands.
-pub spec fn traps_in_user_mode(processor: Processor, instruction: Int) -> Bool {
+pub spec fn traps_in_user_mode(processor: Processor, position: Int) -> Bool {
   every call: Call, registers: List<u64>, memory: Memory, bus: Bus {
-    if call.instruction == instruction
+    if call.instruction == position
         and machine.is_well_formed(processor, call, registers)
         and registers.size > supervisor
         and registers[supervisor] == 0 {
@@ -246,9 +246,9 @@ pub spec fn end_alike(memory: Memory, natively: Effect?, hosted: Effect?) -> Boo
 
 // True if no state at all makes the instruction misbehave under this monitor, wherever the guest is
 // loaded: the guest ends up as the native machine does, and never reaches the host's own state.
-pub spec fn never_misbehaves(processor: Processor, policy: Policy, instruction: Int) -> Bool {
+pub spec fn never_misbehaves(processor: Processor, policy: Policy, position: Int) -> Bool {
   every layout: Layout, state: State, call: Call {
-    if call.instruction == instruction
+    if call.instruction == position
         and is_possible(processor, layout, state, call)
         and native_step(processor, layout, state, call) returns natively
         and policy.step(processor, layout, state, call) returns hosted {
@@ -259,9 +259,9 @@ pub spec fn never_misbehaves(processor: Processor, policy: Policy, instruction: 
 
 // True if the instruction is just as harmless whenever it's left to the real processor, by a guest
 // that believes it's in one of `modes`.
-pub spec fn is_safe_to_try(processor: Processor, instruction: Int, modes: Modes) -> Bool {
+pub spec fn is_safe_to_try(processor: Processor, position: Int, modes: Modes) -> Bool {
   every layout: Layout, state: State, call: Call {
-    if call.instruction == instruction
+    if call.instruction == position
         and modes.include(state.registers.get(supervisor) else 0)
         and is_possible(processor, layout, state, call)
         and native_step(processor, layout, state, call) returns natively

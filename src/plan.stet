@@ -14,45 +14,49 @@ pub data Plan {
 
 pub fn make(processor: Processor, effort: Effort) -> Plan {
   // Each plan works: with the same effort, every instruction counts toward a yes.
-  claim every row in 0..processor.instructions.size {
-    probe.judge(processor, result.usual, row, effort).allows_hosting()
-      and probe.judge(processor, result.hybrid, row, effort).allows_hosting()
+  claim every position in 0..processor.instructions.size {
+    probe.judge(processor, result.usual, position, effort).allows_hosting()
+      and probe.judge(processor, result.hybrid, position, effort).allows_hosting()
   }
 
   // It patches just the instructions that its monitor leaves uncleared.
   claim not result.usual.is_hybrid and result.hybrid.is_hybrid
-  claim every row in 0..processor.instructions.size {
-    result.usual.patched.has(row) != probe.judge(processor, Policy {}, row, effort).allows_hosting()
-      and result.hybrid.patched.has(row)
-        != probe.judge(processor, Policy { is_hybrid: true }, row, effort).allows_hosting()
+  claim every position in 0..processor.instructions.size {
+    result.usual.patched.has(position)
+        != probe.judge(processor, Policy {}, position, effort).allows_hosting()
+      and result.hybrid.patched.has(position)
+        != probe.judge(processor, Policy { is_hybrid: true }, position, effort).allows_hosting()
   }
 
   claim result.verdicts.size == processor.instructions.size
-  claim every row, judged in result.verdicts {
+  claim every position, judged in result.verdicts {
     if judged is some(verdict) {
-      verdict.usual == probe.judge(processor, Policy {}, row, effort)
-        and verdict.hybrid == probe.judge(processor, Policy { is_hybrid: true }, row, effort)
+      verdict.usual == probe.judge(processor, Policy {}, position, effort)
+        and verdict.hybrid == probe.judge(processor, Policy { is_hybrid: true }, position, effort)
     } else {
-      processor.is_plain(processor.instructions[row])
+      processor.is_plain(processor.instructions[position])
     }
   }
 
   // It never lists a plain row, so it does no work on one.
   claim before pairs.build(_, instruction, _) { not processor.is_plain(instruction) }
 
-  verdicts =
-    List.filled_by(processor.instructions.size, row => judge_unless_plain(processor, row, effort))
+  verdicts = List.filled_by(
+    processor.instructions.size,
+    position => judge_unless_plain(processor, position, effort),
+  )
   var usual = Set<Size>(), hybrid = Set<Size>()
-  for row, judged in verdicts {
+  for position, judged in verdicts {
     invariant every i: Size {
-      usual.has(i) == (i < row and verdicts[i] is some(done) and not done.usual.allows_hosting())
+      usual.has(i)
+          == (i < position and verdicts[i] is some(done) and not done.usual.allows_hosting())
         and hybrid.has(i)
-          == (i < row and verdicts[i] is some(done) and not done.hybrid.allows_hosting())
+          == (i < position and verdicts[i] is some(done) and not done.hybrid.allows_hosting())
     }
 
     verdict = judged else continue
-    if not verdict.usual.allows_hosting() { usual.add(row) }
-    if not verdict.hybrid.allows_hosting() { hybrid.add(row) }
+    if not verdict.usual.allows_hosting() { usual.add(position) }
+    if not verdict.hybrid.allows_hosting() { hybrid.add(position) }
   }
 
   Plan {
@@ -62,16 +66,16 @@ pub fn make(processor: Processor, effort: Effort) -> Plan {
   }
 }
 
-fn judge_unless_plain(processor: Processor, row: Size, effort: Effort) -> Verdicts? {
-  require processor.can_run(processor.instructions[row])
+fn judge_unless_plain(processor: Processor, position: Size, effort: Effort) -> Verdicts? {
+  require processor.can_run(processor.instructions[position])
 
   // Under any monitor, `probe` clears what this leaves out.
   claim every policy: Policy {
-    if result is none and probe.judge(processor, policy, row, effort) returns verdict {
+    if result is none and probe.judge(processor, policy, position, effort) returns verdict {
       verdict.allows_hosting()
     }
   }
 
-  if processor.is_plain(processor.instructions[row]) { return none }
-  probe.judge_both_ways(processor, row, effort)
+  if processor.is_plain(processor.instructions[position]) { return none }
+  probe.judge_both_ways(processor, position, effort)
 }

@@ -30,16 +30,17 @@ pub fn Verdict.allows_hosting(self) -> Bool {
   self is :always_traps | :passed(:complete(_), _) | :safe_by_reasoning(_) | :patched
 }
 
-pub fn judge(processor: Processor, policy: Policy, instruction: Size, effort: Effort) -> Verdict {
-  require processor.can_run(processor.instructions[instruction])
+// `position` is the instruction's place in the table.
+pub fn judge(processor: Processor, policy: Policy, position: Size, effort: Effort) -> Verdict {
+  require processor.can_run(processor.instructions[position])
 
   // It's only "tested completely", "safe by reasoning" or "patched" if no state at all makes it
   // misbehave under this monitor.
   claim if result is :always_traps | :passed(:complete(_), _) | :safe_by_reasoning(_) | :patched {
-    monitor.never_misbehaves(processor, policy, instruction)
+    monitor.never_misbehaves(processor, policy, position)
   }
 
-  claim (result is :patched) == policy.patched.has(instruction)
+  claim (result is :patched) == policy.patched.has(position)
 
   // User mode alone is only enough if the monitor interprets the rest.
   claim if result is :passed(_, :user_only) | :safe_by_reasoning(:plain_but_for_mode) {
@@ -48,55 +49,55 @@ pub fn judge(processor: Processor, policy: Policy, instruction: Size, effort: Ef
 
   // A plain instruction is always cleared, with reasoning in place of samples. That's used for no
   // other, except in user mode for one that names the mode alone.
-  claim if processor.is_plain(processor.instructions[instruction]) {
+  claim if processor.is_plain(processor.instructions[position]) {
     result.allows_hosting() and result is not :safe_by_reasoning(:plain_but_for_mode)
   } else {
     result is not :safe_by_reasoning(:plain)
   }
 
   claim if result is :safe_by_reasoning(:plain_but_for_mode) {
-    processor.is_plain_but_for_mode(processor.instructions[instruction])
+    processor.is_plain_but_for_mode(processor.instructions[position])
   }
 
   // An accusation's program calls this instruction and no other, and its two runs really differ.
   claim if result is :accused(made, _) {
-    made.rows == trial.run_both(processor, policy, made.program)
-      and (any row in made.rows { row.native != row.guest })
+    made.outcomes == trial.run_both(processor, policy, made.program)
+      and (any outcome in made.outcomes { outcome.native != outcome.guest })
       and (every step in made.program.steps {
-        if step is :call(call) { call.instruction == instruction }
+        if step is :call(call) { call.instruction == position }
       })
   }
 
   // It doesn't get that difference by setting or showing the monitor's memory.
   claim if result is :accused(made, _) { made.program.stays_in_guest() }
 
-  claim if monitor.traps_in_user_mode(processor, instruction) { result is not :accused(_, _) }
+  claim if monitor.traps_in_user_mode(processor, position) { result is not :accused(_, _) }
 
-  if policy.patched.has(instruction) { return :patched }
+  if policy.patched.has(position) { return :patched }
 
-  decide(processor, policy, instruction, effort, investigate(processor, instruction, :both, effort))
+  decide(processor, policy, position, effort, investigate(processor, position, :both, effort))
 }
 
 // An instruction's verdict under each kind of monitor, if it isn't patched.
 pub data Verdicts { usual: Verdict, hybrid: Verdict }
 
 // This is quicker than judging it twice, since both verdicts begin with the same searches.
-pub fn judge_both_ways(processor: Processor, instruction: Size, effort: Effort) -> Verdicts {
-  claim result.usual == judge(processor, Policy {}, instruction, effort)
-  claim result.hybrid == judge(processor, Policy { is_hybrid: true }, instruction, effort)
+pub fn judge_both_ways(processor: Processor, position: Size, effort: Effort) -> Verdicts {
+  claim result.usual == judge(processor, Policy {}, position, effort)
+  claim result.hybrid == judge(processor, Policy { is_hybrid: true }, position, effort)
 
   // Patching other instructions makes no difference to whether this one is cleared.
   claim every policy: Policy {
-    if judge(processor, policy, instruction, effort) returns verdict {
+    if judge(processor, policy, position, effort) returns verdict {
       unpatched = if policy.is_hybrid { result.hybrid } else { result.usual }
-      verdict.allows_hosting() == (policy.patched.has(instruction) or unpatched.allows_hosting())
+      verdict.allows_hosting() == (policy.patched.has(position) or unpatched.allows_hosting())
     }
   }
 
-  finding = investigate(processor, instruction, :both, effort)
+  finding = investigate(processor, position, :both, effort)
   Verdicts {
-    usual: decide(processor, Policy {}, instruction, effort, finding),
-    hybrid: decide(processor, Policy { is_hybrid: true }, instruction, effort, finding),
+    usual: decide(processor, Policy {}, position, effort, finding),
+    hybrid: decide(processor, Policy { is_hybrid: true }, position, effort, finding),
   }
 }
 
@@ -104,19 +105,19 @@ pub fn judge_both_ways(processor: Processor, instruction: Size, effort: Effort) 
 fn decide(
   processor: Processor,
   policy: Policy,
-  instruction: Size,
+  position: Size,
   effort: Effort,
   usual: Finding,
 ) -> Verdict {
   // A plan doesn't judge a plain row at all, so it counts on this. That a search only finds real
   // faults is tested and not proved. Panicking on any other finding would hide it from the proofs.
-  if processor.is_plain(processor.instructions[instruction]) and usual.is_fault() {
+  if processor.is_plain(processor.instructions[position]) and usual.is_fault() {
     panic("a plain row is harmless, so no search finds a fault in one")
   }
 
   // A hybrid monitor leaves only user mode to the real processor.
   finding = if policy.is_hybrid and not usual.is_cleared() {
-    investigate(processor, instruction, :user_only, effort)
+    investigate(processor, position, :user_only, effort)
   } else {
     usual
   }
@@ -135,23 +136,23 @@ fn Finding.is_cleared(self) -> Bool { self is :settled(verdict) and verdict.allo
 fn Finding.is_fault(self) -> Bool { self is :diverges(_) | :settled(:suspected) }
 
 // A complete test is the best evidence, then reasoning, and then samples.
-fn investigate(processor: Processor, instruction: Size, modes: Modes, effort: Effort) -> Finding {
-  require processor.can_run(processor.instructions[instruction])
-  claim if result.is_cleared() { monitor.is_safe_to_try(processor, instruction, modes) }
+fn investigate(processor: Processor, position: Size, modes: Modes, effort: Effort) -> Finding {
+  require processor.can_run(processor.instructions[position])
+  claim if result.is_cleared() { monitor.is_safe_to_try(processor, position, modes) }
 
   // A plain instruction is never only sampled.
-  claim if processor.is_plain(processor.instructions[instruction]) {
+  claim if processor.is_plain(processor.instructions[position]) {
     result is not :settled(:passed(:sampled(_, _), _))
   }
 
-  row = processor.instructions[instruction]
-  pair = pairs.build(processor, row, modes)
+  instruction = processor.instructions[position]
+  pair = pairs.build(processor, instruction, modes)
 
   // A complete test and reasoning both show that the traces are harmless, which is enough.
-  prove if fidelity.is_always_harmless(processor, row, modes) {
-    monitor.is_safe_to_try(processor, instruction, modes)
+  prove if fidelity.is_always_harmless(processor, instruction, modes) {
+    monitor.is_safe_to_try(processor, position, modes)
   } by {
-    fidelity.traces_cover_every_state(processor, instruction, row, modes)
+    fidelity.traces_cover_every_state(processor, position, instruction, modes)
   }
 
   // A trap rule usually reads far less than its effect does, so this is quick and settles much.
@@ -168,12 +169,12 @@ fn investigate(processor: Processor, instruction: Size, modes: Modes, effort: Ef
   needs_samples = passing is none
     or not is_testable(pair, pair.diverges, effort)
     or not is_testable(pair, pair.escapes, effort)
-  if needs_samples and reason(processor, row, modes, pair, effort) is some(why) {
+  if needs_samples and reason(processor, instruction, modes, pair, effort) is some(why) {
     return :settled(:safe_by_reasoning(why))
   }
 
   match search_effect(pair, passing, effort) {
-    :diverges(case) => :diverges(witness.scene_of(processor, instruction, pair, case))
+    :diverges(case) => :diverges(witness.scene_of(processor, position, pair, case))
     :escapes => :settled(:suspected)
     :clean(coverage) => :settled(:passed(coverage, modes))
   }
@@ -233,25 +234,28 @@ fn search_effect(pair: Pair, take passing: Answer?, effort: Effort) -> EffectSea
 // Returns none if reasoning can't clear the instruction. `pair` is the one for these modes.
 fn reason(
   processor: Processor,
-  row: Instruction,
+  instruction: Instruction,
   modes: Modes,
   pair: Pair,
   effort: Effort,
 ) -> Reason? {
-  proved require processor.can_run(row)
-  proved require if pair.never_escapes() { fidelity.always_spares_host(processor, row, modes) }
-  claim if result is not none { fidelity.is_always_harmless(processor, row, modes) }
+  proved require processor.can_run(instruction)
+  proved require if pair.never_escapes() {
+    fidelity.always_spares_host(processor, instruction, modes)
+  }
 
-  if processor.is_plain(row) {
-    proof reasoning.plain_is_harmless(processor, row, modes)
+  claim if result is not none { fidelity.is_always_harmless(processor, instruction, modes) }
+
+  if processor.is_plain(instruction) {
+    proof reasoning.plain_is_harmless(processor, instruction, modes)
     return :plain
   }
 
   // A guest in user mode reads the true mode. But if it sets the mode, it sets the real one.
   if modes is :user_only
-      and processor.is_plain_but_for_mode(row)
+      and processor.is_plain_but_for_mode(instruction)
       and rules_out_escapes(pair, processor.word, effort) {
-    proof reasoning.mode_is_no_secret(processor, row)
+    proof reasoning.mode_is_no_secret(processor, instruction)
     return :plain_but_for_mode
   }
 

@@ -409,8 +409,8 @@ fn expect_no_program_can_tell(processor: Processor, policy: Policy, edit rng: ra
     for cell in 0..=layout.last() { steps.push(:show(:cell(cell))) }
   }
 
-  outcome = trial.run_both(processor, policy, Program { layout, steps })
-  expect outcome.all(row => row.native == row.guest and row.route != :escaped)
+  outcomes = trial.run_both(processor, policy, Program { layout, steps })
+  expect outcomes.all(outcome => outcome.native == outcome.guest and outcome.route != :escaped)
 }
 
 test "nor can one under a hybrid monitor, once what isn't cleared is patched" (seed: Int) {
@@ -433,10 +433,10 @@ test "nor can one under a hybrid monitor, once what isn't cleared is patched" (s
 
 // Prints an accusation as a report does, reads that text back as a program, and runs it.
 fn expect_replay(processor: Processor, policy: Policy, made: Accusation) {
-  printed = listing.side_by_side(processor, made.program, made.rows)
+  printed = listing.side_by_side(processor, made.program, made.outcomes)
   reread = program.parse(processor, printed)
   expect reread == made.program
-  expect trial.run_both(processor, policy, reread).any(row => row.native != row.guest)
+  expect trial.run_both(processor, policy, reread).any(outcome => outcome.native != outcome.guest)
 }
 
 test "the program that's printed for a random row can be run, and differs" (seed: Int, word: Bits) {

@@ -18,8 +18,8 @@ pub spec fn Program.stays_in_guest(self) -> Bool {
 
 pub fn parse(processor: Processor, text: Str) -> Program fails Mistake {
   var program = Program { layout: Layout.usual(processor), steps: [] }, is_first = true
-  for index, row in split_lines(text) {
-    var line = Line(index + 1, row)
+  for index, source in split_lines(text) {
+    var line = Line(index + 1, source)
     if line.is_done() { continue }
 
     if not line.eat(".") {

@@ -26,11 +26,11 @@ pub fn conclude(verdicts: [Verdict]) -> Conclusion {
 pub fn write(processor: Processor, policy: Policy, verdicts: [Verdict]) -> Text {
   require verdicts.size == processor.instructions.size
 
-  var rows = List<List<Text>>(), cases = ""
+  var cells = List<List<Text>>(), cases = ""
   for position, verdict in verdicts {
     instruction = processor.instructions[position]
     grounds = grounds_for(processor, verdict)
-    rows.push([instruction.name, label_of(verdict).text, grounds])
+    cells.push([instruction.name, label_of(verdict).text, grounds])
 
     :accused(accusation, diagnosis) = verdict else continue
     cases.add("\n== {instruction.name} {grounds}\n\n")
@@ -38,11 +38,11 @@ pub fn write(processor: Processor, policy: Policy, verdicts: [Verdict]) -> Text 
       cases.add(show_contrast(processor, contrast, diagnosis.symptom))
     }
 
-    cases.add(listing.side_by_side(processor, accusation.program, accusation.rows))
+    cases.add(listing.side_by_side(processor, accusation.program, accusation.outcomes))
   }
 
   kind = if policy.is_hybrid { ", hybrid monitor" } else { "" }
-  "{heading(processor)}{kind}\n\n{listing.columns(rows)}{cases}\n{closing(processor, verdicts)}\n"
+  "{heading(processor)}{kind}\n\n{listing.columns(cells)}{cases}\n{closing(processor, verdicts)}\n"
 }
 
 pub fn write_plan(processor: Processor, plan: Plan) -> Text {
@@ -50,11 +50,11 @@ pub fn write_plan(processor: Processor, plan: Plan) -> Text {
     return "{heading(processor)}\n\n{processor.name} can host a guest as it is.\n"
   }
 
-  var rows: List<List<Text>> = [["", "usual monitor", "hybrid monitor"]]
+  var cells: List<List<Text>> = [["", "usual monitor", "hybrid monitor"]]
   for position, judged in plan.verdicts {
     verdict = judged else continue
     if verdict.usual.allows_hosting() { continue }
-    rows.push([
+    cells.push([
       processor.instructions[position].name,
       label_of(verdict.usual).text,
       label_of(verdict.hybrid).text,
@@ -64,7 +64,7 @@ pub fn write_plan(processor: Processor, plan: Plan) -> Text {
   """
     {heading(processor)}
 
-    {listing.columns(rows)}
+    {listing.columns(cells)}
     Usual monitor: {options(processor, plan.usual)}
     Hybrid monitor: {options(processor, plan.hybrid)}
 
@@ -157,16 +157,16 @@ fn aspect_name(processor: Processor, aspect: Aspect) -> Text {
 }
 
 fn show_contrast(processor: Processor, contrast: Contrast, symptom: Symptom) -> Text {
-  rows = [contrast.first, contrast.second].map(reading => {
-    cells: List<Text> = [
+  cells = [contrast.first, contrast.second].map(reading => {
+    line: List<Text> = [
       "",
       state_name(processor, contrast.aspect, reading),
-      outcome(processor, symptom, reading),
+      what_happens(processor, symptom, reading),
     ]
-    cells
+    line
   })
 
-  "  In two states that differ only in {aspect_name(processor, contrast.aspect)}:\n{listing.columns(rows)}\n"
+  "  In two states that differ only in {aspect_name(processor, contrast.aspect)}:\n{listing.columns(cells)}\n"
 }
 
 fn state_name(processor: Processor, aspect: Aspect, reading: Reading) -> Text {
@@ -177,7 +177,7 @@ fn state_name(processor: Processor, aspect: Aspect, reading: Reading) -> Text {
   }
 }
 
-fn outcome(processor: Processor, symptom: Symptom, reading: Reading) -> Text {
+fn what_happens(processor: Processor, symptom: Symptom, reading: Reading) -> Text {
   if reading.seen is :trap { return "traps" }
   (:wrong_value(place), :value(value)) = (symptom, reading.seen) else return "doesn't trap"
 

@@ -7,30 +7,30 @@ import ./program { Program, Step }
 // The visible result of a step. After a trap, the program goes on with its next step.
 pub type Seen = nothing | value(u64) | trap
 
-// The outcome of one step. `route` is none for the console's steps.
-pub data Row { native: Seen, guest: Seen, route: Route? = none }
+// What one step showed in each run. `route` is none for the console's steps.
+pub data Outcome { native: Seen, guest: Seen, route: Route? = none }
 
-pub fn Row.differs(self) -> Bool { @native != @guest }
+pub fn Outcome.differs(self) -> Bool { @native != @guest }
 
 // True if a guest can never take this step without the monitor.
 pub spec fn is_imitated(processor: Processor, step: Step) -> Bool {
   if step is :call(call) { monitor.traps_in_user_mode(processor, call.instruction) } else { true }
 }
 
-// Returns a row for each of the program's steps.
-pub fn run_both(processor: Processor, policy: Policy, program: Program) -> List<Row> {
+// Returns an outcome for each of the program's steps.
+pub fn run_both(processor: Processor, policy: Policy, program: Program) -> List<Outcome> {
   claim if every step in program.steps { is_imitated(processor, step) } {
-    every row in result { row.native == row.guest }
+    every outcome in result { outcome.native == outcome.guest }
   }
 
   var native = monitor.boot(processor, program.layout)
   var guest = monitor.boot(processor, program.layout)
-  var rows = List<Row>()
+  var outcomes = List<Outcome>()
   for step in program.steps {
-    rows.push(step_both(processor, policy, program.layout, step, edit native, edit guest))
+    outcomes.push(step_both(processor, policy, program.layout, step, edit native, edit guest))
   }
 
-  rows
+  outcomes
 }
 
 fn step_both(
@@ -40,7 +40,7 @@ fn step_both(
   step: Step,
   edit native: State,
   edit guest: State,
-) -> Row {
+) -> Outcome {
   claim if is_imitated(processor, step) and identical(old native, old guest) {
     identical(native, guest) and result.native == result.guest
   }
@@ -49,13 +49,13 @@ fn step_both(
     :set(place, value) => {
       native.set(place, value)
       guest.set(place, value)
-      Row { native: :nothing, guest: :nothing }
+      Outcome { native: :nothing, guest: :nothing }
     }
-    :show(place) => Row { native: :value(native.get(place)), guest: :value(guest.get(place)) }
+    :show(place) => Outcome { native: :value(native.get(place)), guest: :value(guest.get(place)) }
     :call(call) => {
       natively = monitor.native_step(processor, layout, native, call)
       hosted = policy.step(processor, layout, guest, call)
-      Row {
+      Outcome {
         native: finish(edit native, natively),
         guest: finish(edit guest, hosted.effect),
         route: hosted.route,
@@ -64,8 +64,7 @@ fn step_both(
   }
 }
 
-fn finish(edit state: State, outcome: Effect?) -> Seen {
-  effect = outcome else return :trap
-  state.apply(effect)
+fn finish(edit state: State, effect: Effect?) -> Seen {
+  state.apply(effect else return :trap)
   :nothing
 }

@@ -18,8 +18,8 @@ pub data Setting { place: Place, value: u64 }
 // How a guest can tell that it isn't native.
 pub type Symptom = missed_trap | wrong_value(Place)
 
-pub fn scene_of(processor: Processor, instruction: Size, pair: Pair, case: Case) -> Scene {
-  claim result.call.instruction == instruction and result.stays_in_guest()
+pub fn scene_of(processor: Processor, position: Size, pair: Pair, case: Case) -> Scene {
+  claim result.call.instruction == position and result.stays_in_guest()
 
   values = pair.circuit.evaluate(case)
   layout = Layout { origin: values[pair.origin], mask: processor.mask() }
@@ -38,7 +38,7 @@ pub fn scene_of(processor: Processor, instruction: Size, pair: Pair, case: Case)
   Scene {
     layout,
     settings,
-    call: Call { instruction, operands: pair.operands.map(wire => values[wire]) },
+    call: Call { instruction: position, operands: pair.operands.map(wire => values[wire]) },
   }
 }
 
