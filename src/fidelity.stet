@@ -10,7 +10,7 @@ import ./monitor { Layout, Mapping, guest_step, is_possible, native_step, real_r
 import ./processor { Instruction, Modes, Op, Processor, Space, base, bound, supervisor }
 import ./trace { Host, Trace }
 import ./word
-import ./world { World, has_operands, is_covered }
+import ./world { World }
 
 // One call of machine.execute, and the world and the host that are meant to stand for it.
 spec data Execution {
@@ -285,8 +285,7 @@ proof fn values_fit(at: Situation, registers: [u64]) {
 
 proof fn world_is_covered(at: Situation) {
   require at.is_real()
-  claim is_covered(at.world(), at.processor, at.instruction.sees_mapping(), at.modes)
-  claim has_operands(at.world(), at.instruction)
+  claim at.world().can_start(at.processor, at.instruction, at.modes)
   claim trace.last_cell(at.whole_world()) == at.layout.last()
   claim trace.reach(at.world()) == trace.reach(at.whole_world())
 
@@ -452,9 +451,7 @@ pub spec fn is_always_harmless(
   modes: Modes,
 ) -> Bool {
   every world: World {
-    if world.mask == processor.mask()
-        and is_covered(world, processor, instruction.sees_mapping(), modes)
-        and has_operands(world, instruction) {
+    if world.can_start(processor, instruction, modes) {
       trace.is_harmless(processor, instruction.code, world)
     }
   }
@@ -467,9 +464,7 @@ pub spec fn always_spares_host(
   modes: Modes,
 ) -> Bool {
   every world: World {
-    if world.mask == processor.mask()
-        and is_covered(world, processor, instruction.sees_mapping(), modes)
-        and has_operands(world, instruction) {
+    if world.can_start(processor, instruction, modes) {
       not trace.escapes(processor, instruction.code, world)
     }
   }

@@ -103,8 +103,7 @@ pub fn build(processor: Processor, instruction: Instruction, modes: Modes) -> Pa
   may_escape = builder.gate(:both, passes_trap_rule, harms_host)
   prove every run: Run {
     if builder.follows(run)
-        and is_covered(run.world, processor, instruction.sees_mapping(), modes)
-        and has_operands(run.world, instruction)
+        and run.world.can_start(processor, instruction, modes)
         and (not run.is_set(passes_trap_rule)
           or not (run.is_set(diverges) or run.is_set(escapes))) {
       trace.is_harmless(processor, instruction.code, run.world)
@@ -129,8 +128,7 @@ pub fn build(processor: Processor, instruction: Instruction, modes: Modes) -> Pa
 
   prove every run: Run {
     if builder.follows(run)
-        and is_covered(run.world, processor, instruction.sees_mapping(), modes)
-        and has_operands(run.world, instruction)
+        and run.world.can_start(processor, instruction, modes)
         and not (run.is_set(escapes) and run.is_set(may_escape)) {
       not trace.escapes(processor, instruction.code, run.world)
     }
@@ -157,8 +155,7 @@ pub fn build(processor: Processor, instruction: Instruction, modes: Modes) -> Pa
     may_escape,
   }
 
-  proof clean_pair_is_harmless(pair, processor, instruction, modes)
-  proof every_escape_has_a_case(pair, processor, instruction, modes)
+  proof answers_hold_in_every_world(pair, processor, instruction, modes)
   pair
 }
 

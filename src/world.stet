@@ -50,7 +50,20 @@ pub spec fn Run.value_of(self, source: Source) -> u64 {
   }
 }
 
-// True if a circuit's inputs can stand for this world.
+// True if the instruction can start in this world, in one of `modes`, and the inputs of its circuit
+// can stand for that.
+pub spec fn World.can_start(
+  self,
+  processor: Processor,
+  instruction: Instruction,
+  modes: Modes,
+) -> Bool {
+  @mask == processor.mask()
+    and is_covered(self, processor, instruction.sees_mapping(), modes)
+    and has_operands(self, instruction)
+}
+
+// True if a circuit's inputs can stand for this world's registers and origin.
 pub spec fn is_covered(
   world: World,
   processor: Processor,

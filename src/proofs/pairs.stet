@@ -74,6 +74,13 @@ spec fn Pair.is_clean_in(self, run: Run) -> Bool {
   not run.is_set(@passes_trap_rule) or not (run.is_set(@diverges) or run.is_set(@escapes))
 }
 
+// True if the wires miss no fault of the run's world, and both wires about escapes report one.
+spec fn Pair.misses_nothing_in(self, run: Run, processor: Processor, code: [Op]) -> Bool {
+  (not @is_clean_in(run) or trace.is_harmless(processor, code, run.world))
+    and (not trace.escapes(processor, code, run.world)
+      or (run.is_set(@escapes) and run.is_set(@may_escape)))
+}
+
 // True if a guest would see what the native machine has in this register.
 spec fn registers_agree(
   run: Run,
@@ -109,7 +116,8 @@ proof fn window_arithmetic(mask: u64, origin: u64, start: u64) {
   }
 }
 
-proof fn clean_pair_is_harmless(
+// What the wires say in each run of the circuit holds for every world, since each world has a run.
+proof fn answers_hold_in_every_world(
   pair: Pair,
   processor: Processor,
   instruction: Instruction,
@@ -117,52 +125,18 @@ proof fn clean_pair_is_harmless(
 ) {
   require pair.circuit.mask == processor.mask()
   require every run: Run {
-    if pair.circuit.follows(run)
-        and is_covered(run.world, processor, instruction.sees_mapping(), modes)
-        and has_operands(run.world, instruction)
-        and pair.is_clean_in(run) {
-      trace.is_harmless(processor, instruction.code, run.world)
+    if pair.circuit.follows(run) and run.world.can_start(processor, instruction, modes) {
+      pair.misses_nothing_in(run, processor, instruction.code)
     }
   }
 
   claim if pair.is_clean() { fidelity.is_always_harmless(processor, instruction, modes) }
-
-  prove every world: World {
-    if pair.is_clean()
-        and world.mask == processor.mask()
-        and is_covered(world, processor, instruction.sees_mapping(), modes)
-        and has_operands(world, instruction) {
-      trace.is_harmless(processor, instruction.code, world)
-    }
-  } by {
-    circuit.every_world_has_a_run(pair.circuit, world)
-  }
-}
-
-proof fn every_escape_has_a_case(
-  pair: Pair,
-  processor: Processor,
-  instruction: Instruction,
-  modes: Modes,
-) {
-  require pair.circuit.mask == processor.mask()
-  require every run: Run {
-    if pair.circuit.follows(run)
-        and is_covered(run.world, processor, instruction.sees_mapping(), modes)
-        and has_operands(run.world, instruction)
-        and not (run.is_set(pair.escapes) and run.is_set(pair.may_escape)) {
-      not trace.escapes(processor, instruction.code, run.world)
-    }
-  }
-
   claim if pair.never_escapes() { fidelity.always_spares_host(processor, instruction, modes) }
 
   prove every world: World {
-    if pair.never_escapes()
-        and world.mask == processor.mask()
-        and is_covered(world, processor, instruction.sees_mapping(), modes)
-        and has_operands(world, instruction) {
-      not trace.escapes(processor, instruction.code, world)
+    if world.can_start(processor, instruction, modes) {
+      (not pair.is_clean() or trace.is_harmless(processor, instruction.code, world))
+        and not (pair.never_escapes() and trace.escapes(processor, instruction.code, world))
     }
   } by {
     circuit.every_world_has_a_run(pair.circuit, world)
