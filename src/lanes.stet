@@ -48,6 +48,7 @@ pub fn Slots.blank(self) -> List<Lanes> { List.filled(@count, [u64(0); lane_coun
 
 // Computes every gate, given `blocks` whose slots for the inputs have been filled in.
 pub fn Slots.compute_all(self, circuit: Circuit, edit blocks: [Lanes]) {
+  // If no slot is shared, each wire's slot is its position, and a gate is computed in place.
   if @count == circuit.gates.size {
     for wire, gate in circuit.gates {
       compute(gate, circuit.mask, blocks[..wire], edit blocks[wire])
@@ -56,6 +57,8 @@ pub fn Slots.compute_all(self, circuit: Circuit, edit blocks: [Lanes]) {
     return
   }
 
+  // Otherwise a gate reads its sources from their slots. Its own slot may be one of those, so it's
+  // computed on the side and then copied in.
   var out = [u64(0); lane_count]
   for wire, gate in circuit.gates {
     in_slots: Gate = match gate {

@@ -23,7 +23,9 @@ pub data Pair {
   registers: List<Wire>,  // The native state.
   operands: List<Wire>,
   contents: List<Content>,
-  words_read: List<Wire>,  // What each load gives, unless the instruction surely stored that word.
+  // What each read of memory gives, unless the instruction surely stored that word. Those are its
+  // own loads, and the reads that `cell_differs` makes to compare the two sides.
+  words_read: List<Wire>,
   passes_trap_rule: Wire,  // The trap rule lets a guest run it.
   diverges: Wire,          // The guest ends up in a different state from the native machine.
   escapes: Wire,           // It changes a real privileged register, or uses the monitor's memory.
@@ -36,6 +38,8 @@ pub spec fn Pair.is_clean(self) -> Bool {
     or (@circuit.is_always_zero(@diverges) and @circuit.is_always_zero(@escapes))
 }
 
+// A case that escapes gets past the trap rule too, so it sets both of these wires. If either one is
+// always 0, then, there's no such case.
 pub spec fn Pair.never_escapes(self) -> Bool {
   @circuit.is_always_zero(@escapes) or @circuit.is_always_zero(@may_escape)
 }

@@ -173,6 +173,9 @@ fn try_samples(circuit: Circuit, effort: Effort, fixed: Map<Size, u64>) -> Case?
     (start, end) = batch_range(effort.samples, batch)
     var blocks = slots.blank(), rng = random.stream(effort.seed, start)
     for first in start..end by lane_count {
+      // `previous` carries over, so that `draw` can give an input the value of the one before it.
+      // The mode is the first input and has one bit, so going in reverse keeps a word from copying
+      // that. Another order would also change which samples a seed gives, and so the reports.
       var previous = [u64(0); lane_count]
       for wire, gate in reverse circuit.gates {
         :input(id, bits) = gate else continue
