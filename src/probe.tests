@@ -1,19 +1,22 @@
 import random
 import tasks
 import ./description
-import ./helpers { with_rows }
+import ./helpers {
+  byte_heading, heading_with, hybrid_monitor, judge_row, on_one_line, quick_effort, tiny_effort,
+  with_rows,
+}
 import ./listing
 import ./machine { Call }
 import ./model { Truth }
 import ./monitor { Layout }
+import ./processor { supervisor }
 import ./program { Program, Step }
 import ./trial
 import ./word { Bits, largest }
 
 // Returns the verdict on a row, or the program that accuses it.
 fn verdict_on(row: Str, policy: Policy = Policy {}) -> Text {
-  processor = with_rows(row)
-  match judge(processor, policy, 0, Effort { complete_bits: 16, samples: 5000, seed: 0 }) {
+  match judge_row(byte_heading, row, Effort { ..quick_effort, samples: 5000 }, policy) {
     :always_traps => "always traps"
     :passed(:complete(bits), _) => "all of {bits} bits"
     :passed(:sampled(samples, bits), _) => "{samples} of {bits} bits"
@@ -21,11 +24,7 @@ fn verdict_on(row: Str, policy: Policy = Policy {}) -> Text {
     :safe_by_reasoning(:plain_but_for_mode) => "by reasoning in user mode"
     :patched => "patched"
     :suspected => "suspected"
-    :accused(accusation, _) => {
-      program = accusation.program
-      lines = program.steps.map(step => step.source(processor)).join("; ")
-      if program.heading(processor) is some(heading) { "{heading}; {lines}" } else { lines }
-    }
+    :accused(accusation, _) => on_one_line(with_rows(row), accusation.program)
   }
 }
 
@@ -60,7 +59,7 @@ test verdict_on {
   `X | never | if mem[3] == 200 { a = user }`       => ".set phys[3] 200; X; .show a"
 }
 
-fn hybrid_verdict_on(row: Str) -> Text { verdict_on(row, Policy { is_hybrid: true }) }
+fn hybrid_verdict_on(row: Str) -> Text { verdict_on(row, hybrid_monitor) }
 
 test hybrid_verdict_on {
   "X n | never | a = mem[n]"                                        => "by reasoning"
@@ -94,8 +93,8 @@ test "a wide row that sets the mode is cleared if it stays in user mode" {
     `a > n | if a > n { supervisor = 1 }`,
   )
 
-  processor = description.parse("processor P\nword 64\nregister a, f:1\nX n | {row}; a = mem[n]")
-  expect judge(processor, Policy { is_hybrid: true }, 0, quick_effort)
+  heading = heading_with(64, "register a, f:1")
+  expect judge_row(heading, "X n | {row}; a = mem[n]", policy: hybrid_monitor)
     == :safe_by_reasoning(:plain_but_for_mode)
 }
 
@@ -110,9 +109,8 @@ fn with_unrelated_work(effect: Str, edit rng: random.Rng) -> Text {
 }
 
 fn is_cleared_by_hybrid(word: Int, row: Str, complete_bits: Int) -> Bool {
-  processor = description.parse("processor P\nword {word}\nregister a:4, p, q\n{row}")
   effort = Effort { complete_bits, samples: 100, seed: 0 }
-  judge(processor, Policy { is_hybrid: true }, 0, effort).allows_hosting()
+  judge_row(heading_with(word, "register a:4, p, q"), row, effort, hybrid_monitor).allows_hosting()
 }
 
 test "unrelated plain statements don't keep a row that sets the mode from being cleared" (
@@ -133,7 +131,9 @@ test "unrelated plain statements don't keep a row that sets the mode from being 
   }
 }
 
-test "nor do they change whether a random one is cleared" (seed: Int) {
+test "unrelated plain statements don't change whether a random row that names the mode is cleared" (
+  seed: Int,
+) {
   set_time_limit(120s)
   var rng = random.new(seed)
   for _ in 0..5 {
@@ -153,7 +153,7 @@ test "a narrow row is cleared if it relies on a bad address, or on reading one w
   expect is_cleared_by_hybrid(4, row, 12)
 }
 
-test "one that may leave user mode is accused" {
+test "a wide row that sets the mode is accused if it may leave user mode" {
   row = each(
     `never | if a == n { supervisor = 1 }`,
     `never | supervisor = 1; if a { supervisor = 0 }`,
@@ -168,8 +168,8 @@ test "one that may leave user mode is accused" {
     "user and mem[a] & 1 | supervisor = mem[n]",
   )
 
-  processor = description.parse("processor P\nword 64\nregister a, f:1\nX n | {row}; a = mem[n]")
-  expect judge(processor, Policy { is_hybrid: true }, 0, quick_effort) is :accused(_, _)
+  heading = heading_with(64, "register a, f:1")
+  expect judge_row(heading, "X n | {row}; a = mem[n]", policy: hybrid_monitor) is :accused(_, _)
 }
 
 test "a way into supervisor mode that samples miss isn't cleared by reasoning" {
@@ -180,8 +180,7 @@ test "a way into supervisor mode that samples miss isn't cleared by reasoning" {
     "X | user and not {door} | supervisor = 1",
   )
 
-  processor = description.parse("processor P\nword 64\nregister a\n{row}")
-  expect judge(processor, Policy { is_hybrid: true }, 0, quick_effort)
+  expect judge_row(heading_with(64, "register a"), row, policy: hybrid_monitor)
     == :passed(:sampled(20_000, 64), :user_only)
 }
 
@@ -191,16 +190,9 @@ test "a pass is only complete if both of its searches were" {
   expect weaker(:sampled(9, 50), :complete(3)) == :sampled(9, 50)
 }
 
-const quick_effort = Effort { complete_bits: 16, samples: 20_000, seed: 0 }
-
-// `declarations` are a table's lines after its word size.
-fn first_verdict(word: Bits, declarations: Str) -> Verdict {
-  judge(description.parse("processor P\nword {word}\n{declarations}"), Policy {}, 0, quick_effort)
-}
-
 test "a trap rule that trapped every sample may still let a guest through" {
   row = "X | user and a * 0o7654321 != 0o123456701234 | b = supervisor"
-  expect first_verdict(36, "register a, b\n{row}") is :passed(:sampled(20_000, _), _)
+  expect judge_row(heading_with(36, "register a, b"), row) is :passed(:sampled(20_000, _), _)
 }
 
 test "a back door that one search found is used to accuse the instruction" {
@@ -209,14 +201,14 @@ test "a back door that one search found is used to accuse the instruction" {
     "X | user and a * 0o7654321 != 0o1234567 | b = b + c + supervisor",
   )
 
-  processor = description.parse("processor P\nword 22\nregister a, b, c\ncontrol io:1 = 1\n{row}")
-  expect judge(processor, Policy {}, 0, Effort { ..quick_effort, complete_bits: 22 })
-    is :accused(_, _)
+  heading = heading_with(22, "register a, b, c\ncontrol io:1 = 1")
+  expect judge_row(heading, row, Effort { ..quick_effort, complete_bits: 22 }) is :accused(_, _)
 }
 
 test "unrelated work doesn't hide a fault that a narrow trap rule or escape gives away" (key: u16) {
   // Only one value of `a` opens the door, and it isn't among the row's constants.
   door = "(a + 12345) * 54321 == {key}"
+  heading = heading_with(16, "register a, b, c\ncontrol io:1 = 1")
   for work in ["b = b + c", "b = b * c + a", `if b < c { b = c }`] {
     for row in [
       "X | never | {work}; if {door} \{ io = 0 }",
@@ -226,9 +218,7 @@ test "unrelated work doesn't hide a fault that a narrow trap rule or escape give
       "X | user and not {door} | {work}; if supervisor \{ io = c }",
       "X | user and not {door} | {work}; c = c + base",
     ] {
-      processor =
-        description.parse("processor P\nword 16\nregister a, b, c\ncontrol io:1 = 1\n{row}")
-      verdict = judge(processor, Policy {}, 0, Effort { complete_bits: 16, samples: 500, seed: 0 })
+      verdict = judge_row(heading, row, Effort { complete_bits: 16, samples: 500, seed: 0 })
       expect (row, verdict is :accused(_, _)) == (row, true)
     }
   }
@@ -236,7 +226,7 @@ test "unrelated work doesn't hide a fault that a narrow trap rule or escape give
 
 test "a word of memory is tried with more than 8 bits" {
   row = `X | never | if mem[0] == 256 { f = supervisor }`
-  expect first_verdict(12, "register f:1\n{row}") is :accused(_, _)
+  expect judge_row(heading_with(12, "register f:1"), row) is :accused(_, _)
 }
 
 test "a fault is found that needs the highest bit of anything that an instruction reads" {
@@ -244,7 +234,7 @@ test "a fault is found that needs the highest bit of anything that an instructio
   source = each("a", "n", "level", "base", "bound", "mem[0]", "mem[1] ^ mem[0]", "phys[1]")
   value = largest(word) - 1
   row = "X n | never | if ({source}) == {value} \{ f = supervisor }"
-  expect first_verdict(word, "register a, f:1\ncontrol level\n{row}") is :accused(_, _)
+  expect judge_row(heading_with(word, "register a, f:1\ncontrol level"), row) is :accused(_, _)
 }
 
 test "the count of cases has every bit that an instruction reads" (word: Bits) {
@@ -252,15 +242,19 @@ test "the count of cases has every bit that an instruction reads" (word: Bits) {
   // plain.
   row = "X n | never and user | a = a + mem[n] + f"
   :passed(:complete(bits) | :sampled(_, bits), _) =
-    first_verdict(word, "register a, f:1\n{row}") else panic("it's harmless")
+    judge_row(heading_with(word, "register a, f:1"), row) else panic("it's harmless")
   expect bits == 4 * word + 1
 }
 
-// Only a rare row, which uses memory many times, reads more bits than this.
-const tiny_effort = Effort { complete_bits: 22, samples: 1000, seed: 0 }
-
-fn tiny_verdict(rows: Str, effort: Effort = tiny_effort, is_hybrid: Bool = false) -> Verdict {
-  judge(description.parse("{model.heading}{rows}"), Policy { is_hybrid }, 0, effort)
+// Returns what the model has to find for a row with this verdict. Samples promise nothing.
+fn promised_by(verdict: Verdict) -> Truth? {
+  match verdict {
+    :always_traps | :passed(:complete(_), _) | :safe_by_reasoning(_) => :harmless
+    :suspected => :only_harms_host
+    :accused(_, _) => :visibly_breaks
+    :passed(:sampled(_, _), _) => none
+    :patched => panic("nothing is patched")
+  }
 }
 
 test "the verdict on a random row is what trying every state of the model gives" (seed: Int) {
@@ -269,17 +263,11 @@ test "the verdict on a random row is what trying every state of the model gives"
   for _ in 0..3 {
     row = model.random_row(edit rng)
     source = row.source("X")
-    found: Truth = match tiny_verdict(source) {
-      :always_traps | :passed(:complete(_), _) | :safe_by_reasoning(_) => :harmless
-      :suspected => :only_harms_host
-      :accused(_, _) => :visibly_breaks
-      :passed(:sampled(_, _), _) => continue  // This verdict promises nothing.
-      :patched => panic("nothing is patched")
-    }
-
+    found = promised_by(judge_row(model.heading, source, tiny_effort)) else continue
     truth = row.truth()
     expect (source, found) == (source, truth)
-    if tiny_verdict(source, Effort { ..tiny_effort, complete_bits: 0 }) is :safe_by_reasoning(_) {
+    if judge_row(model.heading, source, Effort { ..tiny_effort, complete_bits: 0 })
+        is :safe_by_reasoning(_) {
       expect (source, truth) == (source, :harmless)
     }
   }
@@ -290,14 +278,7 @@ test "a hybrid monitor's verdict is what trying every user state of the model gi
   var rng = random.new(seed)
   for row in [model.random_row(edit rng), model.random_privileged_row(edit rng)] {
     source = row.source("X")
-    found: Truth = match tiny_verdict(source, is_hybrid: true) {
-      :always_traps | :passed(:complete(_), _) | :safe_by_reasoning(_) => :harmless
-      :suspected => :only_harms_host
-      :accused(_, _) => :visibly_breaks
-      :passed(:sampled(_, _), _) => continue  // This verdict promises nothing.
-      :patched => panic("nothing is patched")
-    }
-
+    found = promised_by(judge_row(model.heading, source, tiny_effort, hybrid_monitor)) else continue
     expect (source, found) == (source, row.truth(is_hybrid: true))
   }
 }
@@ -309,7 +290,8 @@ test "a hybrid monitor keeps a verdict that clears, and any other pass is in use
   for _ in 0..10 {
     source = model.random_row(edit rng).source("X")
     effort = Effort { complete_bits: rng.below(12), samples: 100, seed }
-    (usual, hybrid) = (tiny_verdict(source, effort), tiny_verdict(source, effort, is_hybrid: true))
+    usual = judge_row(model.heading, source, effort)
+    hybrid = judge_row(model.heading, source, effort, hybrid_monitor)
     if usual is :always_traps | :passed(:complete(_), _) | :safe_by_reasoning(_) {
       expect (source, hybrid) == (source, usual)
     } else {
@@ -332,7 +314,7 @@ test "only a plain row is safe by reasoning, and only if it can't be tested comp
     row = model.random_row(edit rng)
     source = row.source("X")
     effort = Effort { complete_bits: rng.below(10), samples: 100, seed }
-    verdict = tiny_verdict(source, effort)
+    verdict = judge_row(model.heading, source, effort)
     if not row.is_plain() {
       expect (source, verdict is :safe_by_reasoning(_)) == (source, false)
       continue
@@ -340,7 +322,7 @@ test "only a plain row is safe by reasoning, and only if it can't be tested comp
 
     // The same row is judged by tests alone if it also names `user`, to no effect.
     twin = "{source.trim_end()}; let unused = user"
-    expected: Verdict = match tiny_verdict(twin, effort) {
+    expected: Verdict = match judge_row(model.heading, twin, effort) {
       :always_traps => :always_traps
       :passed(:complete(bits), modes) => :passed(:complete(bits), modes)
       :passed(:sampled(_, _), _) => :safe_by_reasoning(:plain)
@@ -361,10 +343,11 @@ test "with a hybrid monitor, reasoning only takes the place of samples of a harm
     row = model.random_mode_row(edit rng)
     source = row.source("X")
     effort = Effort { complete_bits: rng.below(8), samples: 100, seed }
-    verdict = tiny_verdict(source, effort, is_hybrid: true)
+    verdict = judge_row(model.heading, source, effort, hybrid_monitor)
 
     // The same row is judged by tests alone if it also names `level`, to no effect.
-    tested = tiny_verdict("{source.trim_end()}; let unused = level", effort, is_hybrid: true)
+    tested =
+      judge_row(model.heading, "{source.trim_end()}; let unused = level", effort, hybrid_monitor)
     if verdict is :safe_by_reasoning(_) {
       expect (source, tested is :passed(:sampled(_, _), _)) == (source, true)
       expect (source, row.truth(is_hybrid: true)) == (source, :harmless)
@@ -383,7 +366,8 @@ test "no program can tell that it's a guest on a processor that was cleared" (se
   var rng = random.new(seed), rows = ""
   for number in 0..12 {
     source = model.random_row(edit rng).source("X{number}")
-    if tiny_verdict(source) is :always_traps | :passed(:complete(_), _) | :safe_by_reasoning(_) {
+    verdict = judge_row(model.heading, source, tiny_effort)
+    if verdict is :always_traps | :passed(:complete(_), _) | :safe_by_reasoning(_) {
       rows.add(source)
     }
   }
@@ -413,7 +397,9 @@ fn expect_no_program_can_tell(processor: Processor, policy: Policy, edit rng: ra
   expect outcomes.all(outcome => outcome.native == outcome.guest and outcome.route != :escaped)
 }
 
-test "nor can one under a hybrid monitor, once what isn't cleared is patched" (seed: Int) {
+test "no program can tell that it's a hybrid monitor's guest, once what isn't cleared is patched" (
+  seed: Int,
+) {
   var rng = random.new(seed), rows = "", patched = Set<Size>()
   for number in 0..12 {
     row = if number % 2 == 0 {
@@ -424,7 +410,9 @@ test "nor can one under a hybrid monitor, once what isn't cleared is patched" (s
 
     source = row.source("X{number}")
     rows.add(source)
-    if not tiny_verdict(source, is_hybrid: true).allows_hosting() { patched.add(number) }
+    if not judge_row(model.heading, source, tiny_effort, hybrid_monitor).allows_hosting() {
+      patched.add(number)
+    }
   }
 
   processor = description.parse("{model.heading}{rows}")
@@ -432,7 +420,8 @@ test "nor can one under a hybrid monitor, once what isn't cleared is patched" (s
 }
 
 // Prints an accusation as a report does, reads that text back as a program, and runs it.
-fn expect_replay(processor: Processor, policy: Policy, made: Accusation) {
+fn expect_replay(heading: Str, rows: Str, policy: Policy, made: Accusation) {
+  processor = description.parse("{heading}{rows}")
   printed = listing.side_by_side(processor, made.program, made.outcomes)
   reread = program.parse(processor, printed)
   expect reread == made.program
@@ -443,13 +432,13 @@ test "the program that's printed for a random row can be run, and differs" (seed
   var rng = random.new(seed)
   heading = model.heading.replace("word 2", "word {max(word, 2)}")
   for _ in 0..5 {
-    processor = description.parse("{heading}{model.random_row(edit rng).source("X")}")
-    verdict = judge(processor, Policy {}, 0, Effort { complete_bits: 10, samples: 500, seed })
-    if verdict is :accused(made, _) { expect_replay(processor, Policy {}, made) }
+    source = model.random_row(edit rng).source("X")
+    verdict = judge_row(heading, source, Effort { complete_bits: 10, samples: 500, seed })
+    if verdict is :accused(made, _) { expect_replay(heading, source, Policy {}, made) }
   }
 }
 
-test "so can one under a hybrid monitor, and it begins by entering user mode" (
+test "the program that's printed under a hybrid monitor enters user mode, can be run, and differs" (
   seed: Int,
   word: Bits,
 ) {
@@ -461,34 +450,33 @@ test "so can one under a hybrid monitor, and it begins by entering user mode" (
     model.random_privileged_row(edit rng),
     model.random_mapping_row(edit rng),
   ] {
-    processor = description.parse("{heading}{row.source("X")}NOP | never |")
-    verdict = judge(processor, policy, 0, Effort { complete_bits: 10, samples: 500, seed })
+    rows = "{row.source("X")}NOP | never |"
+    verdict = judge_row(heading, rows, Effort { complete_bits: 10, samples: 500, seed }, policy)
     :accused(made, _) = verdict else continue
-    expect made.program.steps[0].source(processor) == ".set supervisor 0"
-    expect_replay(processor, policy, made)
+    expect made.program.steps[0] == :set(:register(supervisor), 0)
+    expect_replay(heading, rows, policy, made)
   }
 }
 
-test "so can one that needs an unusual origin, or the far end of memory" {
+test "a printed program can be run even if it needs an unusual origin or the far end of memory" {
   row = each(
     "X | base != 1000 | a = supervisor",
     "X | never | a = mem[65000] * supervisor",
     "X | never | mem[65533] = supervisor",
   )
 
-  processor = description.parse("processor P\nword 16\nregister a\n{row}")
-  :accused(made, _) = judge(processor, Policy {}, 0, quick_effort) else panic("it leaks the mode")
-  expect made.program.layout != Layout.usual(processor)
-  expect_replay(processor, Policy {}, made)
+  heading = heading_with(16, "register a")
+  :accused(made, _) = judge_row(heading, row) else panic("it leaks the mode")
+  expect made.program.layout.origin != 1 << 14  // The monitor usually has a quarter of memory.
+  expect_replay(heading, row, Policy {}, made)
 }
 
 // Judges a 32-bit row, and fails if that takes more memory than it's given.
 fn judge_within(megabytes: Size, effect: Str, samples: sweep.SampleCount) -> Verdict {
-  processor = description.parse("processor P\nword 32\nregister a, b\nX | never | {effect}")
   effort = Effort { complete_bits: 8, samples, seed: 0 }
   tasks.isolated(
     limits: tasks.Limits { memory: megabytes << 20 },
-    () => judge(processor, Policy {}, 0, effort),
+    () => judge_row(heading_with(32, "register a, b"), "X | never | {effect}", effort),
   )
 }
 
@@ -498,7 +486,7 @@ test "clearing 128 words through `phys` is accused in 32 MB" {
   expect judge_within(32, effect, samples: 1000) is :accused(_, _)
 }
 
-test "so is any row of 96 accesses judged, however its addresses are worked out" (seed: Int) {
+test "a row of 96 accesses is judged in 32 MB, however its addresses are worked out" (seed: Int) {
   set_time_limit(120s)
   var rng = random.new(seed)
   spaces: List<Str> = ["phys", "mem"]
@@ -517,7 +505,7 @@ test "so is any row of 96 accesses judged, however its addresses are worked out"
   expect not judge_within(32, "{work}; b = b + user", samples: 256).allows_hosting()
 }
 
-test "and a case with 600 words of memory is made into a tiny program" {
+test "a case with 600 words of memory is made into a tiny program in 32 MB" {
   work = List.filled_by(600, i => "b = b + mem[{i}]").join("; ")
   :accused(made, _) = judge_within(32, "{work}; a = user", samples: 256) else panic("it leaks")
   expect made.program.steps.size == 2

@@ -1,14 +1,13 @@
 import random
 import ./description
-import ./helpers { with_any_endings, with_rows }
+import ./helpers { on_one_line, with_any_endings, with_rows }
 import ./word { Bits }
 
 // Returns a program as it would be printed, or what's wrong with it.
 fn reprinted(text: Str) -> Text {
   processor = with_rows("NOP | never |\nPAIR x, y:2 | never |")
   program = parse(processor, text) catch e { return "{e.line}: {e.message}" }
-  lines = program.steps.map(step => step.source(processor)).join("; ")
-  if program.heading(processor) is some(heading) { "{heading}; {lines}" } else { lines }
+  on_one_line(processor, program)
 }
 
 test reprinted {
