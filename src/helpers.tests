@@ -62,3 +62,32 @@ pub fn with_any_endings(lines: [Str], edit rng: random.Rng) -> (Text, List<Int>)
 
   (text, numbers)
 }
+
+pub const small = """
+  processor Small
+  word 4
+  register a
+  control level:2
+  INC    | never | a = a + 1
+  LOAD n | never | a = mem[n]
+  LEVEL  | user  | level = a
+
+  """
+
+// These rows are harmless but aren't plain, so they're sampled if they can't be tested completely.
+pub const small_not_plain: Text = small.replace("| never |", "| never and user |")
+
+pub const tern = """
+  processor Tern
+  word 8
+  register a, b, pc, carry:1
+  control interrupts:1 = 1, vector = 16
+  SET n    | never  | a = n
+  DIV      | b == 0 | a = a / b
+  SETVEC   | user   | vector = a
+  GETMODE  | never  | a = supervisor
+  GETVEC   | never  | a = vector
+  POPFLAGS | never  | carry = a; if supervisor \{ interrupts = a >> 1 }
+  RESUME n | never  | supervisor = 0; pc = n
+  PEEK n   | never  | a = phys[n]
+  """

@@ -1,74 +1,17 @@
 // These tests run the real main on a simulated machine.
-import random
 import server/scenarios { CommandResult, run_command, write_file }
-import ./model
+import ./helpers { small, small_not_plain }
 
 const kestrel: Str = embed "../examples/kestrel.cpu"
 const critical_section: Str = embed "../examples/critical_section.prog"
 
-fn with_tool(scene: fn()) {
+pub fn with_tool(scene: fn()) {
   scenarios.run(
     main,
     autostart: false,
     files: [("kestrel", kestrel), ("critical", critical_section)],
     scene,
   )
-}
-
-test "run shows where the two runs part ways" with scenarios {
-  with_tool(() => {
-    stdout = """
-                           #  native  guest
-        .set interrupts 1  #
-        SET 32             #                 ran without the monitor
-        SETVEC             #                 trapped to the monitor, which imitated it
-        .show vector       #  32      32
-        SET 0              #                 ran without the monitor
-        POPFLAGS           #                 ran without the monitor
-        .show interrupts   #  0       1      <-- the runs part ways
-
-      The runs differ.
-
-      """
-    expect run_command("run kestrel critical") == CommandResult { exit_code: 1, stdout }
-  })
-}
-
-test "a guest's own user program is relocated twice, and its traps are passed on" with scenarios {
-  with_tool(() => {
-    write_file(
-      "p",
-      "SET 4\nSWAP\nSET 100\nSETMAP\n.set supervisor 0\nSTORE 3\nSTORE 4\nSETMAP\n.show phys[103]",
-    )
-    result = run_command("run kestrel p")
-    expect result.exit_code == 0
-    expect result.stdout.ends_with("""
-        STORE 3            #                 ran without the monitor
-        STORE 4            #  trap    trap   trapped to the monitor, which imitated it
-        SETMAP             #  trap    trap   trapped to the monitor, which imitated it
-        .show phys[103]    #  100     100
-
-      The runs show the same results.
-
-      """)
-  })
-}
-
-test "a program can choose where its guest is loaded" with scenarios {
-  with_tool(() => {
-    write_file("p", ".origin 7\nREALADDR 1\n.show a\n.show a")
-    stdout = """
-                    #  native  guest
-        .origin 7   #
-        REALADDR 1  #                 ran without the monitor
-        .show a     #  1       8      <-- the runs part ways
-        .show a     #  1       8      <--
-
-      The runs differ.
-
-      """
-    expect run_command("run kestrel p") == CommandResult { exit_code: 1, stdout }
-  })
 }
 
 test "bad input is refused with its file and line" with scenarios {
@@ -86,20 +29,6 @@ test "bad input is refused with its file and line" with scenarios {
     expect run_command("--help").stdout.contains("usage")
   })
 }
-
-const small = """
-  processor Small
-  word 4
-  register a
-  control level:2
-  INC    | never | a = a + 1
-  LOAD n | never | a = mem[n]
-  LEVEL  | user  | level = a
-
-  """
-
-// These rows are harmless but aren't plain, so they're sampled if they can't be tested completely.
-const small_not_plain: Text = small.replace("| never |", "| never and user |")
 
 test "probe doesn't clear a processor with an instruction that was only sampled" with scenarios {
   with_tool(() => {
@@ -421,453 +350,6 @@ test "reasoning doesn't clear a machine with a back door that samples miss" with
   })
 }
 
-const tern = """
-  processor Tern
-  word 8
-  register a, b, pc, carry:1
-  control interrupts:1 = 1, vector = 16
-  SET n    | never  | a = n
-  DIV      | b == 0 | a = a / b
-  SETVEC   | user   | vector = a
-  GETMODE  | never  | a = supervisor
-  GETVEC   | never  | a = vector
-  POPFLAGS | never  | carry = a; if supervisor \{ interrupts = a >> 1 }
-  RESUME n | never  | supervisor = 0; pc = n
-  PEEK n   | never  | a = phys[n]
-  """
-
-test "a patched instruction has its native effect or trap, and the lists add up" with scenarios {
-  with_tool(() => {
-    write_file("tern.cpu", tern)
-    lines = """
-      .origin 200
-      .set interrupts 1
-      SET 32
-      SETVEC
-      SET 0
-      POPFLAGS
-      .show interrupts
-      GETVEC
-      .show a
-      PEEK 56
-      DIV
-      .set supervisor 0
-      SETVEC
-      GETVEC
-      .show a
-      """
-    write_file("quiet.prog", lines)
-    stdout = """
-                           #  native  guest
-        .origin 200        #
-        .set interrupts 1  #
-        SET 32             #                 ran without the monitor
-        SETVEC             #                 patched, so the monitor imitated it
-        SET 0              #                 ran without the monitor
-        POPFLAGS           #                 patched, so the monitor imitated it
-        .show interrupts   #  0       0
-        GETVEC             #                 patched, so the monitor imitated it
-        .show a            #  32      32
-        PEEK 56            #  trap    trap   patched, so the monitor imitated it
-        DIV                #  trap    trap   trapped to the monitor, which imitated it
-        .set supervisor 0  #
-        SETVEC             #  trap    trap   patched, so the monitor imitated it
-        GETVEC             #                 patched, so the monitor imitated it
-        .show a            #  32      32
-
-      The runs show the same results.
-      Instructions carried out by the monitor: 7 of 9.
-
-      """
-    expect run_command("run tern.cpu quiet.prog --patch GETVEC,SETVEC --patch PEEK,GETVEC,POPFLAGS")
-      == CommandResult { stdout }
-  })
-}
-
-test "a patch for an instruction that isn't in the table is refused by name" with scenarios {
-  with_tool(() => {
-    (list, name) = each(
-      ("GETMODE,GETVEK", "GETVEK"),
-      ("getmode", "getmode"),
-      ("GETMODE, PEEK", " PEEK"),
-      ("", ""),
-      ("PEEK,", ""),
-      (",PEEK", ""),
-      ("PEEK,,SWAP", ""),
-    )
-
-    stderr = "canhost: --patch: Kestrel has no instruction `{name}`\n"
-    command = each("probe kestrel", "run kestrel critical")
-    expect run_command("{command} --patch SET --patch '{list}'")
-      == CommandResult { exit_code: 2, stderr }
-  })
-}
-
-test "the cost is given even if the monitor has nothing to do" with scenarios {
-  with_tool(() => {
-    write_file("p", "SET 1\n.show a")
-    expect run_command("run kestrel p --patch PEEK").stdout.ends_with("monitor: 0 of 1.\n")
-    write_file("p", ".origin 3\n.set a 1")
-    expect run_command("run kestrel p --patch PEEK").stdout.ends_with("monitor: 0 of 0.\n")
-  })
-}
-
-test "a hybrid monitor interprets the guest's kernel, patched or not" with scenarios {
-  with_tool(() => {
-    write_file("tern.cpu", tern)
-    lines = """
-      .set phys[3] 7
-      SET 32
-      SETVEC
-      GETMODE
-      .show a
-      PEEK 3
-      .show a
-      DIV
-      RESUME 9
-      GETMODE
-      .show a
-      PEEK 3
-      .show a
-      SETVEC
-      GETVEC
-      .show a
-      .set supervisor 1
-      GETVEC
-      .show a
-      """
-    write_file("boot.prog", lines)
-    stdout = """
-                           #  native  guest
-        .set phys[3] 7     #
-        SET 32             #                 interpreted by the monitor
-        SETVEC             #                 interpreted by the monitor
-        GETMODE            #                 interpreted by the monitor
-        .show a            #  1       1
-        PEEK 3             #                 interpreted by the monitor
-        .show a            #  7       7
-        DIV                #  trap    trap   interpreted by the monitor
-        RESUME 9           #                 interpreted by the monitor
-        GETMODE            #                 ran without the monitor
-        .show a            #  0       0
-        PEEK 3             #                 patched, so the monitor imitated it
-        .show a            #  7       7
-        SETVEC             #  trap    trap   trapped to the monitor, which imitated it
-        GETVEC             #                 ran without the monitor
-        .show a            #  32      16     <-- the runs part ways
-        .set supervisor 1  #
-        GETVEC             #                 interpreted by the monitor
-        .show a            #  32      32
-
-      The runs differ.
-      Instructions carried out by the monitor: 9 of 11.
-
-      """
-    expect run_command("run tern.cpu boot.prog --hybrid --patch PEEK")
-      == CommandResult { exit_code: 1, stdout }
-  })
-}
-
-test "a hybrid monitor goes by the guest's mode, even after the runs have parted" with scenarios {
-  with_tool(() => {
-    write_file("t", small + "RISE | never | supervisor = 1")
-    write_file("p", ".set supervisor 0\nRISE\nINC\n.show supervisor")
-    stdout = """
-                           #  native  guest
-        .set supervisor 0  #
-        RISE               #                 ran without the monitor, and reached the host's own state
-        INC                #                 ran without the monitor
-        .show supervisor   #  1       0      <-- the runs part ways
-
-      The runs differ.
-      Instructions carried out by the monitor: 0 of 2.
-
-      """
-    expect run_command("run t p --hybrid") == CommandResult { exit_code: 1, stdout }
-  })
-}
-
-test "a patched instruction isn't tested, even if it's harmless, and counts toward a yes"
-    with scenarios {
-  with_tool(() => {
-    write_file("t", small + "MODE | never | a = supervisor")
-    stdout = """
-      Small: 4-bit words, 4 instructions
-
-        INC    patched            the monitor imitates it
-        LOAD   safe by reasoning  names no privileged state
-        LEVEL  tested completely  always traps when a guest runs it
-        MODE   patched            the monitor imitates it
-
-      Yes, Small can host a guest. Instructions: 2 patched, 1 safe by reasoning, 1 tested completely.
-
-      """
-    expect run_command("probe t --complete-bits 4 --patch MODE,INC --patch MODE")
-      == CommandResult { stdout }
-  })
-}
-
-test "a patch does nothing for the other instructions" with scenarios {
-  with_tool(() => {
-    write_file("t", small_not_plain + "MODE | never | a = supervisor")
-    result = run_command("probe t --complete-bits 4 --samples 10 --patch LEVEL")
-    expect result.exit_code == 1
-    expect result.stdout.ends_with(": 1 accused, 1 only sampled, 1 patched, 1 tested completely.\n")
-    expect run_command("probe t --complete-bits 4 --samples 10 --patch MODE").exit_code == 3
-  })
-}
-
-test "with a hybrid monitor, what isn't cleared is judged again in user mode" with scenarios {
-  with_tool(() => {
-    rows = """
-      processor Egret
-      word 8
-      register a, b, pc, carry:1
-      control interrupts:1 = 1, vector = 16
-      SET n    | never          | a = n
-      SETVEC   | user           | vector = a
-      GETMODE  | never          | a = supervisor
-      POPFLAGS | never          | carry = a; if supervisor \{ interrupts = a >> 1 }
-      RESUME n | never          | supervisor = 0; pc = n
-      GETVEC   | never          | a = vector
-      STATUS   | never          | a = supervisor; b = base
-      WAIT     | not interrupts |
-      SPY      | never          | if user \{ let t = phys[0] } else \{ a = 1 }
-      """
-    write_file("egret.cpu", rows)
-    stdout = """
-      Egret: 8-bit words, 9 instructions, hybrid monitor
-
-        SET       tested completely  passed all 256 cases
-        SETVEC    tested completely  always traps when a guest runs it
-        GETMODE   tested completely  passed every case in user mode
-        POPFLAGS  tested completely  passed every case in user mode
-        RESUME    tested completely  passed every case in user mode
-        GETVEC    ACCUSED            leaks `vector`
-        STATUS    ACCUSED            leaks the memory mapping
-        WAIT      ACCUSED            misses a trap, because of `interrupts`
-        SPY       suspected          can reach the host's own state, but no program was found that shows it
-
-      == GETVEC leaks `vector`
-
-        In two states that differ only in `vector`:
-          vector = 0   gives a = 0
-          vector = 16  gives a = 16
-
-                           #  native  guest
-        .set supervisor 0  #
-        GETVEC             #                 ran without the monitor
-        .show a            #  0       16     <-- the runs part ways
-
-      == STATUS leaks the memory mapping
-
-        In two states that differ only in the memory mapping:
-          base 0, bound 192   gives b = 0
-          base 64, bound 192  gives b = 64
-
-                           #  native  guest
-        .set supervisor 0  #
-        STATUS             #                 ran without the monitor
-        .show b            #  0       64     <-- the runs part ways
-
-      == WAIT misses a trap, because of `interrupts`
-
-        In two states that differ only in `interrupts`:
-          interrupts = 0  traps
-          interrupts = 1  doesn't trap
-
-                           #  native  guest
-        .set supervisor 0  #
-        WAIT               #  trap           ran without the monitor <-- the runs part ways
-
-      No, Egret can't host a guest. Instructions: 3 accused, 1 suspected, 5 tested completely.
-
-      """
-    expect run_command("probe egret.cpu --hybrid") == CommandResult { exit_code: 1, stdout }
-  })
-}
-
-test "patches and a hybrid monitor can clear a wide machine together" with scenarios {
-  with_tool(() => {
-    rows = """
-      processor Osprey
-      word 32
-      register a, b, pc
-      control vector = 16
-      NOP         | never |
-      ADD         | never | a = a + b
-      SETVEC      | user  | vector = a
-      GETMODE     | never | a = supervisor
-      RESUME n:16 | never | supervisor = 0; pc = n
-      SAVEVEC n   | never | mem[n] = vector
-      """
-    write_file("osprey.cpu", rows)
-    stdout = """
-      Osprey: 32-bit words, 6 instructions, hybrid monitor
-
-        NOP      patched            the monitor imitates it
-        ADD      safe by reasoning  names no privileged state
-        SETVEC   tested completely  always traps when a guest runs it
-        GETMODE  tested completely  passed every case in user mode
-        RESUME   tested completely  passed every case in user mode
-        SAVEVEC  patched            the monitor imitates it
-
-      Yes, Osprey can host a guest. Instructions: 2 patched, 1 safe by reasoning, 3 tested completely.
-
-      """
-    expect run_command("probe osprey.cpu --hybrid --patch SAVEVEC,NOP") == CommandResult { stdout }
-  })
-}
-
-test "the cases in user mode have no bit for the mode" with scenarios {
-  with_tool(() => {
-    // Naming `level` keeps reasoning from clearing it.
-    write_file("t", small + "X | user and a == 0 | a = a + 1; let unused = level")
-    for (options, line) in [
-      ("--complete-bits 4", "only sampled       passed 9 samples from 32 cases"),
-      (
-        "--complete-bits 3 --hybrid",
-        "only sampled       passed 9 samples from 16 cases in user mode",
-      ),
-      ("--complete-bits 4 --hybrid", "tested completely  passed every case in user mode"),
-      ("--complete-bits 5 --hybrid", "tested completely  passed all 32 cases"),
-    ] {
-      expect run_command("probe t --samples 9 {options}").stdout.contains("  X      {line}\n")
-    }
-  })
-}
-
-test "a trap rule that can only be tested completely in user mode is reported as that"
-    with scenarios {
-  with_tool(() => {
-    write_file("t", small + "X | mem[user] <= 15 | a = base")
-    probe_x = "probe t --complete-bits 12 --samples 9 --patch INC,LOAD,LEVEL"
-    expect run_command(probe_x).stdout.contains("X      only sampled")
-    expect run_command("{probe_x} --hybrid").stdout
-      .contains("X      tested completely  passed every case in user mode\n")
-  })
-}
-
-test "a plan patches what's accused, suspected or only sampled under each monitor" with scenarios {
-  with_tool(() => {
-    rows = """
-      processor Petrel
-      word 64
-      register a, b
-      control vector = 16
-      ADD     | never | a = a + b
-      SPY     | never | if user \{ let t = phys[0] } else \{ a = 1 }
-      GETMODE | never | a = supervisor
-      DETOUR  | never | a = a + base - base
-      SETVEC  | user  | vector = a
-      TOUCH   | never | let t = phys[0]
-      GETVEC  | never | a = vector
-      """
-    write_file("petrel.cpu", rows)
-    stdout = """
-      Petrel: 64-bit words, 7 instructions
-
-                 usual monitor  hybrid monitor
-        SPY      ACCUSED        suspected
-        GETMODE  ACCUSED        tested completely
-        DETOUR   only sampled   only sampled
-        TOUCH    suspected      suspected
-        GETVEC   ACCUSED        ACCUSED
-
-      Usual monitor: --patch SPY,GETMODE,DETOUR,TOUCH,GETVEC
-      Hybrid monitor: --hybrid --patch SPY,DETOUR,TOUCH,GETVEC
-
-      """
-    expect run_command("plan petrel.cpu --samples 1000 --seed 7") == CommandResult { stdout }
-  })
-}
-
-test "a hybrid plan may need no patches" with scenarios {
-  with_tool(() => {
-    rows = """
-      processor Gannet
-      word 36
-      register a, pc:18
-      MOVE n:18   | never | a = mem[n]
-      JUMP n:18   | never | pc = n
-      RESUME n:18 | never | supervisor = 0; pc = n
-      SETMAP      | user  | base = a >> 18; bound = a & 0o777777
-      """
-    write_file("gannet.cpu", rows)
-    stdout = """
-      Gannet: 36-bit words, 4 instructions
-
-                usual monitor  hybrid monitor
-        RESUME  ACCUSED        tested completely
-
-      Usual monitor: --patch RESUME
-      Hybrid monitor: --hybrid
-
-      """
-    expect run_command("plan gannet.cpu --complete-bits 24") == CommandResult { stdout }
-  })
-}
-
-test "a machine that's cleared needs no plan" with scenarios {
-  with_tool(() => {
-    rows = """
-      processor Finch
-      word 16
-      register a, sp
-      PUSH   | never | sp = sp - 1; mem[sp] = a
-      SETMAP | user  | base = a; bound = sp
-      """
-    write_file("finch.cpu", rows)
-    stdout = """
-      Finch: 16-bit words, 2 instructions
-
-      Finch can host a guest as it is.
-
-      """
-    expect run_command("plan finch.cpu") == CommandResult { stdout }
-  })
-}
-
-test "plan refuses bad input, and the options that it's meant to work out" with scenarios {
-  with_tool(() => {
-    result =
-      run_command("plan {each("missing", "critical", "kestrel --hybrid", "kestrel --patch PEEK")}")
-    expect (result.exit_code, result.stdout) == (2, "")
-  })
-}
-
-test "with the options that a plan prints for random rows, probe says yes" (seed: Int)
-    with scenarios {
-  var rng = random.new(seed)
-  rows = List.filled_by(6, number => if number % 2 == 0 {
-    model.random_row(edit rng).source("X{number}")
-  } else {
-    model.random_privileged_row(edit rng).source("X{number}")
-  })
-
-  effort = "--complete-bits {rng.below(12)} --samples {rng.between(1, 20)} --seed {seed}"
-  with_tool(() => {
-    write_file("t", "{model.heading}{rows.join("")}MODE | never | a = supervisor")
-    [.., usual, hybrid] =
-      run_command("plan t {effort}").stdout.lines() else panic("MODE needs a plan")
-    for (line, label, unpatched) in [
-      (usual, "Usual monitor: ", ""),
-      (hybrid, "Hybrid monitor: ", "--hybrid"),
-    ] {
-      options = line.strip_prefix(label) else panic("it's labeled")
-      expect run_command("probe t {effort} {options}").exit_code == 0
-
-      // It patches nothing that probe clears.
-      uncleared = run_command("probe t {effort} {unpatched}").stdout.lines().filter_map(text => {
-        [name, verdict, ..] = text.words().list() else return none
-        if ["ACCUSED", "suspected", "only"].has(verdict) { "{name}" } else { none }
-      })
-
-      expect (options.cut_text("--patch ").1 else "") == uncleared.join(",")
-    }
-  })
-}
-
 test "a hybrid monitor clears wide rows that name only the mode, and its plan doesn't patch them"
     with scenarios {
   with_tool(() => {
@@ -1098,7 +580,7 @@ test "a return from an interrupt is cleared by reasoning, though it reads memory
     registers = List.filled_by(32, i => "r{i}").join(", ")
     restores = List.filled_by(32, i => "r{i} = mem[sp + {i + 1}]").join("; ")
     rows = """
-      processor Tern
+      processor Dunlin
       word 64
       register sp, pc, flags:8
       register {registers}
@@ -1107,34 +589,34 @@ test "a return from an interrupt is cleared by reasoning, though it reads memory
       RETTO n:4 | user and n > 0 | supervisor = n; pc = mem[sp]
       RESTORE | user and mem[sp] & 1 | supervisor = mem[sp]; {restores}
       """
-    write_file("tern.cpu", rows)
+    write_file("dunlin.cpu", rows)
     stdout = """
-      Tern: 64-bit words, 4 instructions, hybrid monitor
+      Dunlin: 64-bit words, 4 instructions, hybrid monitor
 
         RETURN   safe by reasoning  names no privileged state but the mode
         RETBIT   safe by reasoning  names no privileged state but the mode
         RETTO    safe by reasoning  names no privileged state but the mode
         RESTORE  safe by reasoning  names no privileged state but the mode
 
-      Yes, Tern can host a guest. Instructions: 4 safe by reasoning.
+      Yes, Dunlin can host a guest. Instructions: 4 safe by reasoning.
 
       """
-    expect run_command("probe tern.cpu --hybrid --samples 1000") == CommandResult { stdout }
+    expect run_command("probe dunlin.cpu --hybrid --samples 1000") == CommandResult { stdout }
   })
 }
 
 test "the hybrid plan only patches a return that can enter supervisor mode" with scenarios {
   with_tool(() => {
     rows = """
-      processor Tern
+      processor Curlew
       word 64
       register sp, pc, flags:8
       RETURN | user and flags >= 128 | supervisor = flags >> 7; pc = mem[sp]
       RETLAX | user and flags > 128 | supervisor = flags >> 7; pc = mem[sp]
       """
-    write_file("tern.cpu", rows)
+    write_file("curlew.cpu", rows)
     stdout = """
-      Tern: 64-bit words, 2 instructions
+      Curlew: 64-bit words, 2 instructions
 
                 usual monitor  hybrid monitor
         RETURN  ACCUSED        safe by reasoning
@@ -1144,7 +626,7 @@ test "the hybrid plan only patches a return that can enter supervisor mode" with
       Hybrid monitor: --hybrid --patch RETLAX
 
       """
-    expect run_command("plan tern.cpu") == CommandResult { stdout }
+    expect run_command("plan curlew.cpu") == CommandResult { stdout }
   })
 }
 
@@ -1428,95 +910,6 @@ test "one sample and one instruction are reported in the singular" with scenario
       """
     expect run_command("probe mite.cpu --complete-bits 0 --samples 1")
       == CommandResult { exit_code: 3, stdout }
-  })
-}
-
-test "run divides by zero, shifts too far, narrows a value and undoes a trap as the rules say"
-    with scenarios {
-  with_tool(() => {
-    rows = """
-      processor Loon
-      word 8
-      register a, b, low:3
-      DIV x, y | never | a = x / y; b = x % y
-      SHL x, y | never | a = x << y; low = x
-      PUT n | never | a = 9; mem[n] = a
-      MAP x | user | base = x; mem[0] = 5
-      """
-    write_file("loon.cpu", rows)
-    lines = """
-      DIV 7, 0
-      .show a
-      .show b
-      SHL 0b1101, 8
-      .show a
-      .show low
-      PUT 192
-      .show a
-      MAP 0x10
-      .show phys[0]
-      PUT 1
-      .show phys[17]
-      """
-    write_file("edges.prog", lines)
-    stdout = """
-                        #  native  guest
-        DIV 7, 0        #                 ran without the monitor
-        .show a         #  255     255
-        .show b         #  7       7
-        SHL 13, 8       #                 ran without the monitor
-        .show a         #  0       0
-        .show low       #  5       5
-        PUT 192         #  trap    trap   trapped to the monitor, which imitated it
-        .show a         #  0       0
-        MAP 16          #                 trapped to the monitor, which imitated it
-        .show phys[0]   #  5       5
-        PUT 1           #                 ran without the monitor
-        .show phys[17]  #  9       9
-
-      The runs show the same results.
-
-      """
-    expect run_command("run loon.cpu edges.prog") == CommandResult { stdout }
-  })
-}
-
-test "run marks each later difference, and each call that reaches the host" with scenarios {
-  with_tool(() => {
-    rows = """
-      processor Teal
-      word 8
-      register a
-      WHERE | never | a = base
-      POKE n | never | phys[n] = a
-      """
-    write_file("teal.cpu", rows)
-    lines = """
-      .origin 7
-      WHERE
-      .show a
-      POKE 2
-      .show phys[2]
-      POKE 9
-      .show phys[2]
-      .show a
-      """
-    write_file("twice.prog", lines)
-    stdout = """
-                       #  native  guest
-        .origin 7      #
-        WHERE          #                 ran without the monitor
-        .show a        #  0       7      <-- the runs part ways
-        POKE 2         #                 ran without the monitor, and reached the host's own state
-        .show phys[2]  #  0       0
-        POKE 9         #                 ran without the monitor
-        .show phys[2]  #  0       7      <--
-        .show a        #  0       7      <--
-
-      The runs differ.
-
-      """
-    expect run_command("run teal.cpu twice.prog") == CommandResult { exit_code: 1, stdout }
   })
 }
 

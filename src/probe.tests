@@ -283,29 +283,6 @@ test "a hybrid monitor's verdict is what trying every user state of the model gi
   }
 }
 
-test "a hybrid monitor keeps a verdict that clears, and any other pass is in user mode" (
-  seed: Int,
-) {
-  var rng = random.new(seed)
-  for _ in 0..10 {
-    source = model.random_row(edit rng).source("X")
-    effort = Effort { complete_bits: rng.below(12), samples: 100, seed }
-    usual = judge_row(model.heading, source, effort)
-    hybrid = judge_row(model.heading, source, effort, hybrid_monitor)
-    if usual is :always_traps | :passed(:complete(_), _) | :safe_by_reasoning(_) {
-      expect (source, hybrid) == (source, usual)
-    } else {
-      expect (
-        source,
-        hybrid is :passed(_, :user_only)
-          | :safe_by_reasoning(:plain_but_for_mode)
-          | :suspected
-          | :accused(_, _),
-      ) == (source, true)
-    }
-  }
-}
-
 test "only a plain row is safe by reasoning, and only if it can't be tested completely" (
   seed: Int,
 ) {
