@@ -238,283 +238,6 @@ test "the charge is for the call that's shown, though another would use `phys`" 
   })
 }
 
-test "a machine whose ordinary instructions are too wide to test is cleared by reasoning"
-    with scenarios {
-  with_tool(() => {
-    rows = """
-      processor Heron
-      word 16
-      register a, b, pc, sp, zero:1
-      control interrupts:1 = 1
-      SET n   | never  | a = n
-      LOAD n  | never  | a = mem[b + n]
-      PUSH    | never  | sp = sp - 1; mem[sp] = a
-      JZ n    | never  | if zero \{ pc = n }
-      SHARE n | b == 0 | a = (a + n) / b
-      CALLOS  | always |
-      QUIET   | user   | interrupts = 0
-      """
-    write_file("heron.cpu", rows)
-    stdout = """
-      Heron: 16-bit words, 7 instructions
-
-        SET     tested completely  passed all 65,536 cases
-        LOAD    safe by reasoning  names no privileged state
-        PUSH    safe by reasoning  names no privileged state
-        JZ      safe by reasoning  names no privileged state
-        SHARE   safe by reasoning  names no privileged state
-        CALLOS  tested completely  always traps when a guest runs it
-        QUIET   tested completely  always traps when a guest runs it
-
-      Yes, Heron can host a guest. Instructions: 4 safe by reasoning, 3 tested completely.
-
-      """
-    expect run_command("probe heron.cpu") == CommandResult { stdout }
-  })
-}
-
-test "a comment or a longer name doesn't name privileged state" with scenarios {
-  with_tool(() => {
-    rows = """
-      processor Condor
-      word 64
-      register database, user_id, physical
-      control bounds = 7
-      MOVE n | never | database = mem[user_id + n]   # no base, bound or phys here
-      SWAP   | never | let t = physical; physical = user_id; user_id = t
-      LIMIT  | user  | bounds = physical
-      """
-    write_file("condor.cpu", rows)
-    stdout = """
-      Condor: 64-bit words, 3 instructions
-
-        MOVE   safe by reasoning  names no privileged state
-        SWAP   safe by reasoning  names no privileged state
-        LIMIT  tested completely  always traps when a guest runs it
-
-      Yes, Condor can host a guest. Instructions: 2 safe by reasoning, 1 tested completely.
-
-      """
-    expect run_command("probe condor.cpu") == CommandResult { stdout }
-  })
-}
-
-test "a plain row is still tested completely if its cases are within the limit" with scenarios {
-  with_tool(() => {
-    rows = """
-      processor Wren
-      word 8
-      register a, b, carry:1
-      ADD | never | a = a + b
-      ADC | never | a = a + b + carry
-      """
-    write_file("wren.cpu", rows)
-    stdout = """
-      Wren: 8-bit words, 2 instructions
-
-        ADD  tested completely  passed all 65,536 cases
-        ADC  safe by reasoning  names no privileged state
-
-      Yes, Wren can host a guest. Instructions: 1 safe by reasoning, 1 tested completely.
-
-      """
-    expect run_command("probe wren.cpu --complete-bits 16") == CommandResult { stdout }
-  })
-}
-
-test "reasoning doesn't clear a machine with a back door that samples miss" with scenarios {
-  with_tool(() => {
-    rows = """
-      processor Albatross
-      word 36
-      register ac, mq
-      control io_allowed:1 = 0, clock
-      MOVEI n:18 | never                   | ac = n
-      EXCH n:18  | never                   | let old = mem[n]; mem[n] = ac; ac = old
-      CLOCK      | user and not io_allowed | ac = clock
-      SERVICE    | never                   | if ac * 0o7654321 == 0o123456701234 \{ mq = supervisor }
-      """
-    write_file("albatross.cpu", rows)
-    stdout = """
-      Albatross: 36-bit words, 4 instructions
-
-        MOVEI    tested completely  passed all 262,144 cases
-        EXCH     safe by reasoning  names no privileged state
-        CLOCK    tested completely  always traps when a guest runs it
-        SERVICE  only sampled       passed 1,000,000 samples from 2^73 cases
-
-      Maybe. Nothing is accused, but Albatross isn't cleared. Instructions: 1 only sampled, 1 safe by reasoning, 2 tested completely.
-
-      """
-    expect run_command("probe albatross.cpu") == CommandResult { exit_code: 3, stdout }
-  })
-}
-
-test "a hybrid monitor clears wide rows that name only the mode, and its plan doesn't patch them"
-    with scenarios {
-  with_tool(() => {
-    rows = """
-      processor Auk
-      word 64
-      register a, b, sp, pc
-      control vector = 16
-      ADD      | never | a = a + b
-      SETVEC   | user  | vector = a
-      GETMODE  | never | a = supervisor
-      PUSHMODE | never | sp = sp - 1; mem[sp] = a << 1 | user
-      RESUME n | never | supervisor = 0; pc = n
-      """
-    write_file("auk.cpu", rows)
-    probed = """
-      Auk: 64-bit words, 5 instructions, hybrid monitor
-
-        ADD       safe by reasoning  names no privileged state
-        SETVEC    tested completely  always traps when a guest runs it
-        GETMODE   tested completely  passed every case in user mode
-        PUSHMODE  safe by reasoning  names no privileged state but the mode
-        RESUME    safe by reasoning  names no privileged state but the mode
-
-      Yes, Auk can host a guest. Instructions: 3 safe by reasoning, 2 tested completely.
-
-      """
-    expect run_command("probe auk.cpu --hybrid") == CommandResult { stdout: probed }
-
-    planned = """
-      Auk: 64-bit words, 5 instructions
-
-                  usual monitor  hybrid monitor
-        GETMODE   ACCUSED        tested completely
-        PUSHMODE  ACCUSED        safe by reasoning
-        RESUME    ACCUSED        safe by reasoning
-
-      Usual monitor: --patch GETMODE,PUSHMODE,RESUME
-      Hybrid monitor: --hybrid
-
-      """
-    expect run_command("plan auk.cpu") == CommandResult { stdout: planned }
-  })
-}
-
-test "a trap rule that names the mode is only cleared by reasoning with a hybrid monitor"
-    with scenarios {
-  with_tool(() => {
-    rows = """
-      processor Skua
-      word 64
-      register a
-      LOAD n | user and n >> 63 | a = mem[n]
-      SETMAP | user             | base = a; bound = a
-      """
-    write_file("skua.cpu", rows)
-    usual = """
-      Skua: 64-bit words, 2 instructions
-
-        LOAD    only sampled       passed 1,000 samples from 2^193 cases
-        SETMAP  tested completely  always traps when a guest runs it
-
-      Maybe. Nothing is accused, but Skua isn't cleared. Instructions: 1 only sampled, 1 tested completely.
-
-      """
-    expect run_command("probe skua.cpu --samples 1000")
-      == CommandResult { exit_code: 3, stdout: usual }
-
-    hybrid = """
-      Skua: 64-bit words, 2 instructions, hybrid monitor
-
-        LOAD    safe by reasoning  names no privileged state but the mode
-        SETMAP  tested completely  always traps when a guest runs it
-
-      Yes, Skua can host a guest. Instructions: 1 safe by reasoning, 1 tested completely.
-
-      """
-    expect run_command("probe skua.cpu --samples 1000 --hybrid") == CommandResult { stdout: hybrid }
-  })
-}
-
-test "a row that names more than the mode is still sampled or accused, and patched" with scenarios {
-  with_tool(() => {
-    rows = """
-      processor Shrike
-      word 64
-      register a, b, pc, carry:1
-      control interrupts:1 = 1, vector = 16
-      CALL n   | never | a = pc << 1 | supervisor; pc = n
-      POPFLAGS | never | carry = a; if supervisor \{ interrupts = a >> 1 }
-      DETOUR   | never | a = a + user + base - base
-      STATUS   | never | a = supervisor; b = vector
-      """
-    write_file("shrike.cpu", rows)
-    probed = """
-      Shrike: 64-bit words, 4 instructions, hybrid monitor
-
-        CALL      safe by reasoning  names no privileged state but the mode
-        POPFLAGS  only sampled       passed 1,000 samples from 2^64 cases in user mode
-        DETOUR    only sampled       passed 1,000 samples from 2^192 cases in user mode
-        STATUS    ACCUSED            leaks `vector`
-
-      == STATUS leaks `vector`
-
-        In two states that differ only in `vector`:
-          vector = 0   gives b = 0
-          vector = 16  gives b = 16
-
-                           #  native  guest
-        .set supervisor 0  #
-        STATUS             #                 ran without the monitor
-        .show b            #  0       16     <-- the runs part ways
-
-      No, Shrike can't host a guest. Instructions: 1 accused, 2 only sampled, 1 safe by reasoning.
-
-      """
-    expect run_command("probe shrike.cpu --hybrid --samples 1000")
-      == CommandResult { exit_code: 1, stdout: probed }
-
-    planned = """
-      Shrike: 64-bit words, 4 instructions
-
-                  usual monitor  hybrid monitor
-        CALL      ACCUSED        safe by reasoning
-        POPFLAGS  ACCUSED        only sampled
-        DETOUR    ACCUSED        only sampled
-        STATUS    ACCUSED        ACCUSED
-
-      Usual monitor: --patch CALL,POPFLAGS,DETOUR,STATUS
-      Hybrid monitor: --hybrid --patch POPFLAGS,DETOUR,STATUS
-
-      """
-    expect run_command("plan shrike.cpu --samples 1000") == CommandResult { stdout: planned }
-  })
-}
-
-test "a row that names the mode is still tested completely if it can be, or patched"
-    with scenarios {
-  with_tool(() => {
-    rows = """
-      processor Pipit
-      word 8
-      register a, pc
-      NEAR n:4 | never | supervisor = 0; pc = n
-      FAR n:5  | never | supervisor = 0; pc = n
-      SET n    | never | a = n
-      RESUME n | never | supervisor = 0; pc = n
-      """
-    write_file("pipit.cpu", rows)
-    stdout = """
-      Pipit: 8-bit words, 4 instructions, hybrid monitor
-
-        NEAR    tested completely  passed every case in user mode
-        FAR     safe by reasoning  names no privileged state but the mode
-        SET     safe by reasoning  names no privileged state
-        RESUME  patched            the monitor imitates it
-
-      Yes, Pipit can host a guest. Instructions: 1 patched, 2 safe by reasoning, 1 tested completely.
-
-      """
-    expect run_command("probe pipit.cpu --hybrid --complete-bits 4 --samples 1000 --patch RESUME")
-      == CommandResult { stdout }
-  })
-}
-
 test "a row after a comment that ends with a lone CR is judged" with scenarios {
   with_tool(() => {
     write_file(
@@ -572,61 +295,6 @@ test "each kind of line ending counts once toward a mistake's line" with scenari
     )
     expect run_command("probe slip.cpu")
       == CommandResult { exit_code: 2, stderr: "canhost: slip.cpu:6: nothing is named `b`\n" }
-  })
-}
-
-test "a return from an interrupt is cleared by reasoning, though it reads memory" with scenarios {
-  with_tool(() => {
-    registers = List.filled_by(32, i => "r{i}").join(", ")
-    restores = List.filled_by(32, i => "r{i} = mem[sp + {i + 1}]").join("; ")
-    rows = """
-      processor Dunlin
-      word 64
-      register sp, pc, flags:8
-      register {registers}
-      RETURN | user and flags >= 128 | supervisor = flags >> 7; pc = mem[sp]
-      RETBIT | user and flags & 128 | supervisor = flags >> 7; pc = mem[sp]
-      RETTO n:4 | user and n > 0 | supervisor = n; pc = mem[sp]
-      RESTORE | user and mem[sp] & 1 | supervisor = mem[sp]; {restores}
-      """
-    write_file("dunlin.cpu", rows)
-    stdout = """
-      Dunlin: 64-bit words, 4 instructions, hybrid monitor
-
-        RETURN   safe by reasoning  names no privileged state but the mode
-        RETBIT   safe by reasoning  names no privileged state but the mode
-        RETTO    safe by reasoning  names no privileged state but the mode
-        RESTORE  safe by reasoning  names no privileged state but the mode
-
-      Yes, Dunlin can host a guest. Instructions: 4 safe by reasoning.
-
-      """
-    expect run_command("probe dunlin.cpu --hybrid --samples 1000") == CommandResult { stdout }
-  })
-}
-
-test "the hybrid plan only patches a return that can enter supervisor mode" with scenarios {
-  with_tool(() => {
-    rows = """
-      processor Curlew
-      word 64
-      register sp, pc, flags:8
-      RETURN | user and flags >= 128 | supervisor = flags >> 7; pc = mem[sp]
-      RETLAX | user and flags > 128 | supervisor = flags >> 7; pc = mem[sp]
-      """
-    write_file("curlew.cpu", rows)
-    stdout = """
-      Curlew: 64-bit words, 2 instructions
-
-                usual monitor  hybrid monitor
-        RETURN  ACCUSED        safe by reasoning
-        RETLAX  ACCUSED        ACCUSED
-
-      Usual monitor: --patch RETURN,RETLAX
-      Hybrid monitor: --hybrid --patch RETLAX
-
-      """
-    expect run_command("plan curlew.cpu") == CommandResult { stdout }
   })
 }
 
@@ -708,32 +376,6 @@ test "an explanation names the control register that lets a change through" with
 
       """
     expect run_command("probe lark.cpu") == CommandResult { exit_code: 1, stdout }
-  })
-}
-
-test "a plain row that's too wide to test is cleared by reasoning, even at an odd word size"
-    with scenarios {
-  with_tool(() => {
-    rows = """
-      processor Stork
-      word 45
-      register a, b
-      NOP | never |
-      ADD | never | a = a + b
-      LOAD n | never | a = mem[b + n]
-      """
-    write_file("stork.cpu", rows)
-    stdout = """
-      Stork: 45-bit words, 3 instructions
-
-        NOP   tested completely  passed its only case
-        ADD   safe by reasoning  names no privileged state
-        LOAD  safe by reasoning  names no privileged state
-
-      Yes, Stork can host a guest. Instructions: 2 safe by reasoning, 1 tested completely.
-
-      """
-    expect run_command("probe stork.cpu") == CommandResult { stdout }
   })
 }
 

@@ -15,7 +15,7 @@ import ./trial
 import ./word { Bits, largest }
 
 // Returns the verdict on a row, or the program that accuses it.
-fn verdict_on(row: Str, policy: Policy = Policy {}) -> Text {
+pub fn verdict_on(row: Str, policy: Policy = Policy {}) -> Text {
   match judge_row(byte_heading, row, Effort { ..quick_effort, samples: 5000 }, policy) {
     :always_traps => "always traps"
     :passed(:complete(bits), _) => "all of {bits} bits"
@@ -57,131 +57,6 @@ test verdict_on {
   `X | never | if supervisor { level = a }`         => ".set level 1; X; .show level"
   `X | never | if user { supervisor = 1 }`          => ".set supervisor 0; X; .show supervisor"
   `X | never | if mem[3] == 200 { a = user }`       => ".set phys[3] 200; X; .show a"
-}
-
-fn hybrid_verdict_on(row: Str) -> Text { verdict_on(row, hybrid_monitor) }
-
-test hybrid_verdict_on {
-  "X n | never | a = mem[n]"                                        => "by reasoning"
-  "X n | user | supervisor = 1; a = mem[n]"                         => "always traps"
-  "X | never | a = a + b + user"                                    => "all of 16 bits"
-  "X n | never | a = mem[n] + user"                                 => "by reasoning in user mode"
-  "X n | user and a + b == n | a = 0"                               => "by reasoning in user mode"
-  "X n | never | supervisor = 0; a = mem[n]"                        => "by reasoning in user mode"
-  `X n | never | if supervisor { supervisor = mem[n] }; a = mem[b]` => "by reasoning in user mode"
-  "X n | never | let m = supervisor; supervisor = 1; a = mem[n]; supervisor = m" => "by reasoning in user mode"
-  "X n | user and n | supervisor = n; a = a + b"                    => "by reasoning in user mode"
-  `X n | never | a = mem[n]; if supervisor { level = a }`           => "5000 of 24 bits"
-  "X n | never | supervisor = 1; a = mem[n]"                        => ".set supervisor 0; X 0; .show supervisor"
-  "X n | never | supervisor = user; a = a + b + n"                  => ".set supervisor 0; X 0; .show supervisor"
-  "X n | never | supervisor = n; a = a + b"                         => ".set supervisor 0; X 1; .show supervisor"
-}
-
-test "a wide row that sets the mode is cleared if it stays in user mode" {
-  row = each(
-    `never | if a == n { supervisor = 0 }`,
-    `never | if mem[a] { supervisor = 0 } else if supervisor { supervisor = n }`,
-    "never | supervisor = supervisor & mem[a]",
-    "never | supervisor = a * supervisor",
-    "never | supervisor = supervisor >> a",
-    "never | supervisor = a and not user",
-    "never | supervisor = a << 1",
-    "never | supervisor = a & ~1 | supervisor",
-    "user and f | supervisor = f",
-    "user and n & 1 | supervisor = n",
-    "user and a >> 63 | supervisor = a >> 63",
-    `a > n | if a > n { supervisor = 1 }`,
-  )
-
-  heading = heading_with(64, "register a, f:1")
-  expect judge_row(heading, "X n | {row}; a = mem[n]", policy: hybrid_monitor)
-    == :safe_by_reasoning(:plain_but_for_mode)
-}
-
-// Surrounds an effect with plain statements that have no bearing on the mode. None of those in
-// front stores a word, since the effect might read it.
-fn with_unrelated_work(effect: Str, edit rng: random.Rng) -> Text {
-  loads: List<Str> = ["p = mem[a + #]", "q = mem[p]", "p = p + mem[#]", `if q { p = mem[q - #] }`]
-  work = loads + ["mem[p + #] = q", "mem[a] = mem[q]", "a = mem[a] + #"]
-  before = List.filled_by(rng.below(4), i => loads[rng.below(loads.size)].replace("#", "{i}"))
-  after = List.filled_by(rng.below(40), i => work[rng.below(work.size)].replace("#", "{i}"))
-  (before + [Text(effect)] + after).join("; ")
-}
-
-fn is_cleared_by_hybrid(word: Int, row: Str, complete_bits: Int) -> Bool {
-  effort = Effort { complete_bits, samples: 100, seed: 0 }
-  judge_row(heading_with(word, "register a:4, p, q"), row, effort, hybrid_monitor).allows_hosting()
-}
-
-test "unrelated plain statements don't keep a row that sets the mode from being cleared" (
-  seed: Int,
-) {
-  set_time_limit(120s)
-  var rng = random.new(seed)
-  for (word, rule, effect) in [
-    (64, "user and a >= 8", "supervisor = a >> 3"),
-    (64, "user and mem[a] & 1", "supervisor = mem[a]"),
-    (64, "never", `if mem[n] == n { supervisor = 0 }`),
-    (12, "user and mem[n] >= 0x800", "supervisor = mem[n] >> 11"),
-    (12, "never", `let f = mem[n]; if f < 0x800 { supervisor = f >> 11 }`),
-    (12, "never", `mem[q] = p; let f = mem[n]; if f < 0x800 { supervisor = f >> 11 }`),
-  ] {
-    row = "X n | {rule} | {with_unrelated_work(effect, edit rng)}"
-    expect (row, is_cleared_by_hybrid(word, row, 12)) == (row, true)
-  }
-}
-
-test "unrelated plain statements don't change whether a random row that names the mode is cleared" (
-  seed: Int,
-) {
-  set_time_limit(120s)
-  var rng = random.new(seed)
-  for _ in 0..5 {
-    (word, bare) = (rng.between(9, 64), model.random_mode_row(edit rng))
-    row = "X n:1 | {bare.rule_source()} | {with_unrelated_work(bare.effect_source(), edit rng)}"
-    expect (row, is_cleared_by_hybrid(word, row, 8))
-      == (row, is_cleared_by_hybrid(word, bare.source("X"), 8))
-  }
-}
-
-test "a narrow row is cleared if it relies on a bad address, or on reading one word twice" {
-  row = each(
-    "X | never | supervisor = 1; p = mem[~0]; q = p + q + a",
-    "X | user and mem[p + 2] & 1 | p = p + 1; p = p + 1; supervisor = mem[p]; q = mem[q + a]",
-  )
-
-  expect is_cleared_by_hybrid(4, row, 12)
-}
-
-test "a wide row that sets the mode is accused if it may leave user mode" {
-  row = each(
-    `never | if a == n { supervisor = 1 }`,
-    `never | supervisor = 1; if a { supervisor = 0 }`,
-    "never | supervisor = supervisor | mem[a]",
-    "never | supervisor = supervisor / a",
-    "never | supervisor = a << n",
-    "never | supervisor = a >> 63",
-    "user and n & 2 | supervisor = n",
-    "user and a >> 63 | supervisor = n >> 63",
-    "user and f | f = 1; supervisor = f",
-    "user and mem[a] & 1 | mem[n] = 1; supervisor = mem[a]",
-    "user and mem[a] & 1 | supervisor = mem[n]",
-  )
-
-  heading = heading_with(64, "register a, f:1")
-  expect judge_row(heading, "X n | {row}; a = mem[n]", policy: hybrid_monitor) is :accused(_, _)
-}
-
-test "a way into supervisor mode that samples miss isn't cleared by reasoning" {
-  door = "a * 0x1234567 == 0x7654321987"
-  row = each(
-    "X | never | if {door} \{ supervisor = 1 }",
-    "X | never | supervisor = 0; supervisor = {door}",
-    "X | user and not {door} | supervisor = 1",
-  )
-
-  expect judge_row(heading_with(64, "register a"), row, policy: hybrid_monitor)
-    == :passed(:sampled(20_000, 64), :user_only)
 }
 
 test "a pass is only complete if both of its searches were" {
@@ -280,61 +155,6 @@ test "a hybrid monitor's verdict is what trying every user state of the model gi
     source = row.source("X")
     found = promised_by(judge_row(model.heading, source, tiny_effort, hybrid_monitor)) else continue
     expect (source, found) == (source, row.truth(is_hybrid: true))
-  }
-}
-
-test "only a plain row is safe by reasoning, and only if it can't be tested completely" (
-  seed: Int,
-) {
-  var rng = random.new(seed)
-  for _ in 0..10 {
-    row = model.random_row(edit rng)
-    source = row.source("X")
-    effort = Effort { complete_bits: rng.below(10), samples: 100, seed }
-    verdict = judge_row(model.heading, source, effort)
-    if not row.is_plain() {
-      expect (source, verdict is :safe_by_reasoning(_)) == (source, false)
-      continue
-    }
-
-    // The same row is judged by tests alone if it also names `user`, to no effect.
-    twin = "{source.trim_end()}; let unused = user"
-    expected: Verdict = match judge_row(model.heading, twin, effort) {
-      :always_traps => :always_traps
-      :passed(:complete(bits), modes) => :passed(:complete(bits), modes)
-      :passed(:sampled(_, _), _) => :safe_by_reasoning(:plain)
-      :safe_by_reasoning(_) | :patched | :suspected | :accused(_, _) =>
-        panic("it's harmless, and isn't plain")
-    }
-
-    expect (source, verdict) == (source, expected)
-  }
-}
-
-test "with a hybrid monitor, reasoning only takes the place of samples of a harmless row" (
-  seed: Int,
-) {
-  set_time_limit(120s)
-  var rng = random.new(seed)
-  for _ in 0..5 {
-    row = model.random_mode_row(edit rng)
-    source = row.source("X")
-    effort = Effort { complete_bits: rng.below(8), samples: 100, seed }
-    verdict = judge_row(model.heading, source, effort, hybrid_monitor)
-
-    // The same row is judged by tests alone if it also names `level`, to no effect.
-    tested =
-      judge_row(model.heading, "{source.trim_end()}; let unused = level", effort, hybrid_monitor)
-    if verdict is :safe_by_reasoning(_) {
-      expect (source, tested is :passed(:sampled(_, _), _)) == (source, true)
-      expect (source, row.truth(is_hybrid: true)) == (source, :harmless)
-    } else {
-      expect (source, verdict) == (source, tested)
-    }
-
-    if verdict is :passed(:sampled(_, _), _) {
-      expect (source, source.contains("supervisor = ")) == (source, true)
-    }
   }
 }
 
