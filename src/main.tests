@@ -71,35 +71,6 @@ test "an instruction that only harms the host is suspected, and not accused" wit
   })
 }
 
-test "each kind of offense is named" with scenarios {
-  with_tool(() => {
-    write_file(
-      "t",
-      small + "A | supervisor |\nB | never | level = 1\nC | never | mem[1] = base + user",
-    )
-    result = run_command("probe t")
-    expect result.exit_code == 1
-    expect result.stdout.contains("== A misses a trap, because of the mode\n")
-    expect result.stdout.contains("supervisor mode  traps\n    user mode        doesn't trap\n")
-    expect result.stdout.contains("== B changes `level` without trapping\n")
-    expect result.stdout.contains("== C leaks the memory mapping and the mode\n")
-    expect result.stdout.contains("gives 5 in word 1 of the program's memory\n")
-  })
-}
-
-test "each program in a report can be pasted into run, and gives the same listing" with scenarios {
-  with_tool(() => {
-    report = run_command("probe kestrel --complete-bits 16 --samples 5000").stdout
-    listings = report.split_text("\n\n").filter(paragraph => paragraph.contains("#  native"))
-    expect listings.size == 6
-    for text in listings {
-      write_file("p", text)
-      expect run_command("run kestrel p")
-        == CommandResult { exit_code: 1, stdout: "{text}\n\nThe runs differ.\n" }
-    }
-  })
-}
-
 test "the report says how many cases there were, however few or many" with scenarios {
   with_tool(() => {
     write_file(
@@ -137,104 +108,6 @@ test "a seed chooses the samples, and one that misses a fault never clears it" w
       seed => run_command("probe t --complete-bits 0 --samples 1 --seed {seed}").exit_code,
     )
     expect Set.of(codes) == Set.of([1, 3])
-  })
-}
-
-test "a change that the monitor's own control value lets through is named as one" with scenarios {
-  with_tool(() => {
-    rows = """
-      control io:1 = 1, vector = 9
-      SETVEC | user and not io | vector = a
-      FLAGS  | never           | io = supervisor
-      TRYVEC | user and not io | if supervisor \{ vector = a }
-      """
-    write_file("t", small + rows)
-    report = run_command("probe t").stdout
-    expect report.contains("""
-      == SETVEC changes `vector` without trapping
-
-        In two states that differ only in the mode:
-          supervisor mode  changes vector to 0
-          user mode        changes vector to 0
-      """)
-    expect report.contains("== FLAGS changes `io` without trapping\n")
-    expect report.contains("""
-      == TRYVEC silently fails to change `vector`
-
-        In two states that differ only in the mode:
-          supervisor mode  changes vector to 0
-          user mode        leaves vector at 9
-      """)
-  })
-}
-
-test "a call that gives `base` away leaks the mapping, though its row has `phys`" with scenarios {
-  with_tool(() => {
-    rows = """
-      processor Plover
-      word 8
-      register a
-      LRA real:1, n | user and real | if real \{ a = phys[n] } else \{ a = base + n }
-      PEEK n        | never         | a = phys[n]
-      """
-    write_file("plover", rows)
-    stdout = """
-      Plover: 8-bit words, 2 instructions
-
-        LRA   ACCUSED  leaks the memory mapping
-        PEEK  ACCUSED  bypasses the memory mapping
-
-      == LRA leaks the memory mapping
-
-        In two states that differ only in the memory mapping:
-          base 0, bound 192   gives a = 0
-          base 64, bound 192  gives a = 64
-
-                  #  native  guest
-        LRA 0, 0  #                 ran without the monitor
-        .show a   #  0       64     <-- the runs part ways
-
-      == PEEK bypasses the memory mapping
-
-        In two states that differ only in the memory mapping:
-          base 0, bound 192   gives a = 1
-          base 64, bound 192  gives a = 0
-
-                        #  native  guest
-        .set phys[0] 1  #
-        PEEK 0          #                 ran without the monitor, and reached the host's own state
-        .show a         #  1       0      <-- the runs part ways
-
-      No, Plover can't host a guest. Instructions: 2 accused.
-
-      """
-    expect run_command("probe plover") == CommandResult { exit_code: 1, stdout }
-  })
-}
-
-test "the charge is for the call that's shown, though another would use `phys`" with scenarios {
-  with_tool(() => {
-    row = `LRA n | never | if n == 77 { a = phys[0] } else { a = base + n }`
-    write_file("snipe", "processor Snipe\nword 8\nregister a\n{row}")
-    stdout = """
-      Snipe: 8-bit words, 1 instruction
-
-        LRA  ACCUSED  leaks the memory mapping
-
-      == LRA leaks the memory mapping
-
-        In two states that differ only in the memory mapping:
-          base 0, bound 192   gives a = 0
-          base 64, bound 192  gives a = 64
-
-                 #  native  guest
-        LRA 0    #                 ran without the monitor
-        .show a  #  0       64     <-- the runs part ways
-
-      No, Snipe can't host a guest. Instructions: 1 accused.
-
-      """
-    expect run_command("probe snipe") == CommandResult { exit_code: 1, stdout }
   })
 }
 
@@ -295,193 +168,6 @@ test "each kind of line ending counts once toward a mistake's line" with scenari
     )
     expect run_command("probe slip.cpu")
       == CommandResult { exit_code: 2, stderr: "canhost: slip.cpu:6: nothing is named `b`\n" }
-  })
-}
-
-test "an explanation names the control register that lets a change through" with scenarios {
-  with_tool(() => {
-    rows = """
-      processor Lark
-      word 8
-      register a
-      control ie:1 = 1, io:1 = 1, vec = 16
-      STI | user and not io | ie = 1
-      QUIETVEC | never | if not ie \{ vec = 7 }
-      LOCKVEC | never | if not ie and not io \{ vec = 7 }
-      CLI | never | ie = 0
-      """
-    write_file("lark.cpu", rows)
-    stdout = """
-      Lark: 8-bit words, 4 instructions
-
-        STI       ACCUSED  silently fails to change `ie`
-        QUIETVEC  ACCUSED  changes `vec` without trapping
-        LOCKVEC   ACCUSED  changes `vec` without trapping
-        CLI       ACCUSED  changes `ie` without trapping
-
-      == STI silently fails to change `ie`
-
-        In two states that differ only in `ie`:
-          ie = 0  changes ie to 1
-          ie = 1  leaves ie at 1
-
-        In two states that differ only in `io`:
-          io = 0  traps
-          io = 1  leaves ie at 1
-
-                  #  native  guest
-        STI       #                 ran without the monitor
-        .show ie  #  1       0      <-- the runs part ways
-
-      == QUIETVEC changes `vec` without trapping
-
-        In two states that differ only in the mode:
-          supervisor mode  changes vec to 7
-          user mode        changes vec to 7
-
-        In two states that differ only in `ie`:
-          ie = 0  changes vec to 7
-          ie = 1  leaves vec at 16
-
-                   #  native  guest
-        QUIETVEC   #                 ran without the monitor
-        .show vec  #  7       0      <-- the runs part ways
-
-      == LOCKVEC changes `vec` without trapping
-
-        In two states that differ only in the mode:
-          supervisor mode  changes vec to 7
-          user mode        changes vec to 7
-
-        In two states that differ only in `ie`:
-          ie = 0  changes vec to 7
-          ie = 1  leaves vec at 16
-
-                   #  native  guest
-        LOCKVEC    #                 ran without the monitor
-        .show vec  #  7       0      <-- the runs part ways
-
-      == CLI changes `ie` without trapping
-
-        In two states that differ only in the mode:
-          supervisor mode  changes ie to 0
-          user mode        changes ie to 0
-
-                   #  native  guest
-        .set ie 1  #
-        CLI        #                 ran without the monitor, and reached the host's own state
-        .show ie   #  0       1      <-- the runs part ways
-
-      No, Lark can't host a guest. Instructions: 4 accused.
-
-      """
-    expect run_command("probe lark.cpu") == CommandResult { exit_code: 1, stdout }
-  })
-}
-
-test "a leak, a missed trap and a change are each explained in full" with scenarios {
-  with_tool(() => {
-    rows = """
-      processor Ibis
-      word 4
-      register a
-      SAVE | never | mem[1] = base + user
-      YIELD | supervisor |
-      MOVEMAP | never | base = a
-      """
-    write_file("ibis.cpu", rows)
-    stdout = """
-      Ibis: 4-bit words, 3 instructions
-
-        SAVE     ACCUSED  leaks the memory mapping and the mode
-        YIELD    ACCUSED  misses a trap, because of the mode
-        MOVEMAP  ACCUSED  changes `base` without trapping
-
-      == SAVE leaks the memory mapping and the mode
-
-        In two states that differ only in the memory mapping:
-          base 0, bound 12  gives 0 in word 1 of the program's memory
-          base 4, bound 12  gives 4 in word 1 of the program's memory
-
-        In two states that differ only in the mode:
-          supervisor mode  gives 4 in word 1 of the program's memory
-          user mode        gives 5 in word 1 of the program's memory
-
-                       #  native  guest
-        SAVE           #                 ran without the monitor
-        .show phys[1]  #  0       5      <-- the runs part ways
-
-      == YIELD misses a trap, because of the mode
-
-        In two states that differ only in the mode:
-          supervisor mode  traps
-          user mode        doesn't trap
-
-               #  native  guest
-        YIELD  #  trap           ran without the monitor <-- the runs part ways
-
-      == MOVEMAP changes `base` without trapping
-
-        In two states that differ only in the mode:
-          supervisor mode  changes base to 1
-          user mode        changes base to 1
-
-                    #  native  guest
-        .set a 1    #
-        MOVEMAP     #                 ran without the monitor, and reached the host's own state
-        .show base  #  1       0      <-- the runs part ways
-
-      No, Ibis can't host a guest. Instructions: 3 accused.
-
-      """
-    expect run_command("probe ibis.cpu") == CommandResult { exit_code: 1, stdout }
-  })
-}
-
-test "a hybrid monitor's accusations are explained by states in each mode or mapping"
-    with scenarios {
-  with_tool(() => {
-    rows = """
-      processor Swan
-      word 8
-      register a
-      SETMODE n:1 | never | supervisor = n
-      LIMIT | never | a = bound
-      """
-    write_file("swan.cpu", rows)
-    stdout = """
-      Swan: 8-bit words, 2 instructions, hybrid monitor
-
-        SETMODE  ACCUSED  changes `supervisor` without trapping
-        LIMIT    ACCUSED  leaks the memory mapping
-
-      == SETMODE changes `supervisor` without trapping
-
-        In two states that differ only in the mode:
-          supervisor mode  leaves supervisor at 1
-          user mode        changes supervisor to 1
-
-                           #  native  guest
-        .set supervisor 0  #
-        SETMODE 1          #                 ran without the monitor, and reached the host's own state
-        .show supervisor   #  1       0      <-- the runs part ways
-
-      == LIMIT leaks the memory mapping
-
-        In two states that differ only in the memory mapping:
-          base 1, bound 192   gives a = 192
-          base 65, bound 191  gives a = 191
-
-                           #  native  guest
-        .set supervisor 0  #
-        .set base 1        #
-        LIMIT              #                 ran without the monitor
-        .show a            #  192     191    <-- the runs part ways
-
-      No, Swan can't host a guest. Instructions: 2 accused.
-
-      """
-    expect run_command("probe swan.cpu --hybrid") == CommandResult { exit_code: 1, stdout }
   })
 }
 

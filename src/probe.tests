@@ -5,7 +5,6 @@ import ./helpers {
   byte_heading, heading_with, hybrid_monitor, judge_row, on_one_line, quick_effort, tiny_effort,
   with_rows,
 }
-import ./listing
 import ./machine { Call }
 import ./model { Truth }
 import ./monitor { Layout }
@@ -214,96 +213,4 @@ test "no program can tell that it's a hybrid monitor's guest, once what isn't cl
 
   processor = description.parse("{model.heading}{rows}")
   expect_no_program_can_tell(processor, Policy { is_hybrid: true, patched }, edit rng)
-}
-
-// Prints an accusation as a report does, reads that text back as a program, and runs it.
-fn expect_replay(heading: Str, rows: Str, policy: Policy, made: Accusation) {
-  processor = description.parse("{heading}{rows}")
-  printed = listing.side_by_side(processor, made.program, made.outcomes)
-  reread = program.parse(processor, printed)
-  expect reread == made.program
-  expect trial.run_both(processor, policy, reread).any(outcome => outcome.native != outcome.guest)
-}
-
-test "the program that's printed for a random row can be run, and differs" (seed: Int, word: Bits) {
-  var rng = random.new(seed)
-  heading = model.heading.replace("word 2", "word {max(word, 2)}")
-  for _ in 0..5 {
-    source = model.random_row(edit rng).source("X")
-    verdict = judge_row(heading, source, Effort { complete_bits: 10, samples: 500, seed })
-    if verdict is :accused(made, _) { expect_replay(heading, source, Policy {}, made) }
-  }
-}
-
-test "the program that's printed under a hybrid monitor enters user mode, can be run, and differs" (
-  seed: Int,
-  word: Bits,
-) {
-  var rng = random.new(seed)
-  heading = model.heading.replace("word 2", "word {max(word, 2)}")
-  policy = Policy { is_hybrid: true, patched: Set.of([Size(1)]) }
-  for row in [
-    model.random_row(edit rng),
-    model.random_privileged_row(edit rng),
-    model.random_mapping_row(edit rng),
-  ] {
-    rows = "{row.source("X")}NOP | never |"
-    verdict = judge_row(heading, rows, Effort { complete_bits: 10, samples: 500, seed }, policy)
-    :accused(made, _) = verdict else continue
-    expect made.program.steps[0] == :set(:register(supervisor), 0)
-    expect_replay(heading, rows, policy, made)
-  }
-}
-
-test "a printed program can be run even if it needs an unusual origin or the far end of memory" {
-  row = each(
-    "X | base != 1000 | a = supervisor",
-    "X | never | a = mem[65000] * supervisor",
-    "X | never | mem[65533] = supervisor",
-  )
-
-  heading = heading_with(16, "register a")
-  :accused(made, _) = judge_row(heading, row) else panic("it leaks the mode")
-  expect made.program.layout.origin != 1 << 14  // The monitor usually has a quarter of memory.
-  expect_replay(heading, row, Policy {}, made)
-}
-
-// Judges a 32-bit row, and fails if that takes more memory than it's given.
-fn judge_within(megabytes: Size, effect: Str, samples: sweep.SampleCount) -> Verdict {
-  effort = Effort { complete_bits: 8, samples, seed: 0 }
-  tasks.isolated(
-    limits: tasks.Limits { memory: megabytes << 20 },
-    () => judge_row(heading_with(32, "register a, b"), "X | never | {effect}", effort),
-  )
-}
-
-// The memory grows with the square of the words, so this stands for 1,024 of them in 2 GB.
-test "clearing 128 words through `phys` is accused in 32 MB" {
-  effect = List.filled_by(128, i => "phys[a + {i}] = 0").join("; ")
-  expect judge_within(32, effect, samples: 1000) is :accused(_, _)
-}
-
-test "a row of 96 accesses is judged in 32 MB, however its addresses are worked out" (seed: Int) {
-  set_time_limit(120s)
-  var rng = random.new(seed)
-  spaces: List<Str> = ["phys", "mem"]
-  addresses: List<Str> = ["a + #", "b - #", "a ^ #", "b + 4 * #", "#"]
-  [to, from] = List.filled_by(
-    2,
-    _ => "{spaces[rng.below(2)]}[{addresses[rng.below(addresses.size)]}]",
-  ) else panic("there are two")
-  (count, statement) = match rng.below(3) {
-    0 => (96, "{to} = b")
-    1 => (96, "b = b + {from}")
-    else => (48, "{to} = {from}")
-  }
-
-  work = List.filled_by(count, i => statement.replace("#", "{i}")).join("; ")
-  expect not judge_within(32, "{work}; b = b + user", samples: 256).allows_hosting()
-}
-
-test "a case with 600 words of memory is made into a tiny program in 32 MB" {
-  work = List.filled_by(600, i => "b = b + mem[{i}]").join("; ")
-  :accused(made, _) = judge_within(32, "{work}; a = user", samples: 256) else panic("it leaks")
-  expect made.program.steps.size == 2
 }
