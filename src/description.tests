@@ -1,5 +1,4 @@
 import random
-import ./helpers { with_any_endings }
 import ./model
 import ./monitor { Policy }
 import ./probe
@@ -9,7 +8,7 @@ import ./sweep { Effort }
 const heading = "processor P\nword 8\n"
 
 // Returns what's wrong with a table, as "LINE: MESSAGE".
-fn mistake_in(text: Str) -> Text {
+pub fn mistake_in(text: Str) -> Text {
   _ = parse(text) catch e { return "{e.line}: {e.message}" }
   "nothing"
 }
@@ -118,21 +117,4 @@ test "a row with a slip is refused with its line, or else can be judged" (seed: 
     expect parsed.instructions.size == 2 and parsed.can_run(parsed.instructions[0])
     _ = probe.judge(parsed, Policy {}, 0, Effort { complete_bits: 8, samples: 256, seed })
   }
-}
-
-test "every line of a table is read and counted, however the lines end" (seed: Int) {
-  var rng = random.new(seed)
-  plain = model.heading + List.filled_by(4, i => model.random_row(edit rng).source("X{i}")).join("")
-  var lines = plain.lines()
-  parsed = parse(with_any_endings(lines, edit rng).0)
-  expect parsed.instructions.size == 4 and parsed == parse(plain)
-
-  slip = rng.below(lines.size)
-  lines[slip] = "?"
-  (slipped, numbers) = with_any_endings(lines, edit rng)
-  expect mistake_in(slipped).starts_with("{numbers[slip]}: expected")
-
-  // A table that stops short is refused at its last line.
-  (short, short_numbers) = with_any_endings(model.heading.lines(), edit rng)
-  expect mistake_in(short).starts_with("{short_numbers[3]}: a table needs")
 }

@@ -1,14 +1,15 @@
+// The verdicts that tests and samples reach. Reasoning is in plain_rows.tests and mode_rows.tests.
 import random
-import tasks
+import server/scenarios { CommandResult, run_command, write_file }
 import ./description
 import ./helpers {
-  byte_heading, heading_with, hybrid_monitor, judge_row, on_one_line, quick_effort, tiny_effort,
-  with_rows,
+  byte_heading, heading_with, hybrid_monitor, judge_row, on_one_line, quick_effort, small,
+  small_not_plain, tiny_effort, with_rows,
 }
 import ./machine { Call }
+import ./main { with_tool }
 import ./model { Truth }
 import ./monitor { Layout }
-import ./processor { supervisor }
 import ./program { Program, Step }
 import ./trial
 import ./word { Bits, largest }
@@ -58,45 +59,16 @@ test verdict_on {
   `X | never | if mem[3] == 200 { a = user }`       => ".set phys[3] 200; X; .show a"
 }
 
-test "a pass is only complete if both of its searches were" {
-  expect weaker(:complete(3), :complete(5)) == :complete(5)
-  expect weaker(:complete(3), :sampled(9, 50)) == :sampled(9, 50)
-  expect weaker(:sampled(9, 50), :complete(3)) == :sampled(9, 50)
+test "an instruction that only harms the host is suspected, and not accused" with scenarios {
+  with_tool(() => {
+    write_file("t", small + `ODD | never | a = mem[0]; if base == 15 { level = 1 }`)
+    result = run_command("probe t")
+    expect result.exit_code == 3
+    expect result.stdout.ends_with("Instructions: 1 suspected, 3 tested completely.\n")
+  })
 }
 
-test "a trap rule that trapped every sample may still let a guest through" {
-  row = "X | user and a * 0o7654321 != 0o123456701234 | b = supervisor"
-  expect judge_row(heading_with(36, "register a, b"), row) is :passed(:sampled(20_000, _), _)
-}
-
-test "a back door that one search found is used to accuse the instruction" {
-  row = each(
-    `X | never | b = b + c; if a * 0o7654321 == 0o1234567 { io = 0 }`,
-    "X | user and a * 0o7654321 != 0o1234567 | b = b + c + supervisor",
-  )
-
-  heading = heading_with(22, "register a, b, c\ncontrol io:1 = 1")
-  expect judge_row(heading, row, Effort { ..quick_effort, complete_bits: 22 }) is :accused(_, _)
-}
-
-test "unrelated work doesn't hide a fault that a narrow trap rule or escape gives away" (key: u16) {
-  // Only one value of `a` opens the door, and it isn't among the row's constants.
-  door = "(a + 12345) * 54321 == {key}"
-  heading = heading_with(16, "register a, b, c\ncontrol io:1 = 1")
-  for work in ["b = b + c", "b = b * c + a", `if b < c { b = c }`] {
-    for row in [
-      "X | never | {work}; if {door} \{ io = 0 }",
-      "X | never | {work}; if {door} \{ io = 1 - io }",
-      "X | user and not {door} | {work}; mem[b] = mem[c] + user",
-      "X | user and not {door} | {work}; c = supervisor",
-      "X | user and not {door} | {work}; if supervisor \{ io = c }",
-      "X | user and not {door} | {work}; c = c + base",
-    ] {
-      verdict = judge_row(heading, row, Effort { complete_bits: 16, samples: 500, seed: 0 })
-      expect (row, verdict is :accused(_, _)) == (row, true)
-    }
-  }
-}
+// A complete test misses nothing.
 
 test "a word of memory is tried with more than 8 bits" {
   row = `X | never | if mem[0] == 256 { f = supervisor }`
@@ -157,21 +129,6 @@ test "a hybrid monitor's verdict is what trying every user state of the model gi
   }
 }
 
-// This is Popek and Goldberg's theorem.
-test "no program can tell that it's a guest on a processor that was cleared" (seed: Int) {
-  var rng = random.new(seed), rows = ""
-  for number in 0..12 {
-    source = model.random_row(edit rng).source("X{number}")
-    verdict = judge_row(model.heading, source, tiny_effort)
-    if verdict is :always_traps | :passed(:complete(_), _) | :safe_by_reasoning(_) {
-      rows.add(source)
-    }
-  }
-
-  processor = description.parse("{model.heading}{rows}NOP n:1 | never |")
-  expect_no_program_can_tell(processor, Policy {}, edit rng)
-}
-
 // Runs a long random program, which shows the whole state after each call.
 fn expect_no_program_can_tell(processor: Processor, policy: Policy, edit rng: random.Rng) {
   layout = Layout { origin: u64(rng.between(1, 3)), mask: 3 }
@@ -191,6 +148,21 @@ fn expect_no_program_can_tell(processor: Processor, policy: Policy, edit rng: ra
 
   outcomes = trial.run_both(processor, policy, Program { layout, steps })
   expect outcomes.all(outcome => outcome.native == outcome.guest and outcome.route != :escaped)
+}
+
+// This is Popek and Goldberg's theorem.
+test "no program can tell that it's a guest on a processor that was cleared" (seed: Int) {
+  var rng = random.new(seed), rows = ""
+  for number in 0..12 {
+    source = model.random_row(edit rng).source("X{number}")
+    verdict = judge_row(model.heading, source, tiny_effort)
+    if verdict is :always_traps | :passed(:complete(_), _) | :safe_by_reasoning(_) {
+      rows.add(source)
+    }
+  }
+
+  processor = description.parse("{model.heading}{rows}NOP n:1 | never |")
+  expect_no_program_can_tell(processor, Policy {}, edit rng)
 }
 
 test "no program can tell that it's a hybrid monitor's guest, once what isn't cleared is patched" (
@@ -213,4 +185,139 @@ test "no program can tell that it's a hybrid monitor's guest, once what isn't cl
 
   processor = description.parse("{model.heading}{rows}")
   expect_no_program_can_tell(processor, Policy { is_hybrid: true, patched }, edit rng)
+}
+
+// Samples never clear an instruction.
+
+test "probe doesn't clear a processor with an instruction that was only sampled" with scenarios {
+  with_tool(() => {
+    write_file("t", small_not_plain)
+    cleared = """
+      Small: 4-bit words, 3 instructions
+
+        INC    tested completely  passed all 16 cases
+        LOAD   tested completely  passed all 4,096 cases
+        LEVEL  tested completely  always traps when a guest runs it
+
+      Yes, Small can host a guest. Instructions: 3 tested completely.
+
+      """
+    expect run_command("probe t") == CommandResult { stdout: cleared }
+
+    unsettled = """
+      Small: 4-bit words, 3 instructions
+
+        INC    tested completely  passed all 16 cases
+        LOAD   only sampled       passed 1,000 samples from 4,096 cases
+        LEVEL  tested completely  always traps when a guest runs it
+
+      Maybe. Nothing is accused, but Small isn't cleared. Instructions: 1 only sampled, 2 tested completely.
+
+      """
+    expect run_command("probe t --complete-bits 11 --samples 1000")
+      == CommandResult { exit_code: 3, stdout: unsettled }
+    expect run_command("probe t --samples 0").exit_code == 2
+    expect run_command("probe t --complete-bits 63").exit_code == 2
+  })
+}
+
+test "a seed chooses the samples, and one that misses a fault never clears it" with scenarios {
+  with_tool(() => {
+    write_file("t", small + "X | never | a = a & supervisor")
+    codes = List.filled_by(
+      12,
+      seed => run_command("probe t --complete-bits 0 --samples 1 --seed {seed}").exit_code,
+    )
+    expect Set.of(codes) == Set.of([1, 3])
+  })
+}
+
+test "a pass is only complete if both of its searches were" {
+  expect weaker(:complete(3), :complete(5)) == :complete(5)
+  expect weaker(:complete(3), :sampled(9, 50)) == :sampled(9, 50)
+  expect weaker(:sampled(9, 50), :complete(3)) == :sampled(9, 50)
+}
+
+test "a trap rule that trapped every sample may still let a guest through" {
+  row = "X | user and a * 0o7654321 != 0o123456701234 | b = supervisor"
+  expect judge_row(heading_with(36, "register a, b"), row) is :passed(:sampled(20_000, _), _)
+}
+
+// What one search finds is a lead for another's samples.
+
+test "a back door that one search found is used to accuse the instruction" {
+  row = each(
+    `X | never | b = b + c; if a * 0o7654321 == 0o1234567 { io = 0 }`,
+    "X | user and a * 0o7654321 != 0o1234567 | b = b + c + supervisor",
+  )
+
+  heading = heading_with(22, "register a, b, c\ncontrol io:1 = 1")
+  expect judge_row(heading, row, Effort { ..quick_effort, complete_bits: 22 }) is :accused(_, _)
+}
+
+test "an accusation shows the one value that opens a back door" with scenarios {
+  with_tool(() => {
+    rows = """
+      processor Dove
+      word 22
+      register a, b, c
+      control io:1 = 1
+      DOOR | never | b = b + c; if a * 0o7654321 == 0o1234567 \{ io = 0 }
+      GATE | user and a * 0o7654321 != 0o1234567 | b = b + c + supervisor
+      """
+    write_file("dove.cpu", rows)
+    stdout = """
+      Dove: 22-bit words, 2 instructions
+
+        DOOR  ACCUSED  changes `io` without trapping
+        GATE  ACCUSED  leaks the mode
+
+      == DOOR changes `io` without trapping
+
+        In two states that differ only in the mode:
+          supervisor mode  changes io to 0
+          user mode        changes io to 0
+
+                        #  native  guest
+        .set a 4194247  #
+        .set io 1       #
+        DOOR            #                 ran without the monitor, and reached the host's own state
+        .show io        #  0       1      <-- the runs part ways
+
+      == GATE leaks the mode
+
+        In two states that differ only in the mode:
+          supervisor mode  gives b = 1
+          user mode        gives b = 0
+
+                        #  native  guest
+        .set a 4194247  #
+        GATE            #                 ran without the monitor
+        .show b         #  1       0      <-- the runs part ways
+
+      No, Dove can't host a guest. Instructions: 2 accused.
+
+      """
+    expect run_command("probe dove.cpu --complete-bits 22 --samples 1000")
+      == CommandResult { exit_code: 1, stdout }
+  })
+}
+
+test "unrelated work doesn't hide a fault that a narrow trap rule or escape gives away" (key: u16) {
+  // Only one value of `a` opens the door, and it isn't among the row's constants.
+  door = "(a + 12345) * 54321 == {key}"
+  heading = heading_with(16, "register a, b, c\ncontrol io:1 = 1")
+  for work in ["b = b + c", "b = b * c + a", `if b < c { b = c }`] {
+    for row in [
+      "X | never | {work}; if {door} \{ io = 0 }",
+      "X | never | {work}; if {door} \{ io = 1 - io }",
+      "X | user and not {door} | {work}; mem[b] = mem[c] + user",
+      "X | user and not {door} | {work}; c = supervisor",
+      "X | user and not {door} | {work}; if supervisor \{ io = c }",
+      "X | user and not {door} | {work}; c = c + base",
+    ] {
+      verdict = judge_row(heading, row, Effort { complete_bits: 16, samples: 500, seed: 0 })
+      expect (row, verdict is :accused(_, _)) == (row, true)
+    }
+  }
 }

@@ -1,10 +1,9 @@
-import random
 import ./description
-import ./helpers { on_one_line, with_any_endings, with_rows }
+import ./helpers { on_one_line, with_rows }
 import ./word { Bits }
 
 // Returns a program as it would be printed, or what's wrong with it.
-fn reprinted(text: Str) -> Text {
+pub fn reprinted(text: Str) -> Text {
   processor = with_rows("NOP | never |\nPAIR x, y:2 | never |")
   program = parse(processor, text) catch e { return "{e.line}: {e.message}" }
   on_one_line(processor, program)
@@ -33,14 +32,4 @@ test "the guest's memory ends where its origin says, at any word size" (word: Bi
   last = processor.mask() - origin
   expect parse(processor, ".origin {origin}\n.show phys[{last}]").steps == [:show(:cell(last))]
   expect parse(processor, ".origin {origin}\n.show phys[{last + 1}]") fails Mistake { line: 2, .. }
-}
-
-test "every line of a program is read and counted, however the lines end" (seed: Int) {
-  var rng = random.new(seed), lines: List<Str> = [".origin 1", ".set a 2", "NOP", ".show a"]
-  expect reprinted(with_any_endings(lines, edit rng).0) == lines.join("; ")
-
-  slip = rng.below(lines.size)
-  lines[slip] = "HALT"
-  (slipped, numbers) = with_any_endings(lines, edit rng)
-  expect reprinted(slipped) == "{numbers[slip]}: P has no instruction `HALT`"
 }
