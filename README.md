@@ -1,20 +1,40 @@
 # Can It Host a Guest
 
-`canhost` reads a table of an invented processor's instructions, and finds those that reveal or
-change privileged state without trapping. For each one, it builds a tiny program, runs it natively
-and as the guest of a trap-and-emulate monitor, and shows where the two runs part ways. It then works
-out what it would take to host the guest anyway.
+`canhost` tells you whether a processor that you've described can host a virtual machine.
 
-    stet build -o tmp/canhost
-    tmp/canhost probe examples/kestrel.cpu      # six instructions are accused
-    tmp/canhost probe examples/kestrel2.cpu     # the same machine, mended
-    tmp/canhost probe examples/albatross.cpu    # a back door that samples miss
-    tmp/canhost plan examples/kestrel.cpu       # what it takes to host a guest anyway
-    tmp/canhost run examples/kestrel.cpu examples/critical_section.prog
+In a virtual machine, an operating system runs as a *guest* of a program called the *monitor*. The
+guest believes that it has the processor to itself, in supervisor mode, but it really runs in user
+mode, in a part of memory. That works if every instruction that could give the trick away *traps*,
+which means that it stops and hands control to the monitor. The monitor then imitates what the
+instruction would have done *natively*, on a machine with no monitor.
 
-Here is part of [the first report](examples/kestrel.report):
+`canhost` finds the instructions that reveal or change privileged state without trapping. It shows a
+tiny program that each one breaks, and works out what it would take to host a guest anyway.
 
-    == POPFLAGS silently fails to change `interrupts`
+## Probe a processor
+Build the program with `stet build -o tmp/canhost`. Then save this table as `wren.cpu`:
+
+    processor Wren
+    word 8
+    register a
+    control interrupts:1 = 1
+
+    # instruction | traps when | effect
+    LOAD n        | never      | a = mem[n]
+    SETMAP x, y   | user       | base = x; bound = y
+    QUIET         | never      | if supervisor { interrupts = 0 }
+
+Wren has 8-bit words, an ordinary register, and a privileged switch for interrupts. Each row gives an
+instruction, the rule for when it traps, and what it does otherwise. `probe` judges each row:
+
+    $ tmp/canhost probe wren.cpu
+    Wren: 8-bit words, 3 instructions
+
+      LOAD    tested completely  passed all 16,777,216 cases
+      SETMAP  tested completely  always traps when a guest runs it
+      QUIET   ACCUSED            silently fails to change `interrupts`
+
+    == QUIET silently fails to change `interrupts`
 
       In two states that differ only in the mode:
         supervisor mode  changes interrupts to 0
@@ -22,200 +42,158 @@ Here is part of [the first report](examples/kestrel.report):
 
                          #  native  guest
       .set interrupts 1  #
-      POPFLAGS           #                 ran without the monitor
+      QUIET              #                 ran without the monitor
       .show interrupts   #  0       1      <-- the runs part ways
 
-Its last four lines are a program. Paste them into a file, and `canhost run` replays them.
+    No, Wren can't host a guest. Instructions: 1 accused, 2 tested completely.
 
-## From "No" to "Yes"
+A guest that runs QUIET believes that it has turned interrupts off, but the monitor never hears of
+it. The lines with a `#` are a program that shows this. If you paste them into `quiet.prog`, then
+`tmp/canhost run wren.cpu quiet.prog` replays both runs. examples/ has larger tables.
+
+## Get a plan
 A processor can't be rebuilt, but its monitor can do more. `probe` and `run` take two options, alone
-or together:
+or together. Use the same ones for both when you replay an accusation.
+- `--patch A,B` makes the named instructions call the monitor, in either mode. Several lists add up.
+- `--hybrid` makes the monitor interpret every instruction that starts while the guest believes it's
+  in supervisor mode. That needs fewer patches, but the monitor does more of the work.
 
-| Option | Meaning |
-|-|-|
-| `--patch A,B` | The named instructions call the monitor, in either mode. Several lists add up. |
-| `--hybrid` | The monitor interprets every instruction that starts while the guest believes it's in supervisor mode. |
+`plan` lists the instructions that aren't cleared, and the options that each kind of monitor needs:
 
-Either way, the instruction has exactly its native effect, or its native trap. `plan` lists what
-`probe` doesn't clear, and then the options that each monitor needs:
+    $ tmp/canhost plan wren.cpu
+    Wren: 8-bit words, 3 instructions
 
-    $ tmp/canhost plan examples/kestrel.cpu
-    Kestrel: 8-bit words, 16 instructions
+             usual monitor  hybrid monitor
+      QUIET  ACCUSED        tested completely
 
-                usual monitor  hybrid monitor
-      GETMODE   ACCUSED        tested completely
-      GETVEC    ACCUSED        ACCUSED
-      REALADDR  ACCUSED        ACCUSED
-      POPFLAGS  ACCUSED        tested completely
-      RESUME    ACCUSED        tested completely
-      PEEK      ACCUSED        ACCUSED
+    Usual monitor: --patch QUIET
+    Hybrid monitor: --hybrid
 
-    Usual monitor: --patch GETMODE,GETVEC,REALADDR,POPFLAGS,RESUME,PEEK
-    Hybrid monitor: --hybrid --patch GETVEC,REALADDR,PEEK
+With either set of options, `probe` says "Yes":
 
-A plan also patches what's suspected or only sampled. So with either one, and the same
-`--complete-bits`, `--samples` and `--seed` that `plan` was given, `probe` says "Yes":
+    $ tmp/canhost probe wren.cpu --patch QUIET
+    Wren: 8-bit words, 3 instructions
 
-    $ tmp/canhost probe examples/kestrel.cpu --hybrid --patch GETVEC,REALADDR,PEEK
-    ...
-    Yes, Kestrel can host a guest. Instructions: 3 patched, 13 tested completely.
+      LOAD    tested completely  passed all 16,777,216 cases
+      SETMAP  tested completely  always traps when a guest runs it
+      QUIET   patched            the monitor imitates it
 
-The hybrid monitor needs fewer patches, but does more of the work. With either option, `run` ends by
-counting the instructions that were interpreted, patched or trapped to the monitor. For
-examples/critical_section.prog, that's 2 of 4 under the usual plan, and under the hybrid one:
-
-    Instructions carried out by the monitor: 4 of 4.
-
-## Verdicts
-A *case* is one choice of all the values that an instruction reads. In each case, `probe` executes
-the instruction in a pair of states: the native one, and the guest's real one, which is in user mode,
-relocated, and has the monitor's control registers.
-
-| Verdict | Meaning |
-|-|-|
-| tested completely | It passed every case, or its trap rule catches a guest in every case. |
-| safe by reasoning | What its row names shows that it can't misbehave, as below. It had too many cases to test completely. |
-| patched | The monitor imitates it, so it wasn't tested. |
-| only sampled | It passed the cases that were drawn, and might fail another. |
-| suspected | It can reach the host's own state, but no program was found that shows a difference. |
-| ACCUSED | The program below it gives different results as a guest. |
-
-Every case is tried if the values have at most `--complete-bits` in all (32). Otherwise `--samples`
-cases (a million) are drawn, by `--seed` (0), and some of them may repeat.
-
-A row is *plain* if neither its trap rule nor its effect names `supervisor`, `user`, `base`, `bound`,
-`phys` or a control register, even in a branch that can't be taken. It may use `mem`, operands and
-ordinary registers, and trap on them. The monitor makes all of those look just as they do natively.
-Unless it's patched, a plain row is tested completely if it can be, and is otherwise safe by
-reasoning, with no samples. Without `--hybrid`, no other row gets that verdict, so a harmless one that
-names privileged state, such as `a = a + base - base`, can still be only sampled. `plan` doesn't test
-plain rows, since they're cleared either way.
-
-An instruction is *cleared* if it's tested completely or safe by reasoning. With `--hybrid`, an
-unpatched one that's cleared anyway keeps its line. Any other is judged again, only on the states
-where the guest believes it's in user mode, and the reason for passing a test ends with "in user
-mode". Give `run` the same options to replay an accusation.
-
-In those states the guest is right about its mode. So with `--hybrid`, a row that's plain but for
-`supervisor` and `user`, such as `RESUME n | never | supervisor = 0; pc = n`, is tested completely in
-user mode if it can be. Otherwise it's safe by reasoning, as it "names no privileged state but the
-mode", and isn't sampled in user mode. That has two limits:
-- A row that also names `base`, `bound`, `phys` or a control register is tested or sampled, even if
-  that's inside `if supervisor { … }`. So Kestrel's POPFLAGS would be only sampled at 64 bits.
-- A row that sets the mode has to be shown to trap or stay in user mode, since `supervisor = 1` would
-  hand a guest the real processor. That's shown if the values that decide it have at most
-  `--complete-bits`, and at any width for forms such as `if a == 0 { supervisor = 0 }`,
-  `if supervisor { supervisor = a }` and `supervisor = supervisor & a`. Where it isn't, the row is
-  tested or sampled, so a harmless one such as `supervisor = a - a` can still be only sampled.
-  Plain statements that have no bearing on the mode don't count, however much memory they use. But
-  other accesses can count if the row only stays in user mode because an address is bad, or because
-  two addresses that are worked out differently lead to the same word.
-
-On four cores, 32 bits take about a second for a simple instruction, and 10 to 20 for one that divides
-or uses many words of memory. Each bit fewer halves that. Memory grows with the square of the words
-that a row uses: clearing 1,024 of them through `phys` takes 1.4 GB to accuse.
-
-The exit code is 0 if the processor can host a guest, 1 if it can't, 3 if that isn't settled, and 2
-for bad input. It can host one if every instruction is cleared or patched. `run` exits with 0 if the
-runs agree, and 1 if they differ. `plan` exits with 0 unless its input is bad.
+    Yes, Wren can host a guest. Instructions: 1 patched, 2 tested completely.
 
 ## Tables
-    processor Wren
-    word 8                          # from 1 to 64 bits
-    register a, pc, carry:1         # a word wide, unless a width is given
-    control interrupts:1 = 1        # privileged, and holds 1 while a guest runs (0 by default)
-
-    # instruction | traps when | effect
-    LOAD n        | never      | a = mem[n]
-    ADD n:4       | never      | let sum = a + n; carry = sum < a; a = sum
-    SETMAP x, y   | user       | base = x; bound = y
-    QUIET         | never      | if supervisor { interrupts = 0 } else { a = 0 }
-
-- Every processor has the privileged registers `supervisor` (1, or 0 in user mode), `base` and `bound`.
+- A word has from 1 to 64 bits. A register or an operand is a word wide, unless you give it a width,
+  as in `register a, carry:1` or `ADD n:4`.
+- A `control` register is privileged. While a guest runs, it really holds the value after `=`, or 0.
+- Every processor also has the privileged registers `supervisor` (1, or 0 in user mode), `base` and
+  `bound`. The last two are its *memory mapping*.
 - `mem[x]` is the word at `base + x`, and traps unless `x < bound`. `phys[x]` ignores the mapping.
   Both trap past the end of memory.
+- An effect's statements are separated by `;`. They assign to a register or a word of memory, name a
+  value as in `let sum = a + n`, or choose as in `if a { … } else { … }`.
 - An operand is a number. `user` means `not supervisor`, `always` is 1 and `never` is 0.
 - The operators, from loosest to tightest, are `or`, `and`, `not`, `== != < <= > >=`, `|`, `^`, `&`,
   `<< >>`, `+ -`, `* / %`, and the prefixes `-` and `~`. In a trap rule, put a `|` in parentheses.
 - Arithmetic is unsigned, and wraps at the word size. Numbers may begin with `0x`, `0o` or `0b`.
-- LF, CRLF and a lone CR each end one line, in a table or a program.
+- In a table or a program, `#` begins a comment, and LF, CRLF and a lone CR each end one line.
 
 ## Programs
-Each line is an instruction with its operands, such as `SETMAP 16, 8`, or one of these. A program's
-visible results are what it shows, and which of its instructions trap.
+Each line is an instruction with its operands, such as `SETMAP 16, 8`, or one of those below. A
+program's visible results are what it shows, and which of its instructions trap.
 
 | Line | Meaning |
 |-|-|
-| `.set a 5`, `.set phys[3] 5` | Sets a register or a word of memory, as an operator would at the console. |
-| `.show a`, `.show phys[3]` | Shows one. A guest's console is the monitor's imitation. |
-| `.origin 16` | On the first line, gives the monitor 16 words and the guest the rest. By default the monitor has a quarter. |
+| `.set a 5`, `.set phys[3] 5` | It sets a register or a word of memory, as an operator would at the console. |
+| `.show a`, `.show phys[3]` | It shows one. A guest's console is the monitor's imitation. |
+| `.origin 16` | On the first line, it gives the monitor 16 words and the guest the rest. By default the monitor has a quarter. |
+
+## Verdicts
+A *case* is one choice of all the values that an instruction reads. `probe` tries every case, natively
+and as a guest, if those values have at most `--complete-bits` in all (32 by default). Otherwise it
+draws `--samples` cases (a million), which `--seed` (0) chooses. `plan` takes these options too, and
+its plan holds if you give `probe` the same ones.
+
+| Verdict | Meaning |
+|-|-|
+| tested completely | It passed every case, or its trap rule catches a guest in every case. |
+| safe by reasoning | It had too many cases to test, but what its row names shows that it can't misbehave. |
+| patched | The monitor imitates it, so it wasn't tested. |
+| only sampled | It passed the cases that were drawn, and might fail another. |
+| suspected | It can reach the *host's* state, which is the real privileged registers and the monitor's memory, but no program was found that shows it. |
+| ACCUSED | The program below it gives different results as a guest. |
+
+Reasoning covers a *plain* row, which is one that names none of `supervisor`, `user`, `base`, `bound`,
+`phys` and the control registers, even in a branch that can't be taken. With `--hybrid`, it also covers
+a row that's plain but for `supervisor` and `user`, if that's shown to trap or stay in user mode.
+
+The first two verdicts *clear* an instruction. `probe` exits with 0 ("Yes") if every instruction is
+cleared or patched, with 1 ("No") if one is accused, and otherwise with 3 ("Maybe"). `run` exits with
+0 if the runs agree and 1 if they differ, and `plan` exits with 0. Bad input gives 2.
+
+## Limits
+A harmless row that's too wide to test can be only sampled, and then a plan patches it:
+- That goes for one that names privileged state, such as `a = a + base - base`, even if the name is
+  inside `if supervisor { … }`.
+- With `--hybrid`, it goes for one that sets the mode and can't be shown to stay in user mode, such
+  as `supervisor = a - a`. That's harder to show if the row relies on a bad address, or on two
+  differently computed addresses being the same word.
+- At 64 bits, a row with the trap rule `(user | (a == 0))` can be only sampled. Write `or` for the `|`.
+
+A report may not show every fault:
+- Samples can miss a fault, and `--hybrid` draws its own. So a row that the usual monitor's samples
+  accuse can be only sampled under `--hybrid`, or the other way around.
+- An instruction is accused of the first fault that's found. So `supervisor = n` is charged with
+  "silently fails to change", and only `--hybrid` shows that it enters supervisor mode.
+- An accusation's program calls its instruction once. If only a longer program would show the harm
+  to the host, the instruction is suspected.
+- A verdict holds only for the values that the table gives the monitor's control registers. So a trap
+  that one of those switches on counts as a trap.
+
+Large rows take time and memory:
+- On four cores, testing 32 bits takes about a second for a simple instruction, and 10 to 20 for one
+  that divides or uses many words of memory. Each bit fewer halves that.
+- `--hybrid` may spend long on samples before it clears a row by reasoning.
+- A plain move of 1,024 words that steps its pointers takes about 25 s, with either monitor.
+- Memory grows with the square of the words that a row uses. Accusing one that clears 1,024 words
+  through `phys` takes 1.4 GB.
+
+Input has limits too:
+- A plan that's too long for the shell has to be split among several `--patch` options.
+- A file that isn't UTF-8 is refused with no line.
+- A row that nests more than about 250 levels deep is refused.
 
 ## What's proved and what's tested
-The proofs are about a table once it has been read, and about calls that finish without a panic.
-They take three things as given: what an instruction does (src/machine.stet), what the monitor does
-(src/monitor.stet), and how a program's two runs are carried out (src/trial.stet). They hold under
-either monitor, with any patches.
-
-Proved:
-- "Tested completely" misses nothing. In every state, with any operands, wherever the guest is loaded
-  and whatever the monitor's memory holds, the instruction leaves a guest just as it leaves the
-  native machine, and doesn't reach the host's own state. That's at every word size, with the
-  monitor's control registers as the table gives them. The proof covers one instruction at a time.
-  Whole programs on a cleared processor are only tested.
-- "Safe by reasoning" misses nothing either: all of that is just as true of an instruction that gets it,
-  and of one that's patched.
-- A row that's found to be plain is never "only sampled". Any other row can be "safe by reasoning"
-  only with `--hybrid`, and only if it's found to name no privileged state but the mode.
-- Each of the labels "tested completely", "safe by reasoning", "patched", "only sampled" and
-  "ACCUSED" is chosen for just its verdict, and just the patched instructions get "patched". The
-  conclusion is yes, and `probe` chooses exit code 0, only if every instruction is cleared or patched,
-  so that none misbehaves in any state.
-- A plan works: with its monitor, and the same `--complete-bits`, `--samples` and `--seed`, `probe`
-  chooses exit code 0. The plan patches just the instructions that `probe` and `probe --hybrid` don't
-  clear, and has the verdicts that they give those. Some of them may be harmless. It doesn't test a
-  row that's found to be plain.
-- An instruction that traps in every user state is never accused. A program made only of such
-  instructions shows the same results both ways.
-- An accusation's program uses no instruction but the accused one, and never sets or shows the
-  monitor's memory.
-- An instruction that traps to the monitor, is patched or is interpreted has exactly its native effect
-  or trap. Any other runs as it does under the usual monitor.
-- A guest really runs in user mode, with the monitor's control registers. Its mapping allows just
-  the addresses that it would natively, and they lead to its own memory.
+The proofs are about a table once it has been read, and about calls that finish without a panic. They
+take as given what an instruction does (src/machine.stet), what the monitor does (src/monitor.stet)
+and how a program is run (src/trial.stet). These are proved, under either monitor and with any patches:
+- An instruction that's cleared or patched leaves a guest just as it leaves the native machine, and
+  doesn't reach the host's state. That holds in every state, wherever the guest is loaded. The proof
+  covers one instruction at a time.
+- `probe` only chooses exit code 0 if every instruction is cleared or patched. Each label but
+  "suspected" is chosen for just its verdict.
+- A row that's found to be plain is never only sampled. Any other is only safe by reasoning with
+  `--hybrid`, and if it's found to name no privileged state but the mode.
+- With a plan's monitor, `probe` chooses exit code 0. A plan patches just what `probe` doesn't clear,
+  has the verdicts that `probe` gives those, and doesn't test a row that's found to be plain.
+- An instruction that traps in every user state is never accused, and a program made of those shows
+  the same results both ways.
+- An accusation's program calls only the accused instruction, and never sets or shows the monitor's
+  memory.
+- The monitor is fair. A guest runs in user mode, with just the addresses that it would have natively,
+  and whatever the monitor carries out has exactly its native effect or trap.
 - `+ - * / % << >>` give the exact answer, wrapped at the word size.
 
-Checked on every call:
-- An accusation's program has been run both ways, under the monitor that was asked for, with
-  different visible results. It's proved that this check can't be skipped. If it failed, `probe` would
-  panic.
-- A complete test finds no fault in a plain row, which the proofs about plans rely on. Such a row is
-  proved to be harmless, and `probe` would panic if its search said otherwise.
-- No register, operand or number in a table is wider than a word, which the first two proofs rely on.
+These are checked on every call, and `probe` would panic if one failed:
+- An accusation's program has been run both ways, with different visible results.
+- A complete test finds no fault in a plain row, which the proofs about plans rely on.
+- No register, operand or number in a table is wider than a word, which the first proof relies on.
 
-Only tested:
-- That a harmless instruction is cleared, and that a faulty one is accused and not just suspected.
-  Verdicts on random 2-bit instructions are compared with a separate model that tries every state,
-  and random programs are run on processors that were cleared. At other word sizes, the fast search
-  is compared with the plain machine on random cases. Where cases are sampled, a faulty instruction
-  can still be "suspected" or "only sampled".
-- That the rows found to be plain are just those whose text names no privileged state, and that one
-  is tested completely whenever it can be. Both are tried on random rows, and so is the same for rows
-  that name only the mode.
-- That `--hybrid` does clear a row that names only the mode. Random ones that don't set it have to be
-  cleared, and so do some examples that set it harmlessly. Not every harmless one is. Both kinds are
-  tried with unrelated loads and stores around them.
-- That `--hybrid` keeps the line of an instruction that's cleared anyway, and that its accusations
-  begin with `.set supervisor 0`. Its verdicts on random rows are compared with the model's in user
-  mode.
-- Printing a plan, and reading `--patch` and `--hybrid`. The options that are printed for random
-  tables are given back to `probe`.
-- Reading a table, and what its rows do. Random rows with every operator are compared with the
-  model at word sizes from 2 to 62, and rows with slips have to be refused with their line.
-- Reading, running and printing programs. Those printed for random accusations are read back and run.
-- That line endings make no difference. Tables and programs are read with random ones.
-- The charge beside "ACCUSED", and the states that explain it. On random rows and states, they're
-  compared with what the guest really did, and a control register that alters a change has to be
-  named. The model replays random accusations, to check that the mapping is only said to be bypassed
-  if the call shown uses a `phys` word.
-- The memory that judging takes, on random rows with about 100 accesses.
-- How samples are drawn, the counts of cases, `run`'s remarks and cost, and the rest of the printed report.
+The rest is only tested, by examples and on random tables and programs:
+- Tests check that a harmless instruction is cleared, and that a faulty one is accused. They compare
+  verdicts on 2-bit rows with a separate model that tries every state.
+- They run whole programs on processors that were cleared, and replay printed programs and plans.
+- They check which rows are found to be plain or to name only the mode, that a row is tested
+  completely when it can be, and which verdicts `--hybrid` keeps or clears.
+- They check an accusation's charge, and the states that explain it.
+- They cover reading tables, programs and options, drawing samples, memory use, and all that's printed.
+
+NOTES.md has the finer rules, and src/main.tests says where each subject's tests are.

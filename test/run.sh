@@ -7,7 +7,7 @@ examples=$(dirname "$0")/../examples
 expect_exit 1 "$PROGRAM" probe "$examples/kestrel.cpu"
 diff "$examples/kestrel.report" out
 
-# README.md takes Kestrel from "No" to "Yes" in these two ways.
+# Either plan takes Kestrel from "No" to "Yes".
 usual='--patch GETMODE,GETVEC,REALADDR,POPFLAGS,RESUME,PEEK'
 hybrid='--hybrid --patch GETVEC,REALADDR,PEEK'
 expect_exit 0 "$PROGRAM" plan "$examples/kestrel.cpu"
