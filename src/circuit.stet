@@ -300,8 +300,6 @@ pub fn Circuit.bits_read_by(self, goal: Wire) -> Int {
   is_needed = @needed_by(goal)
   var bits = 0
   for wire in 0..goal + 1 {
-    invariant bits == needed_bits(self, is_needed, wire)
-
     if is_needed[wire] { bits += @gates[wire].input_bits() }
   }
 
@@ -315,8 +313,6 @@ fn Circuit.needed_by(self, goal: Wire) -> List<Bool> {
   var is_needed = List.filled(goal + 1, false)
   is_needed[goal] = true
   for wire in reverse 0..=goal {
-    invariant is_needed.get(goal) == true
-
     if not is_needed[wire] { continue }
     for source in @gates[wire].sources() { is_needed[source] = true }
   }

@@ -255,6 +255,7 @@ fn reason(
   if modes is :user_only
       and processor.is_plain_but_for_mode(instruction)
       and rules_out_escapes(pair, processor.word, effort) {
+    // The mode was all that could tell the two runs apart.
     proof reasoning.mode_is_no_secret(processor, instruction)
     return :plain_but_for_mode
   }
