@@ -154,7 +154,7 @@ Large rows take time and memory:
 - `--hybrid` may spend long on samples before it clears a row by reasoning.
 - A plain move of 1,024 words that steps its pointers takes about 25 s, with either monitor.
 - Memory grows with the square of the words that a row uses. Accusing one that clears 1,024 words
-  through `phys` takes 1.4 GB.
+  through `phys` takes about 1 GB.
 
 Input has limits too:
 - A plan that's too long for the shell has to be split among several `--patch` options.

@@ -272,6 +272,8 @@ pub fn Circuit.cut_to(self, goal: Wire) -> Circuit {
   claim if @bits_read_by(goal) returns bits { result.gates.sum(gate => gate.input_bits()) == bits }
 
   is_needed = @needed_by(goal)
+
+  // A cut is only searched, so its gates aren't entered in `wires`, which would take far longer.
   var cut = Circuit { mask: @mask, input_count: @input_count }, moved = Map<Wire, Wire>()
   spec var kept = List<Wire>()
   for wire in 0..goal + 1 {
@@ -282,11 +284,13 @@ pub fn Circuit.cut_to(self, goal: Wire) -> Circuit {
 
     if not is_needed[wire] { continue }
     spec kept = kept + [wire]
-    moved[wire] = cut.append(match @gates[wire] {
+    cut.gates.push(match @gates[wire] {
       :binary(operator, x, y) => :binary(operator, moved[x], moved[y])
       :select(when, yes, no) => :select(moved[when], moved[yes], moved[no])
       :constant(_) | :input(_, _) => @gates[wire]
     })
+
+    moved[wire] = cut.gates.size - 1
   }
 
   proof cut_keeps_every_case(cut, self, kept)

@@ -65,7 +65,7 @@ awk 'BEGIN {
 expect_exit 0 "$PROGRAM" probe return.cpu --hybrid
 grep -q 'RETURN  safe by reasoning  names no privileged state but the mode$' out
 
-# A page of 1,024 words that's cleared through `phys`. It takes about 1.4 GB.
+# A page of 1,024 words that's cleared through `phys`. It takes about 1 GB.
 awk 'BEGIN {
   printf "processor Swift\nword 32\nregister a\nCLEAR | never | "
   for (i = 0; i < 1024; i++) printf "phys[a + %d] = 0; ", i
